@@ -1,0 +1,52 @@
+// The water in the air, counted in whole drops. The fog near the ground is cut into parcels, and
+// other modules can only change them through these methods.
+
+pub const columns = 144
+pub const rows = 96
+pub const parcel_count = columns * rows
+pub const thickest = 500
+
+pub type ParcelId = Int where 0 <= it < parcel_count
+pub type Thickness = Int where 0 <= it <= thickest
+
+// `arrived` counts every drop that the sea has sent. `vapor` counts every drop that has since
+// evaporated or blown away, whether from the fog or from a beetle.
+pub type Air {
+  pub readonly fog: List<Thickness>,
+  pub readonly arrived: Int = 0,
+  pub readonly vapor: Int = 0,
+} where fog.size == parcel_count
+
+pub fn Air.new() -> Air {
+  claim result.missing() == 0
+
+  Air { fog: List.filled(parcel_count, 0) }
+}
+
+// The drops that came from the sea and are now neither fog nor vapor. Beetles must hold them.
+pub spec fn Air.missing(self) -> Int { @arrived - @fog.sum() - @vapor }
+
+// The weather thickens a parcel with drops from the sea, or thins it into vapor.
+pub fn Air.weather(edit self, parcel: ParcelId, thickness: Thickness) {
+  claim @fog[parcel] == thickness
+  claim @missing() == old @missing()
+
+  change = thickness - @fog[parcel]
+  if change > 0 { @arrived += change } else { @vapor -= change }
+  @fog[parcel] = thickness
+}
+
+// Removes as many of the wanted drops as a parcel has, and returns how many that was.
+pub fn Air.collect(edit self, parcel: ParcelId, wanted: Size) -> Size {
+  claim result == min(wanted, old @fog[parcel])
+  claim @fog[parcel] == old @fog[parcel] - result
+  claim every other in 0..parcel_count { other == parcel or @fog[other] == (old @fog)[other] }
+  claim @missing() == old @missing() + result
+
+  drops = min(wanted, @fog[parcel])
+  @fog[parcel] -= drops
+  drops
+}
+
+// Takes the water that a beetle has spent. It never turns back into fog.
+pub fn Air.absorb(edit self, drops: Size) { @vapor += drops }
