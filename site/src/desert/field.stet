@@ -1,0 +1,12 @@
+// The stretch of desert that's simulated. Its unit of length is about that of a beetle.
+import shading { Vec2, vec2 }
+
+pub const width = 120
+pub const height = 75
+pub const size = vec2(width, height)
+pub const center = size / 2
+
+pub fn has(at: Vec2) -> Bool { 0 <= at.x <= width and 0 <= at.y <= height }
+
+// The nearest place where a whole beetle fits inside the field.
+pub fn confine(at: Vec2) -> Vec2 { at.max(vec2(1, 1)).min(size - 1) }
