@@ -24,10 +24,13 @@ pub fn Dunes.new(seed: u32) -> Dunes {
 fn natural_height(at: Vec2) -> F32 {
   meander = noise(at * 0.028) * 26 + sin(at.y * 0.15 + noise(at * 0.02) * 9) * 2.6
   across = fract((at.x + at.y * 0.22 + meander) / 30)
-  profile = min(across / 0.62, (1 - across) / 0.38)
+  profile = rounded_min(across / 0.62, (1 - across) / 0.38)
   peak = mix(4.2, 6.6, smoothstep(0.2, 0.8, noise(at * 0.045 + 40)))
   profile * profile * (1.25 - profile * 0.25) * peak + noise(at * 0.07) * 0.8
 }
+
+// A crest that's sharper than the grid would look jagged.
+fn rounded_min(a: F32, b: F32) -> F32 { (a + b - vec2(a - b, 0.05).length()) / 2 }
 
 fn center_of(column: Int, row: Int) -> Vec2 { (vec2(F32(column), F32(row)) + 0.5) / cells_per_unit }
 

@@ -1,0 +1,45 @@
+// Draws the world, from the ground up.
+import browser
+import graphics { Frame, Texture }
+import shading { Camera2d, Rgb, Vec2, black, exp, transparent }
+import ../desert/world { World }
+import ./light { Light }
+import ./relief { Relief }
+import ./sand
+import ./scene { Scene }
+
+// It holds what's kept on the GPU between frames, all of which can be made again.
+pub type Painter { shape: Texture }
+
+pub fn Painter.new(world: World) -> Painter {
+  shape = relief.blank_shape()
+  relief.survey(world.dunes, shape)
+  Painter { shape }
+}
+
+pub fn Painter.draw(self, canvas: HTMLCanvasElement, world: World, view: Camera2d) {
+  var frame = Frame.new(canvas)
+  scene = Scene {
+    view,
+    pixel: view.size.y / F32(frame.height),
+    time: world.time(),
+    light: Light.at(world.time()),
+    downwind: world.wind.downwind,
+  }
+
+  land = Relief.new(edit frame, @shape, scene.light.bearing, scene.downwind)
+  picture = frame.render_to_texture(frame.width, frame.height, transparent, (edit pass) => {
+    pass.camera = view
+    pass.fill(pixel => sand.color_at(pixel.position_2d(), land.at(pixel.position_2d()), scene))
+  })
+
+  frame.render_to_screen(black, (edit pass) => {
+    pass.fill(pixel => develop(pixel.sample(picture, pixel.uv).rgb(), pixel.uv))
+  })
+}
+
+// Darkens the corners, and lets bright colors fade gently to white, as film does.
+fn develop(color: Rgb, uv: Vec2) -> Rgb {
+  exposure = 1.75 - (uv - 0.5).length_squared() * 1.1
+  color.map(amount => (1 - exp(-max(amount, 0) * exposure)).pow(1.2))
+}
