@@ -1,0 +1,118 @@
+// How a beetle judges a place to stand: what it would catch there, and what the walk would cost.
+import shading { Vec2, abs, exp, smoothstep }
+import ./air
+import ./body { Offer }
+import ./crowd { Crowd }
+import ./day
+import ./dice { Dice }
+import ./dunes { Dunes }
+import ./field
+import ./wind
+
+pub const walking_speed = 3.0
+pub const elbow_room = 1.15
+
+const drops_per_unit_walked = 110.0
+const drops_per_unit_climbed = 420.0
+
+// At each step, a beetle in the full wind catches this share of the parcel that's passing it.
+const catch_per_step = 0.24
+
+// A beetle's dry streak is this long before the fog has mostly mended.
+const streak_length = 11.0
+
+// A beetle can't foresee the billows, so it counts on fog of the usual thickness.
+const usual_thickness = 0.65 * air.thickest
+
+// The drops that a beetle catches from a parcel in one step, before rounding.
+pub fn catch_from(thickness: air.Thickness, exposure: F32) -> F32 {
+  F32(thickness) * exposure * catch_per_step
+}
+
+// The drops that it takes to walk a distance and rise by a height. Going down gives nothing back.
+pub fn effort(distance: F32, rise: F32) -> F32 {
+  distance * drops_per_unit_walked + max(rise, 0) * drops_per_unit_climbed
+}
+
+// What one beetle knows as it chooses. `claims` has the places where beetles stand, or are on their
+// way to stand, and `horizon` is how many seconds it plans for.
+pub data Outlook {
+  id: Int,
+  at: Vec2,
+  horizon: F32,
+  sand: read Dunes,
+  claims: read Crowd,
+  downwind: Vec2,
+}
+
+// The drops that the beetle would expect each second at a place.
+pub fn Outlook.flow_at(self, place: Vec2) -> F32 {
+  steps_per_parcel = day.steps_per_second / wind.speed
+  share = 1 - exp(@sand.exposure_at(place, @downwind) * -catch_per_step * F32(steps_per_parcel))
+  share * usual_thickness * wind.speed * @unshaded_at(place)
+}
+
+// The share of the fog that gets past the beetles upwind of a place.
+fn Outlook.unshaded_at(self, place: Vec2) -> F32 {
+  var share: F32 = 1
+  @claims.each_near(place - @downwind * (streak_length / 2), streak_length / 2 + 0.2, other => {
+    if other.id == @id { return }
+    (behind, aside) = ((place - other.at).dot(@downwind), abs((place - other.at).cross(@downwind)))
+    if behind > 0 {
+      share *= 1 - smoothstep(1.1, 0.2, aside) * (0.7 - behind / streak_length * 0.3)
+    }
+  })
+
+  share
+}
+
+fn Outlook.is_free(self, place: Vec2) -> Bool {
+  var is_free = true
+  @claims.each_near(place, elbow_room, other => if other.id != @id { is_free = false })
+  is_free
+}
+
+// The beetle collects nothing while it walks, and gives up what it would have caught by staying.
+pub fn Outlook.offer_for(self, goal: Vec2, flow_now: F32) -> Offer {
+  seconds_there = max(@horizon - (goal - @at).length() / walking_speed, 0)
+  gain = @flow_at(goal) * seconds_there - flow_now * @horizon
+  Offer {
+    goal,
+    gain: gain.to_int_clamped(),
+    cost: @cost_to(goal).ceil().to_int_clamped(0, 1_000_000),
+  }
+}
+
+fn Outlook.cost_to(self, goal: Vec2) -> F32 {
+  distance = (goal - @at).length()
+  legs = distance.ceil().to_int_clamped(1, field.width)
+  var cost: F32 = 0, height = @sand.height_at(@at)
+  for leg in 1..=legs {
+    next_height = @sand.height_at(@at.mix(goal, F32(leg) / F32(legs)))
+    cost += effort(distance / F32(legs), next_height - height)
+    height = next_height
+  }
+
+  cost
+}
+
+// Weighs a few free places: some within a shuffle, and some on the skyline, both near and far.
+pub fn Outlook.look_around(self, flow_now: F32, edit dice: Dice) -> List<Offer> {
+  var places: List<Vec2> = [@at]
+  for reach in [1, 2, 4] { places.push(dice.near(@at, F32(reach))) }
+  for reach in [5, 10, 20, 34] { places.push(@summit_toward(dice.heading(), reach)) }
+  places.filter(place => @is_free(place)).map(place => @offer_for(place, flow_now))
+}
+
+fn Outlook.summit_toward(self, heading: Vec2, reach: Int) -> Vec2 {
+  var summit = @at, highest: F32 = -1
+  for half_units in 2..=reach * 2 {
+    place = field.confine(@at + heading * (F32(half_units) / 2))
+    height = @sand.height_at(place)
+    if height > highest { (summit, highest) = (place, height) }
+  }
+
+  summit
+}
+
+pub fn best_of(offers: [Offer]) -> Offer? { offers.max_by(offer => offer.gain - offer.cost) }
