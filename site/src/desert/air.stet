@@ -13,14 +13,15 @@ pub type Thickness = Int where 0 <= it <= thickest
 // evaporated or blown away, whether from the fog or from a beetle.
 pub type Air {
   pub readonly fog: List<Thickness>,
-  pub readonly arrived: Int = 0,
+  pub readonly arrived: Int,
   pub readonly vapor: Int = 0,
 } where fog.size == parcel_count
 
-pub fn Air.new() -> Air {
-  claim result.missing() == 0
+// Clear air, from which beetles have already taken `missing` drops.
+pub fn Air.new(missing: Size = 0) -> Air {
+  claim result.missing() == missing
 
-  Air { fog: List.filled(parcel_count, 0) }
+  Air { fog: List.filled(parcel_count, 0), arrived: missing }
 }
 
 // The drops that came from the sea and are now neither fog nor vapor. Beetles must hold them.

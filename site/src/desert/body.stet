@@ -3,7 +3,7 @@
 import shading { Vec2 }
 import ./air { Air, ParcelId }
 
-pub const most_water = 50_000
+pub const most_water = 72_000
 pub const most_food = 24
 
 pub type Water = Int where 0 <= it <= most_water

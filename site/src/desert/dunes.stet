@@ -62,7 +62,7 @@ pub fn Dunes.exposure_at(self, at: Vec2, downwind: Vec2) -> F32 {
 fn exposure(at: Vec2, downwind: Vec2, height_at: fn(Vec2) -> F32) -> F32 {
   here = height_at(at)
   prominence = here * 2 - height_at(at - downwind * 2) - height_at(at + downwind * 2)
-  open_wind = 0.06 + here / tallest * 0.34 + smoothstep(0, 3.2, prominence) * 0.6
+  open_wind = 0.035 + here / tallest * 0.265 + smoothstep(0, 3.2, prominence) * 0.7
   open_wind * (1 - shelter(at, downwind, height_at) * 0.8)
 }
 

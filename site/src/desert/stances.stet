@@ -100,7 +100,7 @@ fn Outlook.cost_to(self, goal: Vec2) -> F32 {
 pub fn Outlook.look_around(self, flow_now: F32, edit dice: Dice) -> List<Offer> {
   var places: List<Vec2> = [@at]
   for reach in [1, 2, 4] { places.push(dice.near(@at, F32(reach))) }
-  for reach in [5, 10, 20, 34] { places.push(@summit_toward(dice.heading(), reach)) }
+  for reach in [4, 7, 12, 24, 45] { places.push(@summit_toward(dice.heading(), reach)) }
   places.filter(place => @is_free(place)).map(place => @offer_for(place, flow_now))
 }
 

@@ -1,25 +1,51 @@
 // The whole desert, moved on one step at a time. It knows nothing of the page or the GPU.
 import ./air { Air }
+import ./beetle { Beetle }
+import ./body { Body }
+import ./crowd { Crowd }
 import ./day
+import ./dice { Dice }
 import ./dunes { Dunes }
+import ./habitat { Habitat }
 import ./wind { Wind }
 
-pub type World {
-  pub dunes: Dunes,
-  pub wind: Wind,
-  pub readonly air: Air,
-  pub readonly steps: Int = 0,
+const starting_water = 9000
+
+pub type World { pub readonly habitat: Habitat, pub readonly beetles: List<Beetle> }
+  // The beetles hold exactly the drops that are missing from the air.
+  claim @beetles.sum(beetle => beetle.body.water) == @habitat.air.missing()
+
+pub fn World.new(seed: u32) -> World { World.on(Dunes(seed), Wind(0.2), 400, seed) }
+
+// A world at midnight, whose beetles are asleep in the sand with what's left of yesterday's water.
+pub fn World.on(take dunes: Dunes, wind: Wind, beetle_count: u16, seed: u32) -> World {
+  var dice = Dice(seed), beetles = List<Beetle>()
+  for id in 0..Int(beetle_count) {
+    beetles.push(Beetle(id, Body(dice.anywhere(), starting_water), edit dice))
+  }
+
+  air = Air(missing: Int(beetle_count) * starting_water)
+  World { habitat: Habitat { dunes, wind, air, dice }, beetles }
 }
 
-pub fn World.new(seed: u32) -> World { World { dunes: Dunes(seed), wind: Wind(0.2), air: Air() } }
-
-pub fn World.time(self) -> F32 { day.time_at(@steps) }
+pub fn World.time(self) -> F32 { @habitat.time() }
 
 pub fn World.step(edit self) {
-  @steps += 1
-  @wind.blow(edit @air, @steps)
+  @habitat.steps += 1
+  @habitat.wind.blow(edit @habitat.air, @habitat.steps)
+  take_census(@beetles, edit @habitat.bodies, edit @habitat.claims)
+  for edit beetle in @beetles { beetle.act(edit @habitat) }
 }
 
 pub fn World.run_for(edit self, seconds: Int) {
   for _ in 0..seconds * day.steps_per_second { @step() }
+}
+
+fn take_census(beetles: [Beetle], edit bodies: Crowd, edit claims: Crowd) {
+  bodies.clear()
+  claims.clear()
+  for beetle in beetles {
+    if beetle.body.activity is not :buried { bodies.add(beetle.id, beetle.body.at) }
+    if beetle.stance() is some(stance) { claims.add(beetle.id, stance) }
+  }
 }

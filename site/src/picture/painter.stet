@@ -13,7 +13,7 @@ pub type Painter { shape: Texture }
 
 pub fn Painter.new(world: World) -> Painter {
   shape = relief.blank_shape()
-  relief.survey(world.dunes, shape)
+  relief.survey(world.habitat.dunes, shape)
   Painter { shape }
 }
 
@@ -24,7 +24,7 @@ pub fn Painter.draw(self, canvas: HTMLCanvasElement, world: World, view: Camera2
     pixel: view.size.y / F32(frame.height),
     time: world.time(),
     light: Light.at(world.time()),
-    downwind: world.wind.downwind,
+    downwind: world.habitat.wind.downwind,
   }
 
   land = Relief.new(edit frame, @shape, scene.light.bearing, scene.downwind)

@@ -1,0 +1,161 @@
+// What a beetle does from one step to the next.
+import math { tau }
+import shading { Vec2, saturate }
+import ./body { Body, Offer }
+import ./crowd { Crowd }
+import ./day { step_seconds }
+import ./dice { Dice }
+import ./field
+import ./habitat { Habitat }
+import ./pose { Pose }
+import ./stances { Outlook }
+
+const stride_length = stances.walking_speed * step_seconds
+const noticeable_fog = 30
+
+// A beetle that holds more than this doesn't get up for the fog.
+const thirsty_below = body.most_water * 3 / 4
+
+// `patience` is how many seconds it expects to keep a stance, so a patient beetle will walk farther
+// for a good one. `offers` are the stances that it last weighed.
+pub data Beetle {
+  id: Int,
+  body: Body,
+  pose: Pose,
+  patience: F32,
+  seconds_to_next_thought: F32,
+  offers: List<Offer> = [],
+}
+
+pub fn Beetle.new(id: Int, take body: Body, edit dice: Dice) -> Beetle {
+  Beetle {
+    id,
+    body,
+    pose: Pose { angle: dice.between(0, tau) },
+    patience: dice.between(12, 36),
+    seconds_to_next_thought: dice.between(0, 2),
+  }
+}
+
+pub fn Beetle.act(edit self, edit habitat: Habitat) {
+  spec had = old @body.water
+
+  // The fog loses exactly the drops that the beetle gains, and what it spends becomes vapor.
+  claim habitat.air.fog.sum() == old habitat.air.fog.sum() - max(@body.water - had, 0)
+  claim habitat.air.missing() == old habitat.air.missing() + @body.water - had
+
+  // It never drinks and feeds in the same step.
+  claim @body.water <= had or @body.food == old @body.food
+
+  // Nothing shifts it while it stands, and it comes to a stance only by a trip. It starts one only
+  // for an offer whose gain exceeds its cost.
+  claim if old @body.activity is :drinking { identical(@body.at, old @body.at) }
+  claim if @body.activity is :drinking { old @body.activity is :drinking | :climbing(_) }
+  claim if @body.activity is :climbing(trip) and old @body.activity is not :climbing(_) {
+    any offer in @offers {
+      identical(offer.goal, trip.goal) and offer.gain == trip.gain and offer.gain > offer.cost
+    }
+  }
+
+  // A trip's account has every drop that's spent on it, and its expected gain is never raised.
+  claim if old @body.activity is :climbing(earlier) {
+    if @body.activity is :climbing(later) {
+      later.gain == earlier.gain and later.spent == earlier.spent + had - @body.water
+    } else {
+      @body.water == had
+    }
+  }
+
+  before = @body
+  match before.activity {
+    :climbing(trip) => if not @walk_toward(trip.goal, edit habitat) { @body.stand() }
+    :drinking => @drink(edit habitat)
+    else => {}
+  }
+
+  if before.activity is not :climbing(_) and @has_a_thought(edit habitat.dice) {
+    @think(edit habitat)
+  }
+
+  @pose.follow(before, @body, habitat.wind.angle)
+}
+
+// The stance that the beetle holds, or is on its way to.
+pub fn Beetle.stance(self) -> Vec2? {
+  match @body.activity {
+    :drinking => @body.at
+    :climbing(trip) => trip.goal
+    else => none
+  }
+}
+
+// ## Choosing
+
+fn Beetle.has_a_thought(edit self, edit dice: Dice) -> Bool {
+  @seconds_to_next_thought -= step_seconds
+  if @seconds_to_next_thought > 0 { return false }
+  @seconds_to_next_thought = dice.between(1, 2.5)
+  true
+}
+
+fn Beetle.think(edit self, edit habitat: Habitat) {
+  if @wants_fog(habitat) { @weigh_stances(edit habitat) } else { @body.bury() }
+}
+
+// The impatient give up first as the fog thins, so a row frays before it breaks.
+fn Beetle.wants_fog(self, habitat: Habitat) -> Bool {
+  if habitat.time() > day.fog_thins + @patience / 4 { return false }
+  if @body.activity is :drinking { return @body.water < body.most_water }
+  @body.water < thirsty_below and habitat.air.fog[habitat.wind.parcel_at(@body.at)] > noticeable_fog
+}
+
+fn Beetle.weigh_stances(edit self, edit habitat: Habitat) {
+  outlook = Outlook {
+    id: @id,
+    at: @body.at,
+    horizon: min(@patience, day.fog_seconds_left(habitat.time())),
+    sand: habitat.dunes,
+    claims: habitat.claims,
+    downwind: habitat.wind.downwind,
+  }
+
+  flow_now: F32 = if @body.activity is :drinking { outlook.flow_at(@body.at) } else { 0 }
+  @offers = outlook.look_around(flow_now, edit habitat.dice)
+  best = stances.best_of(@offers.filter(offer => @body.would_take(offer))) else return
+  @body.consider(best)
+  habitat.claims.add(@id, best.goal)
+}
+
+// ## Doing
+
+fn Beetle.drink(edit self, edit habitat: Habitat) {
+  parcel = habitat.wind.parcel_at(@body.at)
+  exposure = habitat.dunes.exposure_at(@body.at, habitat.wind.downwind)
+  caught = stances.catch_from(habitat.air.fog[parcel], exposure)
+  @body.drink(edit habitat.air, parcel, caught.round().to_int_clamped(0, body.most_water))
+}
+
+// Takes a stride. Returns false if the beetle has arrived, or can go no farther.
+fn Beetle.walk_toward(edit self, goal: Vec2, edit habitat: Habitat) -> Bool {
+  distance = (goal - @body.at).length()
+  if distance < 0.01 { return false }
+  swerve = @jostle(habitat.bodies) * saturate(distance - 0.5)
+  heading = ((goal - @body.at) / distance + swerve).normalize_or_zero()
+  to = field.confine(@body.at + heading * min(distance, stride_length))
+  rise = habitat.dunes.height_at(to) - habitat.dunes.height_at(@body.at)
+  cost = stances.effort((to - @body.at).length(), rise).round().to_int_clamped(1, body.most_water)
+  @body.stride(to, cost, edit habitat.air)
+}
+
+// The push of its neighbors. It's always weaker than the pull of a goal, so nobody gets stuck.
+fn Beetle.jostle(self, bodies: Crowd) -> Vec2 {
+  var push = Vec2.zero()
+  bodies.each_near(@body.at, stances.elbow_room, other => {
+    away = @body.at - other.at
+    if other.id != @id {
+      push += away.normalize_or_zero() * (stances.elbow_room - away.length())
+    }
+  })
+
+  push * (0.9 / max(push.length(), 0.4))
+}
