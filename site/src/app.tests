@@ -1,19 +1,48 @@
-import test_tabs { css, open_blank_tab, open_tab, wait }
+// The page always begins with the same world, so a twin of it tells these tests where to look.
+import shading { Vec2, vec2 }
+import test_tabs { open_tab }
+import ./desert/beetle { Beetle }
+import ./viewer { brightness, color_at, look, open }
 
 with test_tabs
+
+// The page's world, this many seconds after it opens.
+fn twin_after(seconds: Int) -> World {
+  var twin = World(1)
+  twin.run_for(24 + seconds)
+  twin
+}
+
+fn is_in_plain_view(at: Vec2) -> Bool { 5 < at.x < 115 and 22 < at.y < 56 }
+
+// A few beetles that have been drinking well.
+fn on_the_crests(twin: World) -> List<Beetle> {
+  twin.beetles.filter(
+    beetle => beetle.pose.headstand > 0.99
+      and beetle.pose.dew > 0.8
+      and is_in_plain_view(beetle.body.at)
+  )[..8]
+}
 
 test "a browser with no GPU is told what it needs" {
   expect open_tab("/").is_visible("This page needs WebGPU.")
 }
 
-test "the dunes have lit faces and shaded ones" {
-  tab = open_blank_tab()
-  tab.add_gpu()
-  tab.resize(480, 300)
-  tab.visit("/")
-  wait(100ms)
-  reds = List
-    .filled_by(24, k => Int(tab.color_at(css("canvas"), 120.0 + F64(k) * 8.0, 150.0).r))
-    .sorted()
-  expect reds[23] > reds[0] + 30
+test "fog pales the sand upwind of the rows, and the lee behind them is dark" {
+  tab = open()
+  look(tab, after: 1s)
+  row = on_the_crests(twin_after(1))
+  expect brightness(tab, row.map(beetle => beetle.body.at - vec2(4, 0))) > 120
+  expect brightness(tab, row.map(beetle => beetle.body.at + vec2(4, 0))) < 80
+}
+
+test "the morning sun lights the dunes' eastern faces orange" {
+  set_time_limit(2m)
+  tab = open()
+  look(tab, after: 38s)
+  crests = on_the_crests(twin_after(1)).map(beetle => beetle.body.at)
+  expect brightness(tab, crests.map(at => at + vec2(3, 0)))
+    > brightness(tab, crests.map(at => at - vec2(3, 0))) + 40
+  sunlit = color_at(tab, crests[0] + vec2(3, 0))
+  expect sunlit.r > 200 and sunlit.b < 130
 }

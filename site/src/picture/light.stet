@@ -7,14 +7,14 @@ import ../desert/day { sunrise, sunset }
 // from the horizon at twilight.
 data Mood { time: F32, beam: Rgb, sky: Rgb, glow: Rgb = black }
 
-const moonbeam = rgb(0.24, 0.4, 0.85)
+const moonbeam = rgb(0.2, 0.3, 0.68)
 const night_sky = rgb(0.035, 0.07, 0.24)
 
 // The beam dies away just before sunrise and after sunset, while the moon and sun change places.
 const moods: [Mood; _] = [
   Mood { time: 0, beam: moonbeam, sky: night_sky },
-  Mood { time: 24, beam: moonbeam, sky: rgb(0.05, 0.085, 0.29), glow: rgb(0.06, 0.02, 0.06) },
-  Mood { time: 37, beam: moonbeam * 0.6, sky: rgb(0.08, 0.11, 0.38), glow: rgb(0.5, 0.2, 0.4) },
+  Mood { time: 24, beam: moonbeam, sky: rgb(0.04, 0.08, 0.28), glow: rgb(0.02, 0.01, 0.04) },
+  Mood { time: 37, beam: moonbeam * 0.9, sky: rgb(0.08, 0.11, 0.38), glow: rgb(0.22, 0.1, 0.25) },
   Mood { time: sunrise - 2, beam: black, sky: rgb(0.14, 0.17, 0.55), glow: rgb(1.1, 0.5, 0.5) },
   Mood { time: sunrise + 4, beam: rgb(2.2, 1.3, 0.65), sky: rgb(0.22, 0.25, 0.62) },
   Mood { time: 66, beam: rgb(1.7, 1.25, 0.8), sky: rgb(0.24, 0.27, 0.6) },

@@ -4,17 +4,18 @@ import graphics { Frame, Texture }
 import shading { Camera2d, Rgb, Vec2, black, exp, transparent }
 import ../desert/world { World }
 import ./light { Light }
+import ./mist
 import ./relief { Relief }
 import ./sand
 import ./scene { Scene }
 
 // It holds what's kept on the GPU between frames, all of which can be made again.
-pub type Painter { shape: Texture }
+pub type Painter { shape: Texture, sheet: Texture }
 
 pub fn Painter.new(world: World) -> Painter {
   shape = relief.blank_shape()
   relief.survey(world.habitat.dunes, shape)
-  Painter { shape }
+  Painter { shape, sheet: mist.blank_sheet() }
 }
 
 pub fn Painter.draw(self, canvas: HTMLCanvasElement, world: World, view: Camera2d) {
@@ -25,12 +26,18 @@ pub fn Painter.draw(self, canvas: HTMLCanvasElement, world: World, view: Camera2
     time: world.time(),
     light: Light.at(world.time()),
     downwind: world.habitat.wind.downwind,
+    drift: world.habitat.wind.drift,
   }
 
+  mist.survey(world.habitat.air, @sheet)
   land = Relief.new(edit frame, @shape, scene.light.bearing, scene.downwind)
   picture = frame.render_to_texture(frame.width, frame.height, transparent, (edit pass) => {
     pass.camera = view
-    pass.fill(pixel => sand.color_at(pixel.position_2d(), land.at(pixel.position_2d()), scene))
+    pass.fill(pixel => {
+      at = pixel.position_2d()
+      ground = land.at(at)
+      mist.veil(sand.color_at(at, ground, scene), at, ground, @sheet, scene)
+    })
   })
 
   frame.render_to_screen(black, (edit pass) => {

@@ -2,8 +2,8 @@
 import shading { Camera2d, Vec2, smoothstep }
 import ./light { Light }
 
-// `pixel` is the width of one pixel, in the field's units.
-pub data Scene { view: Camera2d, pixel: F32, time: F32, light: Light, downwind: Vec2 }
+// `pixel` is the width of one pixel, in the field's units. `drift` is how far the fog has slid.
+pub data Scene { view: Camera2d, pixel: F32, time: F32, light: Light, downwind: Vec2, drift: Vec2 }
 
 // How much of a pixel a shape covers, given how far outside its edge the pixel's center is.
 pub fn Scene.coverage(self, outside: F32) -> F32 {

@@ -1,0 +1,41 @@
+// Opens the page with a GPU, and looks at places on the field.
+import shading { Vec2, vec2 }
+import test_tabs { BrowserTab, TestColor, css, open_blank_tab, wait }
+import ./camera
+
+pub const window = vec2(960, 600)
+
+// The software GPU is slow, so frames are few, and are only drawn by `look`.
+pub fn open() -> BrowserTab {
+  tab = open_blank_tab()
+  tab.add_gpu()
+  tab.resize(960, 600)
+  tab.set_frame_rate(4)
+  tab.set_gpu_drawing(false)
+  tab.visit("/")
+  wait(250ms)
+  tab
+}
+
+// Draws the last frame of this time.
+pub fn look(tab: BrowserTab, after: Duration = 250ms) {
+  tab.set_gpu_drawing(false)
+  wait(after - 250ms)
+  tab.set_gpu_drawing(true)
+  wait(250ms)
+}
+
+pub fn on_screen(at: Vec2) -> Vec2 {
+  view = camera.widest_view(window)
+  (at - view.top_left) / view.size * window
+}
+
+pub fn color_at(tab: BrowserTab, at: Vec2) -> TestColor {
+  pixel = on_screen(at)
+  tab.color_at(css("canvas"), F64(pixel.x), F64(pixel.y))
+}
+
+// The mean green of these places, from 0 to 255.
+pub fn brightness(tab: BrowserTab, places: [Vec2]) -> Int {
+  places.map(at => color_at(tab, at).g).sum() / places.size
+}
