@@ -41,7 +41,12 @@ task play {
     }
 
     graphics.resize_to_display(canvas)
-    painter.draw(canvas, world, camera.widest_view(vec2(F32(canvas.width), F32(canvas.height))))
+    painter.draw(
+      canvas,
+      world,
+      camera.widest_view(vec2(F32(canvas.width), F32(canvas.height))),
+      1 - unspent / day.step_seconds,
+    )
   }
 }
 

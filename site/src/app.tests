@@ -46,3 +46,11 @@ test "the morning sun lights the dunes' eastern faces orange" {
   sunlit = color_at(tab, crests[0] + vec2(3, 0))
   expect sunlit.r > 200 and sunlit.b < 130
 }
+
+test "beetles stand on the crests, dark against the fog, with a bright drop at their upwind end" {
+  tab = open()
+  look(tab, after: 1s)
+  row = on_the_crests(twin_after(1))
+  expect brightness(tab, row.map(beetle => beetle.body.at - beetle.pose.facing() * 0.2)) < 110
+  expect brightness(tab, row.map(beetle => beetle.body.at + beetle.pose.facing() * 0.58)) > 190
+}

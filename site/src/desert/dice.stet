@@ -27,6 +27,6 @@ pub fn Dice.near(edit self, center: Vec2, radius: F32) -> Vec2 {
 }
 
 pub fn Dice.anywhere(edit self) -> Vec2 {
-  x = @between(1, field.width - 1)
-  vec2(x, @between(1, field.height - 1))
+  x = @between(2, field.width - 2)
+  vec2(x, @between(2, field.height - 2))
 }

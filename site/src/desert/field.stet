@@ -9,4 +9,4 @@ pub const center = size / 2
 pub fn has(at: Vec2) -> Bool { 0 <= at.x <= width and 0 <= at.y <= height }
 
 // The nearest place where a whole beetle fits inside the field.
-pub fn confine(at: Vec2) -> Vec2 { at.max(vec2(1, 1)).min(size - 1) }
+pub fn confine(at: Vec2) -> Vec2 { at.max(vec2(2, 2)).min(size - 2) }

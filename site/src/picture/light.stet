@@ -1,6 +1,8 @@
 // The light of the moon, the sun and the sky. Everything in the picture is lit by it.
 import math { pi }
-import shading { Rgb, Vec2, Vec3, black, direction, gray, mix, rgb, saturate, sin, smoothstep }
+import shading {
+  Rgb, Rgba, Vec2, Vec3, black, direction, gray, mix, rgb, saturate, sin, smoothstep,
+}
 import ../desert/day { sunrise, sunset }
 
 // `beam` comes from the sun or the moon, and casts shadows. `sky` comes from all around, and `glow`
@@ -75,4 +77,9 @@ pub fn Light.falling_on(self, normal: Vec3, unshaded: F32) -> Rgb {
 // Eyes see little color at night. Without this, orange sand under a blue moon would be a dull gray.
 pub fn Light.seen(self, color: Rgb) -> Rgb {
   color.mix(gray((color.r + color.g + color.b) / 3), @night * 0.8)
+}
+
+// What to multiply the ground by, where something small blocks this much of the beam.
+pub fn Light.shadow(self, blocked: F32) -> Rgba {
+  gray(1).mix(rgb(0.36, 0.36, 0.56), blocked * saturate(@beam.r + @beam.b * 0.5)).opaque()
 }

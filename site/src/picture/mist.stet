@@ -1,7 +1,9 @@
 // The fog. How thick it looks comes from the simulated parcels, and noise only adds the wisps.
 import gpu
 import graphics { Sampler, Texture }
-import shading { Rgb, Vec2, exp, floor, fract, gray, noise, rgb, smoothstep, vec2 }
+import shading {
+  Rgb, Rgba, Vec2, exp, floor, fract, gray, noise, rgb, smoothstep, transparent, vec2,
+}
 import ../desert/air { Air }
 import ../desert/field
 import ../desert/wind
@@ -18,18 +20,19 @@ pub fn survey(sky: Air, sheet: Texture) {
   sheet.fill((column, row) => gray(parcels.items()[row * air.columns + column]).opaque())
 }
 
-// The color of the ground as it's seen through the fog.
-pub fn veil(below: Rgb, at: Vec2, ground: Ground, sheet: Texture, scene: Scene) -> Rgb {
+// The color is premultiplied.
+pub fn color_at(at: Vec2, ground: Ground, sheet: Texture, scene: Scene) -> Rgba {
   on_sheet = at - scene.drift
   eddy = vec2(noise(on_sheet * 0.13 + scene.time * 0.1), noise(on_sheet * 0.13 + 31)) - 0.5
   thickness = thickness_at(on_sheet + eddy * 0.6, sheet, scene.downwind)
-  if thickness < 0.002 { return below }
+  if thickness < 0.002 { return transparent }
 
   // Fog leaves the ground at a crest and passes over the lee, so less of it shows there.
   wisp = wisps(at + eddy * 5, scene)
   depth = thickness * thickness * (0.08 + wisp.powi(3) * 3) * (1 - ground.shelter * 0.3)
   color = lit_fog(ground, scene) * (0.75 + wisp * 0.5)
-  below.mix(color, 1 - exp(-depth)) + color * motes(on_sheet + eddy * 1.5, thickness, scene)
+  cover = 1 - exp(-depth)
+  (color * (cover + motes(on_sheet + eddy * 1.5, thickness, scene))).with_alpha(cover)
 }
 
 // Smearing the parcels along the wind turns a staircase of dried squares into a smooth streak.
@@ -55,7 +58,7 @@ fn wisps(at: Vec2, scene: Scene) -> F32 {
 fn lit_fog(ground: Ground, scene: Scene) -> Rgb {
   light = scene.light
   unshaded = smoothstep(0.5, -0.3, ground.skyline - light.rise)
-  light.beam * (0.2 + unshaded * 0.35) + light.sky * 0.8 + light.glow * 0.6 + rgb(0.17, 0.27, 0.25)
+  light.beam * (0.07 + unshaded * 0.45) + light.sky * 1.2 + light.glow * 0.6 + rgb(0.17, 0.27, 0.25)
 }
 
 // Specks that ride the wind, at most one to a square. They go out where the air has been dried.

@@ -1,9 +1,11 @@
 // Draws the world, from the ground up.
 import browser
-import graphics { Frame, Texture }
+import gpu
+import graphics { Frame, RenderPass, Texture }
 import shading { Camera2d, Rgb, Vec2, black, exp, transparent }
+import ../desert/beetle { Beetle }
 import ../desert/world { World }
-import ./light { Light }
+import ./figure { Figure }
 import ./mist
 import ./relief { Relief }
 import ./sand
@@ -18,31 +20,61 @@ pub fn Painter.new(world: World) -> Painter {
   Painter { shape, sheet: mist.blank_sheet() }
 }
 
-pub fn Painter.draw(self, canvas: HTMLCanvasElement, world: World, view: Camera2d) {
+// `lag` is how much of the world's last step is still to be shown, from 0 to 1.
+pub fn Painter.draw(self, canvas: HTMLCanvasElement, world: World, view: Camera2d, lag: F32) {
   var frame = Frame.new(canvas)
-  scene = Scene {
-    view,
-    pixel: view.size.y / F32(frame.height),
-    time: world.time(),
-    light: Light.at(world.time()),
-    downwind: world.habitat.wind.downwind,
-    drift: world.habitat.wind.drift,
-  }
-
+  scene = Scene.of(world.habitat, view, frame.height, lag)
   mist.survey(world.habitat.air, @sheet)
   land = Relief.new(edit frame, @shape, scene.light.bearing, scene.downwind)
   picture = frame.render_to_texture(frame.width, frame.height, transparent, (edit pass) => {
     pass.camera = view
-    pass.fill(pixel => {
-      at = pixel.position_2d()
-      ground = land.at(at)
-      mist.veil(sand.color_at(at, ground, scene), at, ground, @sheet, scene)
-    })
+    pass.fill(pixel => sand.color_at(pixel.position_2d(), land.at(pixel.position_2d()), scene))
+    draw_fog(edit pass, @sheet, land, scene)
+    draw_beetles(edit pass, world.beetles, land, scene)
   })
 
   frame.render_to_screen(black, (edit pass) => {
     pass.fill(pixel => develop(pixel.sample(picture, pixel.uv).rgb(), pixel.uv))
   })
+}
+
+fn draw_fog(edit pass: RenderPass, sheet: Texture, land: Relief, scene: Scene) {
+  pass.fill_with_alpha(
+    :premultiplied,
+    pixel => mist.color_at(pixel.position_2d(), land.at(pixel.position_2d()), sheet, scene),
+  )
+}
+
+fn draw_beetles(edit pass: RenderPass, beetles: [Beetle], land: Relief, scene: Scene) {
+  figures = gpu.Buffer.of(
+    beetles.map(beetle => Figure.of(beetle, scene.lag)).filter(figure => figure.depth < 1)
+  )
+  pass.draw_quads(
+    figures,
+    :multiply,
+    figure => figure.shadow_quad(scene),
+    (pixel, figure) => figure.shadow_at(
+      pixel.position_2d(),
+      land.unshaded(pixel.position_2d(), scene.light),
+      scene,
+    ),
+  )
+  pass.draw_quads(
+    figures,
+    :alpha,
+    figure => figure.quad(),
+    (pixel, figure) => figure.color_at(
+      pixel.position_2d(),
+      land.unshaded(figure.at, scene.light),
+      scene,
+    ),
+  )
+  pass.draw_quads(
+    figures,
+    :add,
+    figure => figure.glint_quad(),
+    (pixel, figure) => figure.glint_at(pixel.uv, land.unshaded(figure.at, scene.light), scene),
+  )
 }
 
 // Darkens the corners, and lets bright colors fade gently to white, as film does.

@@ -4,6 +4,7 @@ import graphics { Frame, Grid, Texture }
 import shading { Rgba, Vec2, Vec3, floor, rgb, rgba, transparent, vec2, vec3 }
 import ../desert/dunes { Dunes }
 import ../desert/field
+import ./light { Light }
 
 const texels_per_unit = 6
 const shade_texels_per_unit = 4
@@ -18,6 +19,11 @@ pub data Relief { shape: Texture, shade: Texture }
 pub inline fn Relief.at(self, at: Vec2) -> Ground {
   (shape, shade) = (@shape.sample(at / field.size), @shade.sample(at / field.size))
   Ground { height: shape.r, slope: shape.gb(), skyline: shade.r, shelter: shade.g }
+}
+
+// How much of the beam gets past the dunes to a place, from 0 to 1.
+pub inline fn Relief.unshaded(self, at: Vec2, light: Light) -> F32 {
+  light.clearing(@shade.sample(at / field.size).r)
 }
 
 pub fn blank_shape() -> Texture {
