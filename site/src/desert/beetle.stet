@@ -1,6 +1,6 @@
 // What a beetle does from one step to the next.
 import math { tau }
-import shading { Vec2, saturate }
+import shading { Vec2, direction, saturate, sin }
 import ./body { Body, Offer }
 import ./crowd { Crowd }
 import ./day { step_seconds }
@@ -12,12 +12,17 @@ import ./stances { Outlook }
 
 const stride_length = stances.walking_speed * step_seconds
 const noticeable_fog = 30
+const reach = 0.8
+const bites_per_second = 0.65
 
 // A beetle that holds more than this doesn't get up for the fog.
 const thirsty_below = body.most_water * 3 / 4
 
+// One that holds less than this stays in the sand by day, since it couldn't walk far.
+const parched_below = 500
+
 // `patience` is how many seconds it expects to keep a stance, so a patient beetle will walk farther
-// for a good one. `offers` are the stances that it last weighed.
+// for a good one. `offers` are the stances that it last weighed, and `seed` is the one it's after.
 pub data Beetle {
   id: Int,
   body: Body,
@@ -25,6 +30,7 @@ pub data Beetle {
   patience: F32,
   seconds_to_next_thought: F32,
   offers: List<Offer> = [],
+  seed: Int? = none,
 }
 
 pub fn Beetle.new(id: Int, take body: Body, edit dice: Dice) -> Beetle {
@@ -70,7 +76,9 @@ pub fn Beetle.act(edit self, edit habitat: Habitat) {
   match before.activity {
     :climbing(trip) => if not @walk_toward(trip.goal, edit habitat) { @body.stand() }
     :drinking => @drink(edit habitat)
-    else => {}
+    :foraging => @approach_seed(edit habitat)
+    :feeding => @nibble(edit habitat)
+    :buried => {}
   }
 
   if before.activity is not :climbing(_) and @has_a_thought(edit habitat.dice) {
@@ -99,7 +107,13 @@ fn Beetle.has_a_thought(edit self, edit dice: Dice) -> Bool {
 }
 
 fn Beetle.think(edit self, edit habitat: Habitat) {
-  if @wants_fog(habitat) { @weigh_stances(edit habitat) } else { @body.bury() }
+  if @wants_fog(habitat) {
+    @weigh_stances(edit habitat)
+  } else if @wants_food(habitat.time()) {
+    @choose_seed(edit habitat)
+  } else {
+    @body.bury()
+  }
 }
 
 // The impatient give up first as the fog thins, so a row frays before it breaks.
@@ -107,6 +121,11 @@ fn Beetle.wants_fog(self, habitat: Habitat) -> Bool {
   if habitat.time() > day.fog_thins + @patience / 4 { return false }
   if @body.activity is :drinking { return @body.water < body.most_water }
   @body.water < thirsty_below and habitat.air.fog[habitat.wind.parcel_at(@body.at)] > noticeable_fog
+}
+
+fn Beetle.wants_food(self, time: F32) -> Bool {
+  is_up = day.first_light < time < day.sunset + @patience / 4
+  is_up and @body.food < body.most_food and @body.water > parched_below
 }
 
 fn Beetle.weigh_stances(edit self, edit habitat: Habitat) {
@@ -126,7 +145,38 @@ fn Beetle.weigh_stances(edit self, edit habitat: Habitat) {
   habitat.claims.add(@id, best.goal)
 }
 
+// A beetle that already has a seed in mind keeps to it for as long as it lasts.
+fn Beetle.choose_seed(edit self, edit habitat: Habitat) {
+  if @body.activity is :foraging | :feeding and @seed is not none { return }
+  @seed = habitat.meadow.notice_seed(@body.at, edit habitat.dice)
+  @body.forage()
+}
+
 // ## Doing
+
+fn Beetle.approach_seed(edit self, edit habitat: Habitat) {
+  seed = habitat.meadow.seeds[@seed else return]
+  toward = seed.at - @body.at
+  if seed.bites == 0 {
+    @seed = none
+  } else if toward.length() < reach {
+    @body.start_feeding()
+  } else {
+    // It casts from side to side as it follows the scent.
+    cast = direction(sin(@pose.walked * 0.6 + @patience * 9) * 0.4)
+    _ = @walk_toward(@body.at + toward.rotate(cast), edit habitat)
+  }
+}
+
+fn Beetle.nibble(edit self, edit habitat: Habitat) {
+  slot = @seed else return
+  seed = habitat.meadow.seeds[slot]
+  if seed.bites == 0 or (seed.at - @body.at).length() > reach {
+    @body.forage()
+  } else if habitat.dice.chance(bites_per_second * step_seconds) and @body.swallow() {
+    habitat.meadow.take_bite(slot)
+  }
+}
 
 fn Beetle.drink(edit self, edit habitat: Habitat) {
   parcel = habitat.wind.parcel_at(@body.at)

@@ -1,13 +1,16 @@
 import shading { abs, vec2 }
 import ./air { Air }
 import ./fixtures { lone_ridge }
+import ./meadow { Meadow }
 import ./wind { Wind }
 
 const crest = vec2(60, 30.5)
 
 // A lone ridge in a west wind, half a minute after midnight.
 fn foggy_ridge() -> Habitat {
-  var habitat = Habitat { dunes: lone_ridge(), wind: Wind(0), air: Air(), dice: Dice(1) }
+  var dice = Dice(1)
+  meadow = Meadow(lone_ridge(), edit dice)
+  var habitat = Habitat { dunes: lone_ridge(), wind: Wind(0), air: Air(), meadow, dice }
   var nobody = List<Beetle>()
   run(edit nobody, edit habitat, 30)
   habitat
@@ -85,4 +88,14 @@ test "a beetle with no water left can still drink where it is" {
   var alone: List<Beetle> = [Beetle(0, Body(vec2(30, 30), 0), edit habitat.dice)]
   run(edit alone, edit habitat, 5)
   expect alone[0].body.water > 0
+}
+
+test "each bite that a beetle swallows comes off its seed" {
+  var habitat = foggy_ridge()
+  var beetle = Beetle(0, Body(habitat.meadow.seeds[3].at, 5000), edit habitat.dice)
+  beetle.seed = 3
+  beetle.body.forage()
+  beetle.approach_seed(edit habitat)
+  while beetle.body.activity is :feeding { beetle.nibble(edit habitat) }
+  expect (beetle.body.food, habitat.meadow.seeds[3].bites, beetle.body.water) == (8, 0, 5000)
 }

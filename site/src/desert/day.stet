@@ -5,6 +5,7 @@ pub const steps_per_second = 30
 pub const step_seconds: F32 = 1.0 / steps_per_second
 
 pub const fog_arrives = 2
+pub const first_light = 36
 pub const sunrise = 48
 pub const fog_thins = 52
 pub const fog_ends = 64

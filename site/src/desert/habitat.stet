@@ -4,6 +4,7 @@ import ./crowd { Crowd }
 import ./day
 import ./dice { Dice }
 import ./dunes { Dunes }
+import ./meadow { Meadow }
 import ./wind { Wind }
 
 // `bodies` has every beetle that's above ground, and `claims` has the stances that are spoken for.
@@ -11,6 +12,7 @@ pub data Habitat {
   dunes: Dunes,
   wind: Wind,
   air: Air,
+  meadow: Meadow,
   dice: Dice,
   bodies: Crowd = Crowd(),
   claims: Crowd = Crowd(),

@@ -7,6 +7,7 @@ import ./day
 import ./dice { Dice }
 import ./dunes { Dunes }
 import ./habitat { Habitat }
+import ./meadow { Meadow }
 import ./wind { Wind }
 
 const starting_water = 9000
@@ -25,7 +26,8 @@ pub fn World.on(take dunes: Dunes, wind: Wind, beetle_count: u16, seed: u32) -> 
   }
 
   air = Air(missing: Int(beetle_count) * starting_water)
-  World { habitat: Habitat { dunes, wind, air, dice }, beetles }
+  meadow = Meadow(dunes, edit dice)
+  World { habitat: Habitat { dunes, wind, air, meadow, dice }, beetles }
 }
 
 pub fn World.time(self) -> F32 { @habitat.time() }

@@ -14,3 +14,16 @@ test "a row forms along the crest before dawn, and has broken up by mid-morning"
   world.run_for(day.fog_ends + 6 - day.sunrise)
   expect drinkers(world).is_empty()
 }
+
+test "after sunrise the beetles come down to feed in the hollows, and by midnight they're buried" {
+  set_time_limit(2m)
+  var world = World.on(Dunes(1), Wind(0), 60, 1)
+  world.run_for(80)
+  feeders = world.beetles.filter(beetle => beetle.body.activity is :feeding)
+  expect feeders.size > 25
+  expect feeders.all(beetle => world.habitat.dunes.height_at(beetle.body.at) < 2.5)
+
+  world.run_for(day.length - 81)
+  expect world.beetles.all(beetle => beetle.body.activity is :buried)
+  expect world.beetles.count(beetle => beetle.body.food >= 16) > 50
+}
