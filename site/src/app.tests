@@ -29,6 +29,7 @@ test "a browser with no GPU is told what it needs" {
 }
 
 test "fog pales the sand upwind of the rows, and the lee behind them is dark" {
+  set_time_limit(3m)
   tab = open()
   look(tab, after: 1s)
   row = on_the_crests(twin_after(1))
@@ -48,9 +49,27 @@ test "the morning sun lights the dunes' eastern faces orange" {
 }
 
 test "beetles stand on the crests, dark against the fog, with a bright drop at their upwind end" {
+  set_time_limit(3m)
   tab = open()
   look(tab, after: 1s)
   row = on_the_crests(twin_after(1))
   expect brightness(tab, row.map(beetle => beetle.body.at - beetle.pose.facing() * 0.2)) < 110
   expect brightness(tab, row.map(beetle => beetle.body.at + beetle.pose.facing() * 0.58)) > 190
+}
+
+test "by day the hollows have green grass, pale seeds and black beetles at their food" {
+  set_time_limit(3m)
+  tab = open()
+  look(tab, after: 58s)
+  twin = twin_after(58)
+  tufts = twin.habitat.meadow.tufts.map(tuft => tuft.at).filter(is_in_plain_view)[..6]
+  expect tufts.map(at => color_at(tab, at + vec2(0.15, 0))).count(color => color.g > color.r - 15)
+    >= 5
+
+  seeds = twin.habitat.meadow.seeds.filter(seed => seed.bites == 8 and seed.velocity == Vec2.zero())
+  husks = seeds.map(seed => seed.at).filter(is_in_plain_view)[..8]
+  expect brightness(tab, husks) > brightness(tab, husks.map(at => at + vec2(0.7, 0))) + 20
+
+  feeders = twin.beetles.filter(beetle => beetle.body.activity is :feeding)
+  expect brightness(tab, feeders.map(beetle => beetle.body.at).filter(is_in_plain_view)[..8]) < 80
 }

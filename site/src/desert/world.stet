@@ -35,6 +35,7 @@ pub fn World.time(self) -> F32 { @habitat.time() }
 pub fn World.step(edit self) {
   @habitat.steps += 1
   @habitat.wind.blow(edit @habitat.air, @habitat.steps)
+  @habitat.meadow.step(@habitat.dunes, @habitat.wind.downwind, edit @habitat.dice)
   take_census(@beetles, edit @habitat.bodies, edit @habitat.claims)
   for edit beetle in @beetles { beetle.act(edit @habitat) }
 }

@@ -7,6 +7,7 @@ import ../desert/beetle { Beetle }
 import ../desert/world { World }
 import ./figure { Figure }
 import ./mist
+import ./plants
 import ./relief { Relief }
 import ./sand
 import ./scene { Scene }
@@ -29,6 +30,8 @@ pub fn Painter.draw(self, canvas: HTMLCanvasElement, world: World, view: Camera2
   picture = frame.render_to_texture(frame.width, frame.height, transparent, (edit pass) => {
     pass.camera = view
     pass.fill(pixel => sand.color_at(pixel.position_2d(), land.at(pixel.position_2d()), scene))
+    plants.draw_seeds(edit pass, world.habitat.meadow.seeds, land, scene)
+    plants.draw_grass(edit pass, world.habitat.meadow.tufts, land, scene)
     draw_fog(edit pass, @sheet, land, scene)
     draw_beetles(edit pass, world.beetles, land, scene)
   })
