@@ -29,7 +29,7 @@ task play {
 
   var world = World(1)
   world.run_for(24)
-  painter = Painter(world)
+  var painter = Painter(world)
   var last_frame = await Window.next_frame(), unspent: F32 = 0
   loop {
     now = await Window.next_frame()

@@ -73,3 +73,14 @@ test "by day the hollows have green grass, pale seeds and black beetles at their
   feeders = twin.beetles.filter(beetle => beetle.body.activity is :feeding)
   expect brightness(tab, feeders.map(beetle => beetle.body.at).filter(is_in_plain_view)[..8]) < 80
 }
+
+test "the beetles leave stitched tracks as they come down" {
+  set_time_limit(3m)
+  tab = open()
+  look(tab, after: 42s)
+  stitches = twin_after(42).tracks.stitches
+    .reversed()[2000..]
+    .filter(stitch => is_in_plain_view(stitch.at))[..12]
+  prints = stitches.map(stitch => stitch.at + vec2(-0.125, 0.24).rotate(stitch.facing))
+  expect brightness(tab, prints) < brightness(tab, stitches.map(stitch => stitch.at)) - 8
+}

@@ -8,11 +8,16 @@ import ./dice { Dice }
 import ./dunes { Dunes }
 import ./habitat { Habitat }
 import ./meadow { Meadow }
+import ./tracks { Tracks }
 import ./wind { Wind }
 
 const starting_water = 9000
 
-pub type World { pub readonly habitat: Habitat, pub readonly beetles: List<Beetle> }
+pub type World {
+  pub readonly habitat: Habitat,
+  pub readonly beetles: List<Beetle>,
+  pub readonly tracks: Tracks = Tracks(),
+}
   // The beetles hold exactly the drops that are missing from the air.
   claim @beetles.sum(beetle => beetle.body.water) == @habitat.air.missing()
 
@@ -38,6 +43,8 @@ pub fn World.step(edit self) {
   @habitat.meadow.step(@habitat.dunes, @habitat.wind.downwind, edit @habitat.dice)
   take_census(@beetles, edit @habitat.bodies, edit @habitat.claims)
   for edit beetle in @beetles { beetle.act(edit @habitat) }
+  for beetle in @beetles { @tracks.follow(beetle.body.at, beetle.pose, @habitat.steps) }
+  @tracks.fade(@habitat.steps)
 }
 
 pub fn World.run_for(edit self, seconds: Int) {

@@ -6,6 +6,7 @@ import shading { Camera2d, Rgb, Vec2, black, exp, transparent }
 import ../desert/beetle { Beetle }
 import ../desert/world { World }
 import ./figure { Figure }
+import ./footprints { Footprints }
 import ./mist
 import ./plants
 import ./relief { Relief }
@@ -13,7 +14,7 @@ import ./sand
 import ./scene { Scene }
 
 // It holds what's kept on the GPU between frames, all of which can be made again.
-pub type Painter { shape: Texture, sheet: Texture }
+pub type Painter { shape: Texture, sheet: Texture, footprints: Footprints = Footprints() }
 
 pub fn Painter.new(world: World) -> Painter {
   shape = relief.blank_shape()
@@ -22,14 +23,16 @@ pub fn Painter.new(world: World) -> Painter {
 }
 
 // `lag` is how much of the world's last step is still to be shown, from 0 to 1.
-pub fn Painter.draw(self, canvas: HTMLCanvasElement, world: World, view: Camera2d, lag: F32) {
+pub fn Painter.draw(edit self, canvas: HTMLCanvasElement, world: World, view: Camera2d, lag: F32) {
   var frame = Frame.new(canvas)
   scene = Scene.of(world.habitat, view, frame.height, lag)
+  @footprints.catch_up(world.tracks)
   mist.survey(world.habitat.air, @sheet)
   land = Relief.new(edit frame, @shape, scene.light.bearing, scene.downwind)
   picture = frame.render_to_texture(frame.width, frame.height, transparent, (edit pass) => {
     pass.camera = view
     pass.fill(pixel => sand.color_at(pixel.position_2d(), land.at(pixel.position_2d()), scene))
+    @footprints.draw(edit pass, world.tracks, world.habitat.steps, scene)
     plants.draw_seeds(edit pass, world.habitat.meadow.seeds, land, scene)
     plants.draw_grass(edit pass, world.habitat.meadow.tufts, land, scene)
     draw_fog(edit pass, @sheet, land, scene)

@@ -1,0 +1,53 @@
+// The stitched tracks. There are tens of thousands of stitches and none ever changes, so each full
+// batch is sent to the GPU just once.
+import gpu
+import graphics { RenderPass }
+import shading { Quad, Rgba, Vec2, abs, rgb, sign, vec2, white }
+import ../desert/tracks { Stitch, Tracks, lifetime_steps }
+import ../shapes { to_segment }
+import ./scene { Scene }
+
+const batch_size = 2048
+const dent = rgb(0.5, 0.42, 0.5)
+
+// The batches end just before the stitch whose number is `sent`.
+pub type Footprints { batches: List<gpu.Buffer<Stitch>> = [], sent: Int = 0 }
+
+pub fn Footprints.new() -> Footprints { Footprints {} }
+
+pub fn Footprints.catch_up(edit self, trails: Tracks) {
+  while @unsent(trails).size >= batch_size {
+    waiting = @unsent(trails)
+    @sent = trails.made - waiting.size + batch_size
+    @batches.push(gpu.Buffer.of(waiting[..batch_size]))
+  }
+
+  while @batches.size > trails.stitches.size.ceil_div(batch_size) { _ = @batches.remove(0) }
+}
+
+fn Footprints.unsent(self, trails: Tracks) -> List<Stitch> {
+  trails.stitches[max(trails.stitches.size - (trails.made - @sent), 0)..]
+}
+
+pub fn Footprints.draw(self, edit pass: RenderPass, trails: Tracks, step: Int, scene: Scene) {
+  for batch in @batches { draw_batch(edit pass, batch, u32.wrap(step), scene) }
+  draw_batch(edit pass, gpu.Buffer.of(@unsent(trails)), u32.wrap(step), scene)
+}
+
+fn draw_batch(edit pass: RenderPass, batch: gpu.Buffer<Stitch>, step: u32, scene: Scene) {
+  pass.draw_quads(
+    batch,
+    :multiply,
+    stitch => Quad.square(stitch.at, 0.5),
+    (pixel, stitch) => tint_at(pixel.position_2d(), stitch, step, scene),
+  )
+}
+
+// The two prints slant like a herringbone, and one is half a pace ahead of the other.
+fn tint_at(at: Vec2, stitch: Stitch, step: u32, scene: Scene) -> Rgba {
+  aside = stitch.facing.cross(at - stitch.at)
+  point = vec2(stitch.facing.dot(at - stitch.at) + sign(aside) * 0.125, abs(aside))
+  on_print = scene.coverage(to_segment(point, vec2(0.06, 0.2), vec2(-0.06, 0.28)) - 0.045)
+  freshness = max(1 - F32(step -% stitch.step) / lifetime_steps, 0)
+  white.mix(dent, on_print * freshness).opaque()
+}
