@@ -4,9 +4,10 @@ import gpu
 import graphics
 import shading { vec2 }
 import ./camera
-import ./desert/day
-import ./desert/world { World }
+import ./controls { Controls }
+import ./hand
 import ./picture/painter { Painter }
+import ./session
 
 var screen: HTMLCanvasElement? = none
 var has_gpu: Bool? = none
@@ -27,26 +28,20 @@ task find_gpu {
 task play {
   run while @has_gpu == true and @screen is some(canvas)
 
-  var world = World(1)
-  world.run_for(24)
-  var painter = Painter(world)
-  var last_frame = await Window.next_frame(), unspent: F32 = 0
+  var painter = Painter()
+  var last_frame = await Window.next_frame()
   loop {
     now = await Window.next_frame()
-    unspent += F32(min(now - last_frame, 250.0) / 1000.0)
+
+    // A hidden tab gets no frames, so the gap is limited.
+    seconds = F32(min(now - last_frame, 250.0) / 1000.0)
     last_frame = now
-    while unspent >= day.step_seconds {
-      world.step()
-      unspent -= day.step_seconds
-    }
+    hand.pour_sand(seconds)
+    session.advance(seconds)
 
     graphics.resize_to_display(canvas)
-    painter.draw(
-      canvas,
-      world,
-      camera.widest_view(vec2(F32(canvas.width), F32(canvas.height))),
-      1 - unspent / day.step_seconds,
-    )
+    view = camera.widest_view(vec2(F32(canvas.width), F32(canvas.height)))
+    painter.draw(canvas, session.desert, view, session.lag())
   }
 }
 
@@ -54,9 +49,17 @@ view Page() {
   <main>
     <canvas
       role="img"
-      aria-label="A dune field, seen from above."
+      aria-label="Dunes from above, where beetles line the crests to drink the fog."
       on.mount={@screen = element}
+      on.pointerdown={hand.press(event)}
+      on.pointermove={hand.move(event)}
+      on.pointerup={hand.lift(event)}
+      on.pointercancel={hand.cancel()}
     ></canvas>
-    if @has_gpu == false { <p>"This page needs WebGPU."</p> }
+    if @has_gpu == false {
+      <p class="notice">"This page needs WebGPU."</p>
+    } else {
+      <Controls/>
+    }
   </main>
 }

@@ -1,15 +1,16 @@
 // The page always begins with the same world, so a twin of it tells these tests where to look.
 import shading { Vec2, vec2 }
-import test_tabs { open_tab }
+import test_tabs { css, open_tab }
 import ./desert/beetle { Beetle }
-import ./viewer { brightness, color_at, look, open }
+import ./desert/world { World }
+import ./viewer { brightness, color_at, drag, look, open }
 
 with test_tabs
 
 // The page's world, this many seconds after it opens.
 fn twin_after(seconds: Int) -> World {
-  var twin = World(1)
-  twin.run_for(24 + seconds)
+  var twin = session.opening_world(1)
+  twin.run_for(seconds)
   twin
 }
 
@@ -31,8 +32,8 @@ test "a browser with no GPU is told what it needs" {
 test "fog pales the sand upwind of the rows, and the lee behind them is dark" {
   set_time_limit(3m)
   tab = open()
-  look(tab, after: 1s)
-  row = on_the_crests(twin_after(1))
+  look(tab, after: 7s)
+  row = on_the_crests(twin_after(7))
   expect brightness(tab, row.map(beetle => beetle.body.at - vec2(4, 0))) > 120
   expect brightness(tab, row.map(beetle => beetle.body.at + vec2(4, 0))) < 80
 }
@@ -40,8 +41,8 @@ test "fog pales the sand upwind of the rows, and the lee behind them is dark" {
 test "the morning sun lights the dunes' eastern faces orange" {
   set_time_limit(2m)
   tab = open()
-  look(tab, after: 38s)
-  crests = on_the_crests(twin_after(1)).map(beetle => beetle.body.at)
+  look(tab, after: 44s)
+  crests = on_the_crests(twin_after(7)).map(beetle => beetle.body.at)
   expect brightness(tab, crests.map(at => at + vec2(3, 0)))
     > brightness(tab, crests.map(at => at - vec2(3, 0))) + 40
   sunlit = color_at(tab, crests[0] + vec2(3, 0))
@@ -51,8 +52,8 @@ test "the morning sun lights the dunes' eastern faces orange" {
 test "beetles stand on the crests, dark against the fog, with a bright drop at their upwind end" {
   set_time_limit(3m)
   tab = open()
-  look(tab, after: 1s)
-  row = on_the_crests(twin_after(1))
+  look(tab, after: 7s)
+  row = on_the_crests(twin_after(7))
   expect brightness(tab, row.map(beetle => beetle.body.at - beetle.pose.facing() * 0.2)) < 110
   expect brightness(tab, row.map(beetle => beetle.body.at + beetle.pose.facing() * 0.58)) > 190
 }
@@ -60,8 +61,8 @@ test "beetles stand on the crests, dark against the fog, with a bright drop at t
 test "by day the hollows have green grass, pale seeds and black beetles at their food" {
   set_time_limit(3m)
   tab = open()
-  look(tab, after: 58s)
-  twin = twin_after(58)
+  look(tab, after: 64s)
+  twin = twin_after(64)
   tufts = twin.habitat.meadow.tufts.map(tuft => tuft.at).filter(is_in_plain_view)[..6]
   expect tufts.map(at => color_at(tab, at + vec2(0.15, 0))).count(color => color.g > color.r - 15)
     >= 5
@@ -77,10 +78,42 @@ test "by day the hollows have green grass, pale seeds and black beetles at their
 test "the beetles leave stitched tracks as they come down" {
   set_time_limit(3m)
   tab = open()
-  look(tab, after: 42s)
-  stitches = twin_after(42).tracks.stitches
+  look(tab, after: 48s)
+  stitches = twin_after(48).tracks.stitches
     .reversed()[2000..]
     .filter(stitch => is_in_plain_view(stitch.at))[..12]
   prints = stitches.map(stitch => stitch.at + vec2(-0.125, 0.24).rotate(stitch.facing))
   expect brightness(tab, prints) < brightness(tab, stitches.map(stitch => stitch.at)) - 8
+}
+
+test "a drag raises a ridge with a shaded side, and a scoop takes it away" {
+  set_time_limit(3m)
+  tab = open()
+  (from, to, lee) = (vec2(52, 25), vec2(52, 45), [vec2(55, 32), vec2(55, 35), vec2(55, 38)])
+  look(tab)
+  before = brightness(tab, lee)
+  drag(tab, from, to)
+  look(tab, after: 1s)
+  shaded = brightness(tab, lee)
+  expect shaded < before - 15
+
+  tab.click("Scoop")
+  drag(tab, from, to)
+  look(tab, after: 1s)
+  expect brightness(tab, lee) > shaded + 15
+}
+
+test "the wind turns by its dial, or by a drag on the sand" {
+  set_time_limit(3m)
+  tab = open()
+  expect tab.is_visible("Wind from W")
+  tab.point_at(css(".dial svg"), 0.0, 35.0)
+  tab.pointer_down()
+  tab.pointer_up()
+  expect tab.is_visible("Wind from N")
+
+  tab.click("Wind")
+  expect tab.is_visible("Drag the way that you want the wind to blow.")
+  drag(tab, vec2(60, 40), vec2(50, 30))
+  expect tab.is_visible("Wind from SE")
 }

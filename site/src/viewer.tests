@@ -39,3 +39,14 @@ pub fn color_at(tab: BrowserTab, at: Vec2) -> TestColor {
 pub fn brightness(tab: BrowserTab, places: [Vec2]) -> Int {
   places.map(at => color_at(tab, at).g).sum() / places.size
 }
+
+pub fn drag(tab: BrowserTab, from: Vec2, to: Vec2) {
+  point_at(tab, from)
+  tab.pointer_down()
+  point_at(tab, to)
+  tab.pointer_up()
+}
+
+fn point_at(tab: BrowserTab, at: Vec2) {
+  tab.point_at(css("canvas"), F64(on_screen(at).x), F64(on_screen(at).y))
+}

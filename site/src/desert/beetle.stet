@@ -1,7 +1,7 @@
 // What a beetle does from one step to the next.
 import math { tau }
 import shading { Vec2, direction, saturate, sin }
-import ./body { Body, Offer }
+import ./body { Body, Offer, Trip }
 import ./crowd { Crowd }
 import ./day { step_seconds }
 import ./dice { Dice }
@@ -58,9 +58,7 @@ pub fn Beetle.act(edit self, edit habitat: Habitat) {
   claim if old @body.activity is :drinking { identical(@body.at, old @body.at) }
   claim if @body.activity is :drinking { old @body.activity is :drinking | :climbing(_) }
   claim if @body.activity is :climbing(trip) and old @body.activity is not :climbing(_) {
-    any offer in @offers {
-      identical(offer.goal, trip.goal) and offer.gain == trip.gain and offer.gain > offer.cost
-    }
+    is_justified(trip, @offers)
   }
 
   // A trip's account has every drop that's spent on it, and its expected gain is never raised.
@@ -86,6 +84,12 @@ pub fn Beetle.act(edit self, edit habitat: Habitat) {
   }
 
   @pose.follow(before, @body, habitat.wind.angle)
+}
+
+spec fn is_justified(trip: Trip, offers: [Offer]) -> Bool {
+  any offer in offers {
+    identical(offer.goal, trip.goal) and offer.gain == trip.gain and offer.gain > offer.cost
+  }
 }
 
 // The stance that the beetle holds, or is on its way to.
@@ -129,6 +133,10 @@ fn Beetle.wants_food(self, time: F32) -> Bool {
 }
 
 fn Beetle.weigh_stances(edit self, edit habitat: Habitat) {
+  claim if @body.activity is :climbing(trip) and old @body.activity is not :climbing(_) {
+    is_justified(trip, @offers)
+  }
+
   outlook = Outlook {
     id: @id,
     at: @body.at,

@@ -1,5 +1,6 @@
 // The height of the sand.
-import shading { Vec2, fract, mix, noise, random, sin, smoothstep, vec2 }
+import shading { Vec2, exp, fract, mix, noise, random, sin, smoothstep, vec2 }
+import ../shapes
 import ./field
 
 pub const cells_per_unit = 2
@@ -7,7 +8,9 @@ pub const columns = field.width * cells_per_unit
 pub const rows = field.height * cells_per_unit
 pub const tallest = 8.0
 
-pub type Dunes { pub readonly heights: List<F32> } where heights.size == columns * rows
+// `edits` counts the changes, so that a picture can tell when it's out of date.
+pub type Dunes { pub readonly heights: List<F32>, pub readonly edits: Int = 0 }
+  where heights.size == columns * rows
 
 pub fn Dunes.shaped(height_at: fn(Vec2) -> F32) -> Dunes {
   Dunes {
@@ -73,4 +76,32 @@ pub inline fn shelter(at: Vec2, downwind: Vec2, height_at: fn(Vec2) -> F32) -> F
   middle_rise = (height_at(at - downwind * 5) - here) / 5
   far_rise = (height_at(at - downwind * 9) - here) / 9
   smoothstep(0, 0.45, max(near_rise, max(middle_rise, far_rise)))
+}
+
+// ## Sculpting
+
+pub data Stroke { from: Vec2, to: Vec2, raises: Bool }
+
+const brush_radius = 11.0
+
+// Moves the sand part of the way toward the stroke's shape.
+pub fn Dunes.sculpt(edit self, stroke: Stroke, seconds: F32) {
+  first = (stroke.from.min(stroke.to) - brush_radius) * cells_per_unit
+  last = (stroke.from.max(stroke.to) + brush_radius) * cells_per_unit
+  share = 1 - exp(seconds * -7)
+  for row in first.y.to_int_clamped(0, rows)..last.y.to_int_clamped(0, rows) {
+    for column in first.x.to_int_clamped(0, columns)..last.x.to_int_clamped(0, columns) {
+      edit height = @heights[row * columns + column]
+      height = mix(height, stroke.shaped_height(center_of(column, row), height), share)
+    }
+  }
+
+  @edits += 1
+}
+
+// A ridge has a crest along the stroke, higher than any natural one. A hollow is a round trough.
+fn Stroke.shaped_height(self, at: Vec2, height: F32) -> F32 {
+  outward = min(vec2(shapes.to_segment(at, @from, @to), 0.4).length() / brush_radius, 1)
+  if not @raises { return min(height, tallest * smoothstep(0.1, 1, outward)) }
+  max(height, tallest * (1 - outward) * (1 - outward * 0.6))
 }

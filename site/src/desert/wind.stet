@@ -37,6 +37,11 @@ pub fn Wind.new(angle: F32) -> Wind {
 // The shortest turn from one angle to another.
 pub fn turn_between(from: F32, to: F32) -> F32 { modulo(to - from + pi, tau) - pi }
 
+// The compass point that a wind comes from.
+pub fn quarter(angle: F32) -> Text {
+  ["W", "NW", "N", "NE", "E", "SE", "S", "SW"][round(angle / tau * 8).to_int_clamped().floor_mod(8)]
+}
+
 pub fn Wind.blow(edit self, edit sheet: Air, step: Int) {
   time = day.time_at(step)
   @angle += clamp(turn_between(@angle, @wanted_angle), -turn_per_step, turn_per_step)

@@ -5,7 +5,7 @@ import ./body { Body }
 import ./crowd { Crowd }
 import ./day
 import ./dice { Dice }
-import ./dunes { Dunes }
+import ./dunes { Dunes, Stroke }
 import ./habitat { Habitat }
 import ./meadow { Meadow }
 import ./tracks { Tracks }
@@ -36,6 +36,12 @@ pub fn World.on(take dunes: Dunes, wind: Wind, beetle_count: u16, seed: u32) -> 
 }
 
 pub fn World.time(self) -> F32 { @habitat.time() }
+
+pub fn World.sculpt(edit self, stroke: Stroke, seconds: F32) {
+  @habitat.dunes.sculpt(stroke, seconds)
+}
+
+pub fn World.turn_wind(edit self, angle: F32) { @habitat.wind.wanted_angle = angle }
 
 pub fn World.step(edit self) {
   @habitat.steps += 1

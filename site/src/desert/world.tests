@@ -1,4 +1,4 @@
-import shading { abs }
+import shading { abs, vec2 }
 import ./fixtures { lone_ridge }
 
 fn drinkers(world: World) -> List<Beetle> {
@@ -26,4 +26,23 @@ test "after sunrise the beetles come down to feed in the hollows, and by midnigh
   world.run_for(day.length - 81)
   expect world.beetles.all(beetle => beetle.body.activity is :buried)
   expect world.beetles.count(beetle => beetle.body.food >= 16) > 50
+}
+
+test "beetles move to a ridge that's raised while they drink" {
+  var world = World.on(fixtures.plain(), Wind(0), 60, 1)
+  world.run_for(20)
+  world.sculpt(Stroke { from: vec2(60, 0), to: vec2(60, 75), raises: true }, 1)
+  world.run_for(25)
+  expect drinkers(world).count(beetle => abs(beetle.body.at.x - 60) < 1) >= 25
+}
+
+fn water_at_sunrise(wind_angle: F32) -> Int {
+  var world = World.on(lone_ridge(), Wind(0), 60, 1)
+  world.turn_wind(wind_angle)
+  world.run_for(day.sunrise)
+  world.beetles.sum(beetle => beetle.body.water)
+}
+
+test "turning the wind along a ridge leaves its beetles thirsty" {
+  expect water_at_sunrise(1.57) < water_at_sunrise(0) * 2 / 3
 }

@@ -14,20 +14,22 @@ import ./sand
 import ./scene { Scene }
 
 // It holds what's kept on the GPU between frames, all of which can be made again.
-pub type Painter { shape: Texture, sheet: Texture, footprints: Footprints = Footprints() }
+pub type Painter {
+  shape: Texture,
+  sheet: Texture,
+  footprints: Footprints = Footprints(),
+  surveyed_edits: Int? = none,
+}
 
-pub fn Painter.new(world: World) -> Painter {
-  shape = relief.blank_shape()
-  relief.survey(world.habitat.dunes, shape)
-  Painter { shape, sheet: mist.blank_sheet() }
+pub fn Painter.new() -> Painter {
+  Painter { shape: relief.blank_shape(), sheet: mist.blank_sheet() }
 }
 
 // `lag` is how much of the world's last step is still to be shown, from 0 to 1.
 pub fn Painter.draw(edit self, canvas: HTMLCanvasElement, world: World, view: Camera2d, lag: F32) {
+  @catch_up(world)
   var frame = Frame.new(canvas)
   scene = Scene.of(world.habitat, view, frame.height, lag)
-  @footprints.catch_up(world.tracks)
-  mist.survey(world.habitat.air, @sheet)
   land = Relief.new(edit frame, @shape, scene.light.bearing, scene.downwind)
   picture = frame.render_to_texture(frame.width, frame.height, transparent, (edit pass) => {
     pass.camera = view
@@ -42,6 +44,14 @@ pub fn Painter.draw(edit self, canvas: HTMLCanvasElement, world: World, view: Ca
   frame.render_to_screen(black, (edit pass) => {
     pass.fill(pixel => develop(pixel.sample(picture, pixel.uv).rgb(), pixel.uv))
   })
+}
+
+// Sends the GPU whatever has changed.
+fn Painter.catch_up(edit self, world: World) {
+  if @surveyed_edits != world.habitat.dunes.edits { relief.survey(world.habitat.dunes, @shape) }
+  @surveyed_edits = world.habitat.dunes.edits
+  @footprints.catch_up(world.tracks)
+  mist.survey(world.habitat.air, @sheet)
 }
 
 fn draw_fog(edit pass: RenderPass, sheet: Texture, land: Relief, scene: Scene) {

@@ -1,0 +1,50 @@
+// The toolbar along the bottom, with the wind's dial.
+import icons { Icon }
+import ./desert/wind
+import ./hand { Tool }
+import ./session
+
+pub view Controls() {
+  <footer>
+    <p class="hint">{hand.tool.hint}</p>
+    <div class="toolbar panel">
+      for tool in Tool.all {
+        <button aria-pressed={hand.tool == tool} on.click={hand.choose(tool)}>
+          <Icon name={tool.icon}/>{tool.label}
+        </button>
+      }
+    </div>
+  </footer>
+  <WindDial/>
+}
+
+view WindDial() {
+  var is_held = false
+  live angle = session.desert.habitat.wind.wanted_angle
+
+  <div class="dial panel">
+    <svg
+      viewBox="-50 -50 100 100"
+      role="img"
+      aria-label="The wind. Drag the arrow to turn it."
+      on.pointerdown={
+        @is_held = true
+        aim_wind(event)
+      }
+      on.pointermove={if @is_held { aim_wind(event) }}
+      on.pointerup={@is_held = false}
+      on.pointercancel={@is_held = false}
+    >
+      <circle r="45"/>
+      <path
+        d="M38 0 10-15 15-4-26-4-36-11-31 0-36 11-26 4 15 4 10 15Z"
+        transform="rotate({@angle.to_degrees()})"
+      />
+    </svg>
+    <p>"Wind from {wind.quarter(@angle)}"</p>
+  </div>
+}
+
+fn aim_wind(event: PointerEvent) {
+  session.turn_wind(F32((event.y - event.height / 2).atan2(event.x - event.width / 2)))
+}

@@ -1,0 +1,33 @@
+// The world that the page shows, and all that the viewer can do to it. It's kept off the GPU, so
+// it outlasts the loss of one.
+import ./desert/day
+import ./desert/dunes { Stroke }
+import ./desert/world { World }
+
+// The page opens as the fog arrives and the rows are forming.
+pub const opening_time = 18
+
+pub var desert = opening_world(1)
+
+var unspent: F32 = 0
+
+pub fn opening_world(seed: u32) -> World {
+  var opening = World(seed)
+  opening.run_for(opening_time)
+  opening
+}
+
+pub fn advance(seconds: F32) {
+  @unspent += seconds
+  while @unspent >= day.step_seconds {
+    @desert.step()
+    @unspent -= day.step_seconds
+  }
+}
+
+// How much of the last step is still to be shown, from 0 to 1.
+pub fn lag() -> F32 { 1 - @unspent / day.step_seconds }
+
+pub fn sculpt(stroke: Stroke, seconds: F32) { @desert.sculpt(stroke, seconds) }
+
+pub fn turn_wind(angle: F32) { @desert.turn_wind(angle) }
