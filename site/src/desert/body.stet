@@ -6,6 +6,8 @@ import ./air { Air, ParcelId }
 pub const most_water = 72_000
 pub const most_food = 24
 
+const nightly_loss = 3000
+
 pub type Water = Int where 0 <= it <= most_water
 pub type Food = Int where 0 <= it <= most_food
 
@@ -121,3 +123,16 @@ pub fn Body.swallow(edit self) -> Bool {
 }
 
 pub fn Body.bury(edit self) { @activity = :buried }
+
+// Living through a day and a night uses up all of a beetle's food, and much of its water.
+pub fn Body.pass_the_night(edit self, edit air: Air) {
+  @food = 0
+  @lose_water(@water / 3 + nightly_loss, edit air)
+}
+
+// A young beetle's water all comes from its parent.
+pub fn Body.bear_young(edit self) -> Body {
+  share = @water / 3
+  @water -= share
+  Body(@at, share)
+}

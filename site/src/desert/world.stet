@@ -12,11 +12,15 @@ import ./tracks { Tracks }
 import ./wind { Wind }
 
 const starting_water = 9000
+const water_to_breed = 48_000
+const fewest_beetles = 80
+const most_beetles = 600
 
 pub type World {
   pub readonly habitat: Habitat,
   pub readonly beetles: List<Beetle>,
   pub readonly tracks: Tracks = Tracks(),
+  next_id: Int,
 }
   // The beetles hold exactly the drops that are missing from the air.
   claim @beetles.sum(beetle => beetle.body.water) == @habitat.air.missing()
@@ -32,7 +36,7 @@ pub fn World.on(take dunes: Dunes, wind: Wind, beetle_count: u16, seed: u32) -> 
 
   air = Air(missing: Int(beetle_count) * starting_water)
   meadow = Meadow(dunes, edit dice)
-  World { habitat: Habitat { dunes, wind, air, meadow, dice }, beetles }
+  World { habitat: Habitat { dunes, wind, air, meadow, dice }, beetles, next_id: beetle_count }
 }
 
 pub fn World.time(self) -> F32 { @habitat.time() }
@@ -45,12 +49,44 @@ pub fn World.turn_wind(edit self, angle: F32) { @habitat.wind.wanted_angle = ang
 
 pub fn World.step(edit self) {
   @habitat.steps += 1
+  if @time() == 0 { @pass_midnight() }
   @habitat.wind.blow(edit @habitat.air, @habitat.steps)
   @habitat.meadow.step(@habitat.dunes, @habitat.wind.downwind, edit @habitat.dice)
   take_census(@beetles, edit @habitat.bodies, edit @habitat.claims)
   for edit beetle in @beetles { beetle.act(edit @habitat) }
   for beetle in @beetles { @tracks.follow(beetle.body.at, beetle.pose, @habitat.steps) }
   @tracks.fade(@habitat.steps)
+}
+
+// Beetles that drank and ate well have young, and those that have run dry die. So the colony grows
+// or shrinks to fit the fog that its dunes can catch.
+fn World.pass_midnight(edit self) {
+  claim min(old @beetles.size, fewest_beetles)
+    <= @beetles.size
+    <= max(old @beetles.size, most_beetles)
+
+  spec at_dusk = @beetles.size
+  for index in reverse 0..@beetles.size {
+    invariant @beetles.sum(beetle => beetle.body.water) == @habitat.air.missing()
+    invariant min(at_dusk, fewest_beetles) <= @beetles.size <= max(at_dusk, most_beetles)
+
+    elder = @beetles[index].body
+    if elder.water > water_to_breed
+        and elder.food == body.most_food
+        and @beetles.size < most_beetles {
+      young = @beetles[index].body.bear_young()
+      @beetles.push(Beetle(@next_id, young, edit @habitat.dice))
+      @next_id += 1
+    }
+
+    @beetles[index].body.pass_the_night(edit @habitat.air)
+    if @beetles[index].body.water == 0 and @beetles.size > fewest_beetles {
+      _ = @beetles.swap_remove(index)
+    }
+  }
+
+  // No two dawns have quite the same wind.
+  @habitat.wind.wanted_angle += @habitat.dice.between(-0.2, 0.2)
 }
 
 pub fn World.run_for(edit self, seconds: Int) {

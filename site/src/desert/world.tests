@@ -46,3 +46,19 @@ fn water_at_sunrise(wind_angle: F32) -> Int {
 test "turning the wind along a ridge leaves its beetles thirsty" {
   expect water_at_sunrise(1.57) < water_at_sunrise(0) * 2 / 3
 }
+
+test "a colony grows on good dunes, and drinks and feeds again the next day" {
+  set_time_limit(3m)
+  var world = World.on(Dunes(1), Wind(0), 60, 1)
+  world.run_for(day.length + 28)
+  expect world.beetles.size > 70 and drinkers(world).size > 50
+  world.run_for(52)
+  expect world.beetles.count(beetle => beetle.body.activity is :feeding) > 25
+}
+
+test "a colony dwindles on a plain, but doesn't die out" {
+  set_time_limit(3m)
+  var world = World.on(fixtures.plain(), Wind(0), 100, 1)
+  world.run_for(day.length * 3)
+  expect world.beetles.size == 80
+}
