@@ -19,3 +19,8 @@ button[aria-pressed="true"] { color: #2b1c30; background: var(--accent); }
 .dial svg { width: 4.2rem; cursor: grab; touch-action: none; }
 .dial circle { fill: none; stroke: var(--faint); stroke-width: 6; stroke-dasharray: 1.5 16.17; }
 .dial path { fill: var(--accent); }
+
+aside { position: fixed; top: 0.75rem; left: 0.75rem; display: grid; gap: 0.5rem; width: min(17rem, 100vw - 8.4rem); pointer-events: none; font-variant-numeric: tabular-nums; }
+h1 { font: italic 1.25rem/1.4 Georgia, serif; }
+.census { font-size: 0.75rem; color: var(--faint); }
+.toolbar hr { margin: 0.4rem 0.25rem; border: 0; border-left: 1px solid rgb(255 255 255 / 0.2); }

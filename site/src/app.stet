@@ -3,6 +3,7 @@ import browser
 import gpu
 import graphics
 import shading { vec2 }
+import ./almanac { Almanac }
 import ./camera
 import ./controls { Controls }
 import ./hand
@@ -27,6 +28,7 @@ task find_gpu {
 
 task play {
   run while @has_gpu == true and @screen is some(canvas)
+  restart on session.seed
 
   var painter = Painter()
   var last_frame = await Window.next_frame()
@@ -59,6 +61,7 @@ view Page() {
     if @has_gpu == false {
       <p class="notice">"This page needs WebGPU."</p>
     } else {
+      <aside><Almanac/></aside>
       <Controls/>
     }
   </main>

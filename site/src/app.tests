@@ -1,6 +1,6 @@
 // The page always begins with the same world, so a twin of it tells these tests where to look.
 import shading { Vec2, vec2 }
-import test_tabs { css, open_tab }
+import test_tabs { css, open_tab, wait }
 import ./desert/beetle { Beetle }
 import ./desert/world { World }
 import ./viewer { brightness, color_at, drag, look, open }
@@ -116,4 +116,26 @@ test "the wind turns by its dial, or by a drag on the sand" {
   expect tab.is_visible("Drag the way that you want the wind to blow.")
   drag(tab, vec2(60, 40), vec2(50, 30))
   expect tab.is_visible("Wind from SE")
+}
+
+test "the almanac follows the world as it pauses, hurries, loses its GPU and starts afresh" {
+  set_time_limit(3m)
+  tab = open(is_paused: true)
+  wait(5s)
+  drinking = twin_after(0).beetles.count(beetle => beetle.body.activity is :drinking)
+  expect tab.texts(css("header p"))
+    == ["04:30 · Fog from the sea", "400 beetles: {drinking} drinking, 0 feeding"]
+
+  tab.set_frame_rate(16)
+  tab.click("Hurry")
+  wait(5200ms)
+  tab.click("Pause")
+  tab.set_frame_rate(4)
+  tab.lose_gpu(missing_for: 1s)
+  look(tab, after: 6s)
+  expect tab.is_visible("05:30 · First light") and color_at(tab, vec2(60, 40)).b > 60
+
+  tab.set_gpu_drawing(false)
+  tab.click("New dunes")
+  expect tab.is_visible("04:30 · Fog from the sea")
 }

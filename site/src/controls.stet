@@ -13,6 +13,16 @@ pub view Controls() {
           <Icon name={tool.icon}/>{tool.label}
         </button>
       }
+      <hr/>
+      <button aria-pressed={session.pace == :paused} on.click={session.toggle_pace(:paused)}>
+        <Icon name={icons.pause}/>"Pause"
+      </button>
+      <button aria-pressed={session.pace == :hurried} on.click={session.toggle_pace(:hurried)}>
+        <Icon name={icons.fast_forward}/>"Hurry"
+      </button>
+      <button aria-label="New dunes" on.click={session.start_afresh()}>
+        <Icon name={icons.refresh_cw}/>"New"
+      </button>
     </div>
   </footer>
   <WindDial/>

@@ -7,7 +7,15 @@ import ./desert/world { World }
 // The page opens as the fog arrives and the rows are forming.
 pub const opening_time = 18
 
+pub table Pace | speed: F32 {
+  paused       | 0
+  steady       | 1
+  hurried      | 4
+}
+
+pub var seed: u32 = 1
 pub var desert = opening_world(1)
+pub var pace = Pace.steady
 
 var unspent: F32 = 0
 
@@ -18,7 +26,8 @@ pub fn opening_world(seed: u32) -> World {
 }
 
 pub fn advance(seconds: F32) {
-  @unspent += seconds
+  // A slow machine lets the world fall behind, or each frame would take longer than the last.
+  @unspent += min(seconds * @pace.speed, 0.25)
   while @unspent >= day.step_seconds {
     @desert.step()
     @unspent -= day.step_seconds
@@ -31,3 +40,12 @@ pub fn lag() -> F32 { 1 - @unspent / day.step_seconds }
 pub fn sculpt(stroke: Stroke, seconds: F32) { @desert.sculpt(stroke, seconds) }
 
 pub fn turn_wind(angle: F32) { @desert.turn_wind(angle) }
+
+pub fn toggle_pace(chosen: Pace) {
+  @pace = if @pace == chosen { :steady } else { chosen }
+}
+
+pub fn start_afresh() {
+  @seed = @seed +% 1 +% u32(Random.below(1_000_000))
+  @desert = opening_world(@seed)
+}

@@ -6,13 +6,14 @@ import ./camera
 pub const window = vec2(960, 600)
 
 // The software GPU is slow, so frames are few, and are only drawn by `look`.
-pub fn open() -> BrowserTab {
+pub fn open(is_paused: Bool = false) -> BrowserTab {
   tab = open_blank_tab()
   tab.add_gpu()
   tab.resize(960, 600)
   tab.set_frame_rate(4)
   tab.set_gpu_drawing(false)
   tab.visit("/")
+  if is_paused { tab.click("Pause") }
   wait(250ms)
   tab
 }
