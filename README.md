@@ -6,6 +6,7 @@ A dune field from above, in a browser that has WebGPU. Before each dawn, fog rol
 
 - **Ridge** and **Scoop** sculpt the sand as you drag.
 - **Wind**, or the dial, turns the wind. Crests that lie across it catch the most fog.
+- **Watch** follows a beetle, and shows the stances that it weighs. Scroll or pinch to zoom.
 - You can also pause, hurry, or start again on new dunes.
 
 ## Its rules
@@ -25,4 +26,4 @@ The brief doesn't price the walk to the seeds. Here it costs water too, but isn'
 
 In site/src, desert/ is the simulation (start with world.stet), picture/ draws it (start with painter.stet), and the rest is the page.
 
-The page uses Stet's icons. It leaves out the starter's look, which is for documents and forms, since its few panels float over the scene. It has no tooltips or shortcuts, as each button has a label and each tool a line of help.
+The page uses Stet's icons and extra/gestures. extra/zoomable would only stretch the canvas, so the page has a camera of its own. It leaves out the starter's look, which is for documents and forms, since its few panels float over the scene. It has no tooltips or shortcuts, as each button has a label and each tool a line of help.

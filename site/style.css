@@ -24,3 +24,7 @@ aside { position: fixed; top: 0.75rem; left: 0.75rem; display: grid; gap: 0.5rem
 h1 { font: italic 1.25rem/1.4 Georgia, serif; }
 .census { font-size: 0.75rem; color: var(--faint); }
 .toolbar hr { margin: 0.4rem 0.25rem; border: 0; border-left: 1px solid rgb(255 255 255 / 0.2); }
+
+.card { display: grid; gap: 0.25rem; font-size: 0.8rem; }
+.card label { display: grid; grid-template-columns: 3rem 1fr; align-items: center; color: var(--faint); }
+.card meter { width: 100%; }

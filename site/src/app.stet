@@ -9,6 +9,7 @@ import ./controls { Controls }
 import ./hand
 import ./picture/painter { Painter }
 import ./session
+import ./watching
 
 var screen: HTMLCanvasElement? = none
 var has_gpu: Bool? = none
@@ -40,10 +41,11 @@ task play {
     last_frame = now
     hand.pour_sand(seconds)
     session.advance(seconds)
+    camera.glide(watching.watched?.body.at, seconds)
 
     graphics.resize_to_display(canvas)
-    view = camera.widest_view(vec2(F32(canvas.width), F32(canvas.height)))
-    painter.draw(canvas, session.desert, view, session.lag())
+    view = camera.view_in(vec2(F32(canvas.width), F32(canvas.height)))
+    painter.draw(canvas, session.desert, view, session.lag(), watching.watched)
   }
 }
 
@@ -56,12 +58,13 @@ view Page() {
       on.pointerdown={hand.press(event)}
       on.pointermove={hand.move(event)}
       on.pointerup={hand.lift(event)}
-      on.pointercancel={hand.cancel()}
+      on.pointercancel={hand.cancel(event)}
+      on.wheel.prevent={hand.scroll(event)}
     ></canvas>
     if @has_gpu == false {
       <p class="notice">"This page needs WebGPU."</p>
     } else {
-      <aside><Almanac/></aside>
+      <aside><Almanac/><watching.Card/></aside>
       <Controls/>
     }
   </main>

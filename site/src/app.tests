@@ -139,3 +139,24 @@ test "the almanac follows the world as it pauses, hurries, loses its GPU and sta
   tab.click("New dunes")
   expect tab.is_visible("04:30 · Fog from the sea")
 }
+
+test "a tap closes in on a beetle, rings it in gold, and tells what it's doing" {
+  set_time_limit(3m)
+  tab = open(is_paused: true)
+  walkers = twin_after(0).beetles
+    .filter(beetle => beetle.body.activity is :climbing(_) and beetle.pose.depth < 1)
+  walker =
+    walkers.min_by(beetle => (beetle.body.at - vec2(60, 37)).length()) else panic("none walks")
+  :climbing(trip) = walker.body.activity else panic("it's walking")
+  tab.click("Watch")
+  drag(tab, walker.body.at, walker.body.at)
+  look(tab, after: 4s)
+  expect tab.texts(css(".card p")) == [
+    "Walking to a better stance",
+    "It expects to gain {trip.gain.with_commas()} drops, and has spent {trip.spent.with_commas()}.",
+  ]
+
+  // The beetle is now in the middle of the window, and its ring is about 34 pixels out.
+  across_the_ring = List.filled_by(12, k => tab.color_at(css("canvas"), 508.0 + F64(k), 300.0))
+  expect across_the_ring.any(color => color.r > 230 and color.r > color.b + 40)
+}

@@ -1,14 +1,17 @@
 // What the pointer does on the sand.
 import icons
 import shading { Vec2, vec2 }
+import extra/gestures { Motion, Pointers }
 import ./camera
 import ./desert/dunes { Stroke }
 import ./session
+import ./watching
 
 pub table Tool | label: Str | icon: icons.Drawing | hint: Str {
   ridge        | "Ridge"    | icons.mountain      | "Drag to raise a ridge. One that lies across the wind catches the most fog."
   scoop        | "Scoop"    | icons.shovel        | "Drag to scoop out a hollow, where seeds will gather."
   wind         | "Wind"     | icons.wind          | "Drag the way that you want the wind to blow."
+  watch        | "Watch"    | icons.eye           | "Tap a beetle to see what it weighs, or bare sand to pull back. Drag to pan, and scroll or pinch to zoom."
 }
 
 // Sand goes on pouring for this long after the pointer has passed, so a quick stroke leaves as full
@@ -26,20 +29,45 @@ pub var tool = Tool.ridge
 var anchor: Vec2? = none
 var pours: List<Pour> = []
 
+var pointers = Pointers.new()
+
 pub fn choose(chosen: Tool) { @tool = chosen }
 
+fn window_of(event: PointerEvent) -> Vec2 {
+  vec2(F32(event.width), F32(event.height)).max(vec2(1, 1))
+}
+
+fn place_under(pixel: Vec2, window: Vec2) -> Vec2 {
+  view = camera.view_in(window)
+  view.top_left + pixel / window * view.size
+}
+
 fn place_of(event: PointerEvent) -> Vec2 {
-  window = vec2(F32(event.width), F32(event.height)).max(vec2(1, 1))
-  view = camera.widest_view(window)
-  view.top_left + vec2(F32(event.x), F32(event.y)) / window * view.size
+  place_under(vec2(F32(event.x), F32(event.y)), window_of(event))
+}
+
+fn move_camera(motion: Motion, window: Vec2) {
+  (pixel, shift) = (vec2(F32(motion.x), F32(motion.y)), vec2(F32(motion.dx), F32(motion.dy)))
+  camera.pin(place_under(pixel - shift, window), pixel / window, F32(motion.scale), window)
+  if motion.pointer_count == 1 { watching.stop() }
+}
+
+pub fn scroll(event: PointerEvent) {
+  move_camera(gestures.wheel(event, always_zooms: true), window_of(event))
 }
 
 pub fn press(event: PointerEvent) {
-  if event.button == 0 { @anchor = place_of(event) }
+  if event.button != 0 { return }
+  @pointers.press(event)
+
+  // A second finger turns a stroke into a pinch.
+  @anchor = if @pointers.count() == 1 and @tool != :watch { place_of(event) } else { none }
 }
 
 pub fn move(event: PointerEvent) {
-  (from, to) = (@anchor else return, place_of(event))
+  motion = @pointers.move(event) else return
+  from = @anchor else return move_camera(motion, window_of(event))
+  to = place_of(event)
   if (to - from).length() < shortest_stroke { return }
   if @tool == :wind { return session.turn_wind((to - from).y.atan2((to - from).x)) }
   start_pour(from, to)
@@ -47,10 +75,14 @@ pub fn move(event: PointerEvent) {
 }
 
 pub fn lift(event: PointerEvent) {
+  if @pointers.lift(event) and @tool == :watch { watching.pick(place_of(event)) }
   if @anchor.take() is some(from) { start_pour(from, place_of(event)) }
 }
 
-pub fn cancel() { @anchor = none }
+pub fn cancel(event: PointerEvent) {
+  @pointers.cancel(event)
+  @anchor = none
+}
 
 fn start_pour(from: Vec2, to: Vec2) {
   if @tool is :ridge | :scoop {

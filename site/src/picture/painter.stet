@@ -12,6 +12,7 @@ import ./plants
 import ./relief { Relief }
 import ./sand
 import ./scene { Scene }
+import ./thoughts
 
 // It holds what's kept on the GPU between frames, all of which can be made again.
 pub type Painter {
@@ -26,7 +27,14 @@ pub fn Painter.new() -> Painter {
 }
 
 // `lag` is how much of the world's last step is still to be shown, from 0 to 1.
-pub fn Painter.draw(edit self, canvas: HTMLCanvasElement, world: World, view: Camera2d, lag: F32) {
+pub fn Painter.draw(
+  edit self,
+  canvas: HTMLCanvasElement,
+  world: World,
+  view: Camera2d,
+  lag: F32,
+  watched: Beetle?,
+) {
   @catch_up(world)
   var frame = Frame.new(canvas)
   scene = Scene.of(world.habitat, view, frame.height, lag)
@@ -39,6 +47,7 @@ pub fn Painter.draw(edit self, canvas: HTMLCanvasElement, world: World, view: Ca
     plants.draw_grass(edit pass, world.habitat.meadow.tufts, land, scene)
     draw_fog(edit pass, @sheet, land, scene)
     draw_beetles(edit pass, world.beetles, land, scene)
+    if watched is some(beetle) { thoughts.draw(edit pass, beetle, scene) }
   })
 
   frame.render_to_screen(black, (edit pass) => {

@@ -1,0 +1,46 @@
+// A ring around the beetle that's being watched, and dotted lines to the stances that it weighed.
+import gpu
+import graphics { RenderPass }
+import shading { Quad, Rgb, Rgba, Vec2, abs, fract, rgb, step }
+import ../desert/beetle { Beetle }
+import ../shapes { to_segment }
+import ./scene { Scene }
+
+const gold = rgb(3, 1.6, 0.3)
+const chosen = rgb(0.3, 2.5, 0.8)
+const refused = rgb(1.8, 0.35, 0.25)
+
+data Mark { from: Vec2, to: Vec2, radius: F32, color: Rgb }
+
+pub fn draw(edit pass: RenderPass, beetle: Beetle, scene: Scene) {
+  from = beetle.body.at - beetle.pose.stride * scene.lag
+  var marks: List<Mark> = [Mark { from, to: from, radius: 1.2, color: gold }]
+  if beetle.body.activity is :climbing(trip) {
+    marks.push(Mark { from, to: trip.goal, radius: 0.5, color: chosen })
+  }
+
+  if beetle.body.activity is :drinking {
+    for offer in beetle.offers.filter(offer => (offer.goal - from).length() > 1.2) {
+      marks.push(Mark { from, to: offer.goal, radius: 0.3, color: refused })
+    }
+  }
+
+  pass.draw_quads(
+    gpu.Buffer.of(marks),
+    :alpha,
+    mark => mark.quad(),
+    (pixel, mark) => mark.color_at(pixel.position_2d(), scene),
+  )
+}
+
+fn Mark.quad(self) -> Quad {
+  Quad.rectangle((@from + @to) / 2, (@to - @from).abs() + 3, 0)
+}
+
+fn Mark.color_at(self, at: Vec2, scene: Scene) -> Rgba {
+  (from_end, from_start) = ((at - @to).length(), (at - @from).length())
+  ring = scene.coverage(abs(from_end - @radius) - scene.pixel)
+  dashes = step(fract(from_end * 2.5), 0.4) * step(@radius, from_end) * step(1.2, from_start)
+  line = scene.coverage(to_segment(at, @from, @to) - scene.pixel * 0.6) * dashes
+  @color.with_alpha(max(ring, line * 0.6))
+}

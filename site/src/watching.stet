@@ -1,0 +1,56 @@
+// Following one beetle, and a card that says what it has in mind.
+import shading { Vec2 }
+import ./camera
+import ./desert/beetle { Beetle }
+import ./desert/body
+import ./desert/stances
+import ./session
+
+const pick_radius = 4.0
+
+var watched_id: Int? = none
+
+pub live watched = session.desert.beetles.first_where(beetle => beetle.id == @watched_id)
+
+// Watches the beetle that's nearest to a place. If none is near, the whole field is shown again.
+pub fn pick(at: Vec2) {
+  @watched_id = session.desert.beetles
+    .filter(beetle => beetle.pose.depth < 1 and (beetle.body.at - at).length() < pick_radius)
+    .min_by(beetle => (beetle.body.at - at).length())?.id
+  if @watched_id is none { camera.pull_back() } else { camera.close_in() }
+}
+
+pub fn stop() { @watched_id = none }
+
+pub view Card() {
+  beetle = @watched else return
+
+  <section class="panel card">
+    <p><strong>{doing(beetle)}</strong></p>
+    <p>{thought(beetle)}</p>
+    <label>"Water" <meter value={F64(beetle.body.water) / body.most_water}></meter></label>
+    <label>"Food" <meter value={F64(beetle.body.food) / body.most_food}></meter></label>
+  </section>
+}
+
+fn doing(beetle: Beetle) -> Text {
+  match beetle.body.activity {
+    :drinking =>
+      "Drinking {(beetle.pose.flow.to_int_clamped() / 10 * 10).with_commas()} drops a second"
+    :climbing(_) => "Walking to a better stance"
+    :foraging => "Looking for a seed"
+    :feeding => "Eating a seed"
+    :buried => "Resting under the sand"
+  }
+}
+
+fn thought(beetle: Beetle) -> Text {
+  if beetle.body.activity is :climbing(trip) {
+    return "It expects to gain {trip.gain.with_commas()} drops, and has spent {trip.spent.with_commas()}."
+  }
+
+  if beetle.body.activity is not :drinking { return "" }
+  refused = beetle.offers.filter(offer => offer.gain > 0 and not beetle.body.would_take(offer))
+  best = stances.best_of(refused) else return "It sees nowhere better."
+  "It passed up a gain of {best.gain.with_commas()} drops, as the walk would cost {best.cost.with_commas()}."
+}
