@@ -165,9 +165,10 @@ fn Beetle.choose_seed(edit self, edit habitat: Habitat) {
 fn Beetle.approach_seed(edit self, edit habitat: Habitat) {
   seed = habitat.meadow.seeds[@seed else return]
   toward = seed.at - @body.at
-  if seed.bites == 0 {
-    @seed = none
-  } else if toward.length() < reach {
+  has_arrived = toward.length() < reach
+  if seed.bites == 0 or (has_arrived and @is_hemmed_in(habitat.bodies)) {
+    (@seed, @seconds_to_next_thought) = (none, 0)
+  } else if has_arrived {
     @body.start_feeding()
   } else {
     // It casts from side to side as it follows the scent.
@@ -203,6 +204,12 @@ fn Beetle.walk_toward(edit self, goal: Vec2, edit habitat: Habitat) -> Bool {
   rise = habitat.dunes.height_at(to) - habitat.dunes.height_at(@body.at)
   cost = stances.effort((to - @body.at).length(), rise).round().to_int_clamped(1, body.most_water)
   @body.stride(to, cost, edit habitat.air)
+}
+
+fn Beetle.is_hemmed_in(self, bodies: Crowd) -> Bool {
+  var is_touched = false
+  bodies.each_near(@body.at, reach, other => if other.id != @id { is_touched = true })
+  is_touched
 }
 
 // The push of its neighbors. It's always weaker than the pull of a goal, so nobody gets stuck.

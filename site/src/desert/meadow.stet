@@ -53,12 +53,12 @@ fn Tuft.grow(edit self, dunes: Dunes, edit dice: Dice) {
 }
 
 fn Tuft.shed(self, downwind: Vec2, edit dice: Dice) -> Seed {
-  Seed { at: @at, velocity: dice.near(@at, 7) - @at + downwind * 3, bites: bites_per_seed }
+  Seed { at: @at, velocity: dice.near(@at, 11) - @at + downwind * 3, bites: bites_per_seed }
 }
 
 fn Seed.tumble(edit self, dunes: Dunes) {
   slope = dunes.slope_at(@at)
-  @velocity -= (slope * 7 + @velocity * 1.2) * step_seconds
+  @velocity -= (slope * 3 + @velocity * 1.2) * step_seconds
   if @velocity.length() < 0.3 and slope.length() < steepest_rest { @velocity = Vec2.zero() }
   @at = field.confine(@at + @velocity * step_seconds)
 }

@@ -8,7 +8,7 @@ import ../shapes { to_segment }
 import ./scene { Scene }
 
 const batch_size = 2048
-const dent = rgb(0.5, 0.42, 0.5)
+const dent = rgb(0.36, 0.3, 0.4)
 
 // The batches end just before the stitch whose number is `sent`.
 pub type Footprints { batches: List<gpu.Buffer<Stitch>> = [], sent: Int = 0 }
