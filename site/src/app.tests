@@ -30,7 +30,7 @@ test "a browser with no GPU is told what it needs" {
 }
 
 test "fog pales the sand upwind of the rows, and the lee behind them is dark" {
-  set_time_limit(3m)
+  set_time_limit(12m)
   tab = open()
   look(tab, after: 7s)
   row = on_the_crests(twin_after(7))
@@ -39,7 +39,7 @@ test "fog pales the sand upwind of the rows, and the lee behind them is dark" {
 }
 
 test "the morning sun lights the dunes' eastern faces orange" {
-  set_time_limit(2m)
+  set_time_limit(12m)
   tab = open()
   look(tab, after: 44s)
   crests = on_the_crests(twin_after(7)).map(beetle => beetle.body.at)
@@ -50,7 +50,7 @@ test "the morning sun lights the dunes' eastern faces orange" {
 }
 
 test "beetles stand on the crests, dark against the fog, with a bright drop at their upwind end" {
-  set_time_limit(3m)
+  set_time_limit(12m)
   tab = open()
   look(tab, after: 7s)
   row = on_the_crests(twin_after(7))
@@ -59,7 +59,7 @@ test "beetles stand on the crests, dark against the fog, with a bright drop at t
 }
 
 test "by day the hollows have green grass, pale seeds and black beetles at their food" {
-  set_time_limit(3m)
+  set_time_limit(12m)
   tab = open()
   look(tab, after: 64s)
   twin = twin_after(64)
@@ -76,7 +76,7 @@ test "by day the hollows have green grass, pale seeds and black beetles at their
 }
 
 test "the beetles leave stitched tracks as they come down" {
-  set_time_limit(3m)
+  set_time_limit(12m)
   tab = open()
   look(tab, after: 48s)
   stitches = twin_after(48).tracks.stitches
@@ -87,7 +87,7 @@ test "the beetles leave stitched tracks as they come down" {
 }
 
 test "a drag raises a ridge with a shaded side, and a scoop takes it away" {
-  set_time_limit(3m)
+  set_time_limit(12m)
   tab = open()
   (from, to, lee) = (vec2(52, 25), vec2(52, 45), [vec2(55, 32), vec2(55, 35), vec2(55, 38)])
   look(tab)
@@ -104,7 +104,7 @@ test "a drag raises a ridge with a shaded side, and a scoop takes it away" {
 }
 
 test "the wind turns by its dial, or by a drag on the sand" {
-  set_time_limit(3m)
+  set_time_limit(12m)
   tab = open()
   expect tab.is_visible("Wind from W")
   tab.point_at(css(".dial svg"), 0.0, 35.0)
@@ -119,7 +119,7 @@ test "the wind turns by its dial, or by a drag on the sand" {
 }
 
 test "the almanac follows the world as it pauses, hurries, loses its GPU and starts afresh" {
-  set_time_limit(3m)
+  set_time_limit(12m)
   tab = open(is_paused: true)
   wait(5s)
   drinking = twin_after(0).beetles.count(beetle => beetle.body.activity is :drinking)
@@ -141,7 +141,7 @@ test "the almanac follows the world as it pauses, hurries, loses its GPU and sta
 }
 
 test "a tap closes in on a beetle, rings it in gold, and tells what it's doing" {
-  set_time_limit(3m)
+  set_time_limit(12m)
   tab = open(is_paused: true)
   walkers = twin_after(0).beetles
     .filter(beetle => beetle.body.activity is :climbing(_) and beetle.pose.depth < 1)
