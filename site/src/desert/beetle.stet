@@ -1,7 +1,8 @@
 // What a beetle does from one step to the next.
 import math { tau }
 import shading { Vec2, direction, saturate, sin }
-import ./body { Body, Offer, Trip }
+import ./air { Air }
+import ./body { Body, Offer }
 import ./crowd { Crowd }
 import ./day { step_seconds }
 import ./dice { Dice }
@@ -9,6 +10,7 @@ import ./field
 import ./habitat { Habitat }
 import ./pose { Pose }
 import ./stances { Outlook }
+import ./turn
 
 const stride_length = stances.walking_speed * step_seconds
 const noticeable_fog = 30
@@ -23,13 +25,14 @@ const parched_below = 500
 
 // `patience` is how many seconds it expects to keep a stance, so a patient beetle will walk farther
 // for a good one. `offers` are the stances that it last weighed, and `seed` is the one it's after.
-pub data Beetle {
-  id: Int,
-  body: Body,
-  pose: Pose,
-  patience: F32,
+// Other modules can't work its body, or make up an offer for it.
+pub type Beetle {
+  pub readonly id: Int,
+  pub readonly body: Body,
+  pub readonly pose: Pose,
+  pub readonly patience: F32,
   seconds_to_next_thought: F32,
-  offers: List<Offer> = [],
+  pub readonly offers: List<Offer> = [],
   seed: Int? = none,
 }
 
@@ -50,25 +53,7 @@ pub fn Beetle.act(edit self, edit habitat: Habitat) {
   claim habitat.air.fog.sum() == old habitat.air.fog.sum() - max(@body.water - had, 0)
   claim habitat.air.missing() == old habitat.air.missing() + @body.water - had
 
-  // It never drinks and feeds in the same step.
-  claim @body.water <= had or @body.food == old @body.food
-
-  // Nothing shifts it while it stands, and it comes to a stance only by a trip. It starts one only
-  // for an offer whose gain exceeds its cost.
-  claim if old @body.activity is :drinking { identical(@body.at, old @body.at) }
-  claim if @body.activity is :drinking { old @body.activity is :drinking | :climbing(_) }
-  claim if @body.activity is :climbing(trip) and old @body.activity is not :climbing(_) {
-    is_justified(trip, @offers)
-  }
-
-  // A trip's account has every drop that's spent on it, and its expected gain is never raised.
-  claim if old @body.activity is :climbing(earlier) {
-    if @body.activity is :climbing(later) {
-      later.gain == earlier.gain and later.spent == earlier.spent + had - @body.water
-    } else {
-      @body.water == had
-    }
-  }
+  claim turn.is_fair(old self, self)
 
   before = @body
   match before.activity {
@@ -86,12 +71,6 @@ pub fn Beetle.act(edit self, edit habitat: Habitat) {
   @pose.follow(before, @body, habitat.wind.angle)
 }
 
-spec fn is_justified(trip: Trip, offers: [Offer]) -> Bool {
-  any offer in offers {
-    identical(offer.goal, trip.goal) and offer.gain == trip.gain and offer.gain > offer.cost
-  }
-}
-
 // The stance that the beetle holds, or is on its way to.
 pub fn Beetle.stance(self) -> Vec2? {
   match @body.activity {
@@ -100,6 +79,14 @@ pub fn Beetle.stance(self) -> Vec2? {
     else => none
   }
 }
+
+// ## Midnight
+
+pub fn Beetle.bear_young(edit self, id: Int, edit dice: Dice) -> Beetle {
+  Beetle(id, @body.bear_young(), edit dice)
+}
+
+pub fn Beetle.pass_the_night(edit self, edit air: Air) { @body.pass_the_night(edit air) }
 
 // ## Choosing
 
@@ -133,9 +120,7 @@ fn Beetle.wants_food(self, time: F32) -> Bool {
 }
 
 fn Beetle.weigh_stances(edit self, edit habitat: Habitat) {
-  claim if @body.activity is :climbing(trip) and old @body.activity is not :climbing(_) {
-    is_justified(trip, @offers)
-  }
+  claim turn.sets_out_for_a_gain(old self, self)
 
   outlook = Outlook {
     id: @id,

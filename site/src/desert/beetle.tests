@@ -1,5 +1,4 @@
 import shading { abs, vec2 }
-import ./air { Air }
 import ./fixtures { lone_ridge }
 import ./meadow { Meadow }
 import ./wind { Wind }

@@ -9,6 +9,7 @@ import ./dunes { Dunes, Stroke }
 import ./habitat { Habitat }
 import ./meadow { Meadow }
 import ./tracks { Tracks }
+import ./turn
 import ./wind { Wind }
 
 const starting_water = 9000
@@ -24,6 +25,8 @@ pub type World {
 }
   // The beetles hold exactly the drops that are missing from the air.
   claim @beetles.sum(beetle => beetle.body.water) == @habitat.air.missing()
+  // Only time changes a beetle. Sculpting and turning the wind don't.
+  claim every pub method except [step, run_for] { identical(@beetles, old @beetles) }
 
 pub fn World.new(seed: u32) -> World { World.on(Dunes(seed), Wind(0.2), 400, seed) }
 
@@ -48,14 +51,34 @@ pub fn World.sculpt(edit self, stroke: Stroke, seconds: F32) {
 pub fn World.turn_wind(edit self, angle: F32) { @habitat.wind.wanted_angle = angle }
 
 pub fn World.step(edit self) {
-  @habitat.steps += 1
-  if @time() == 0 { @pass_midnight() }
+  spec waking = (old self).after_tick().beetles
+
+  // Once any midnight has passed, the beetles each take one fair turn, and nothing else befalls
+  // them.
+  claim @beetles.size == waking.size
+  claim every index in 0..waking.size { turn.is_fair(waking[index], @beetles[index]) }
+
+  @tick()
   @habitat.wind.blow(edit @habitat.air, @habitat.steps)
   @habitat.meadow.step(@habitat.dunes, @habitat.wind.downwind, edit @habitat.dice)
   take_census(@beetles, edit @habitat.bodies, edit @habitat.claims)
   for edit beetle in @beetles { beetle.act(edit @habitat) }
   for beetle in @beetles { @tracks.follow(beetle.body.at, beetle.pose, @habitat.steps) }
   @tracks.fade(@habitat.steps)
+}
+
+fn World.tick(edit self) {
+  claim @habitat.steps == old @habitat.steps + 1
+  claim @time() == 0 or identical(@beetles, old @beetles)
+
+  @habitat.steps += 1
+  if @time() == 0 { @pass_midnight() }
+}
+
+fn World.after_tick(self) -> World {
+  var later = copy self
+  later.tick()
+  later
 }
 
 // Beetles that drank and ate well have young, and those that have run dry die. So the colony grows
@@ -74,12 +97,12 @@ fn World.pass_midnight(edit self) {
     if elder.water > water_to_breed
         and elder.food == body.most_food
         and @beetles.size < most_beetles {
-      young = @beetles[index].body.bear_young()
-      @beetles.push(Beetle(@next_id, young, edit @habitat.dice))
+      young = @beetles[index].bear_young(@next_id, edit @habitat.dice)
+      @beetles.push(young)
       @next_id += 1
     }
 
-    @beetles[index].body.pass_the_night(edit @habitat.air)
+    @beetles[index].pass_the_night(edit @habitat.air)
     if @beetles[index].body.water == 0 and @beetles.size > fewest_beetles {
       _ = @beetles.swap_remove(index)
     }

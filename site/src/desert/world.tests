@@ -62,3 +62,11 @@ test "a colony dwindles on a plain, but doesn't die out" {
   world.run_for(day.length * 3)
   expect world.beetles.size == 80
 }
+
+// The proofs are about `step`, and the page opens with `run_for`.
+test "running for a while is the same as taking each step" {
+  var run = World.on(lone_ridge(), Wind(0), 60, 1), stepped = World.on(lone_ridge(), Wind(0), 60, 1)
+  run.run_for(20)
+  for _ in 0..600 { stepped.step() }
+  expect not drinkers(run).is_empty() and run == stepped
+}
