@@ -53,6 +53,12 @@ pub fn Beetle.act(edit self, edit habitat: Habitat) {
   claim habitat.air.fog.sum() == old habitat.air.fog.sum() - max(@body.water - had, 0)
   claim habitat.air.missing() == old habitat.air.missing() + @body.water - had
 
+  // It takes them from the parcel that's passing over it, and from no other.
+  claim every parcel in 0..air.parcel_count {
+    (old habitat.air.fog)[parcel] - habitat.air.fog[parcel]
+      == turn.drunk_from(parcel, habitat.wind, old @body, @body)
+  }
+
   claim turn.is_fair(old self, self)
 
   before = @body
@@ -86,7 +92,7 @@ pub fn Beetle.bear_young(edit self, id: Int, edit dice: Dice) -> Beetle {
   Beetle(id, @body.bear_young(), edit dice)
 }
 
-pub fn Beetle.pass_the_night(edit self, edit air: Air) { @body.pass_the_night(edit air) }
+pub fn Beetle.pass_the_night(edit self, edit sky: Air) { @body.pass_the_night(edit sky) }
 
 // ## Choosing
 

@@ -2,6 +2,7 @@
 // `Beetle.act` and `World.step` are proved to keep them.
 import ./beetle { Beetle }
 import ./body { Body, Offer, Trip }
+import ./wind { Wind }
 
 pub spec fn is_fair(was: Beetle, now: Beetle) -> Bool {
   now.id == was.id
@@ -48,4 +49,10 @@ pub spec fn keeps_to_its_trip(was: Body, now: Body) -> Bool {
   identical(later.goal, earlier.goal)
     and later.gain == earlier.gain
     and later.spent == earlier.spent + was.water - now.water
+}
+
+// The drops that a parcel of fog should have lost to this turn: all that the beetle gained if the
+// parcel is passing over it, and otherwise none.
+pub spec fn drunk_from(parcel: Int, wind: Wind, was: Body, now: Body) -> Int {
+  if parcel == wind.parcel_at(was.at) { max(now.water - was.water, 0) } else { 0 }
 }

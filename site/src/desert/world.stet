@@ -51,28 +51,54 @@ pub fn World.sculpt(edit self, stroke: Stroke, seconds: F32) {
 pub fn World.turn_wind(edit self, angle: F32) { @habitat.wind.wanted_angle = angle }
 
 pub fn World.step(edit self) {
-  spec waking = (old self).after_tick().beetles
+  spec ready = (old self).after_tick()
 
-  // Once any midnight has passed, the beetles each take one fair turn, and nothing else befalls
-  // them.
-  claim @beetles.size == waking.size
-  claim every index in 0..waking.size { turn.is_fair(waking[index], @beetles[index]) }
+  // The beetles each take one fair turn, and nothing else befalls them.
+  claim @beetles.size == ready.beetles.size
+  claim every index in 0..@beetles.size { turn.is_fair(ready.beetles[index], @beetles[index]) }
+
+  // Each parcel of fog loses exactly what the beetles under it gain.
+  claim every parcel in 0..air.parcel_count {
+    ready.habitat.air.fog[parcel] - @habitat.air.fog[parcel]
+      == drunk_from(parcel, ready, @beetles, @beetles.size)
+  }
 
   @tick()
-  @habitat.wind.blow(edit @habitat.air, @habitat.steps)
-  @habitat.meadow.step(@habitat.dunes, @habitat.wind.downwind, edit @habitat.dice)
-  take_census(@beetles, edit @habitat.bodies, edit @habitat.claims)
-  for edit beetle in @beetles { beetle.act(edit @habitat) }
+  for index in 0..@beetles.size {
+    invariant every parcel in 0..air.parcel_count {
+      ready.habitat.air.fog[parcel] - @habitat.air.fog[parcel]
+        == drunk_from(parcel, ready, @beetles, index)
+    }
+
+    @beetles[index].act(edit @habitat)
+  }
+
   for beetle in @beetles { @tracks.follow(beetle.body.at, beetle.pose, @habitat.steps) }
   @tracks.fade(@habitat.steps)
 }
 
+// What the first `count` beetles have drunk from a parcel since the world was `ready`.
+spec fn drunk_from(parcel: Int, ready: World, beetles: [Beetle], count: Int) -> Int {
+  range_list(0, count).sum(
+    index => turn.drunk_from(
+      parcel,
+      ready.habitat.wind,
+      ready.beetles[index].body,
+      beetles[index].body,
+    )
+  )
+}
+
+// All of a step that comes before the beetles' turns.
 fn World.tick(edit self) {
   claim @habitat.steps == old @habitat.steps + 1
   claim @time() == 0 or identical(@beetles, old @beetles)
 
   @habitat.steps += 1
   if @time() == 0 { @pass_midnight() }
+  @habitat.wind.blow(edit @habitat.air, @habitat.steps)
+  @habitat.meadow.step(@habitat.dunes, @habitat.wind.downwind, edit @habitat.dice)
+  take_census(@beetles, edit @habitat.bodies, edit @habitat.claims)
 }
 
 fn World.after_tick(self) -> World {

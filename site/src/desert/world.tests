@@ -70,3 +70,16 @@ test "running for a while is the same as taking each step" {
   for _ in 0..600 { stepped.step() }
   expect not drinkers(run).is_empty() and run == stepped
 }
+
+// The fog along a line from north to south at sunrise, on a lone ridge in a west wind.
+fn fog_along(x: F32, beetle_count: u16) -> Int {
+  var world = World.on(lone_ridge(), Wind(0), beetle_count, 1)
+  world.run_for(day.sunrise)
+  line = List.filled_by(70, y => world.habitat.wind.parcel_at(vec2(x, F32(y) + 2.5)))
+  line.sum(parcel => world.habitat.air.fog[parcel])
+}
+
+test "the fog is drier behind a row than it would be with no beetles, and as thick before it" {
+  expect fog_along(63, 60) < fog_along(63, 0) * 3 / 4
+  expect fog_along(50, 60) > fog_along(50, 0) * 9 / 10
+}
