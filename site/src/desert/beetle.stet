@@ -23,6 +23,8 @@ const thirsty_below = body.most_water * 3 / 4
 // One that holds less than this stays in the sand by day, since it couldn't walk far.
 const parched_below = 500
 
+type Patience = F32 where it >= 0
+
 // `patience` is how many seconds it expects to keep a stance, so a patient beetle will walk farther
 // for a good one. `offers` are the stances that it last weighed, and `seed` is the one it's after.
 // Other modules can't work its body, or make up an offer for it.
@@ -30,7 +32,7 @@ pub type Beetle {
   pub readonly id: Int,
   pub readonly body: Body,
   pub readonly pose: Pose,
-  pub readonly patience: F32,
+  pub readonly patience: Patience,
   seconds_to_next_thought: F32,
   pub readonly offers: List<Offer> = [],
   seed: Int? = none,
@@ -59,7 +61,8 @@ pub fn Beetle.act(edit self, edit habitat: Habitat) {
       == turn.drunk_from(parcel, habitat.wind, old @body, @body)
   }
 
-  claim turn.is_fair(old self, self)
+  claim turn.is_fair(old self, self, habitat.time())
+  claim turn.chooses_soundly(old self, self, old habitat)
 
   before = @body
   match before.activity {
@@ -104,6 +107,12 @@ fn Beetle.has_a_thought(edit self, edit dice: Dice) -> Bool {
 }
 
 fn Beetle.think(edit self, edit habitat: Habitat) {
+  proved require @body.activity is not :climbing(_)
+
+  claim turn.is_fair(old self, self, habitat.time())
+  claim turn.chooses_soundly(old self, self, old habitat)
+  claim @body.water == old @body.water and identical(habitat.air, old habitat.air)
+
   if @wants_fog(habitat) {
     @weigh_stances(edit habitat)
   } else if @wants_food(habitat.time()) {
@@ -127,6 +136,7 @@ fn Beetle.wants_food(self, time: F32) -> Bool {
 
 fn Beetle.weigh_stances(edit self, edit habitat: Habitat) {
   claim turn.sets_out_for_a_gain(old self, self)
+  claim turn.chooses_soundly(old self, self, old habitat)
 
   outlook = Outlook {
     id: @id,

@@ -1,5 +1,6 @@
 import shading { abs, vec2 }
-import ./fixtures { lone_ridge }
+import ./body { Trip }
+import ./fixtures { lone_ridge, plain }
 import ./meadow { Meadow }
 import ./wind { Wind }
 
@@ -80,6 +81,53 @@ test "a beetle's forecasts are close to what it really spends and collects" {
   // The walk took about four of its twenty seconds.
   run(edit alone, edit habitat, 16)
   expect abs(F32(alone[0].body.water - on_arrival) / F32(offer.gain) - 1) < 0.4
+}
+
+// The trip that a beetle begins if it's given many chances to think, with no time passing.
+fn trip_chosen(take beetle: Beetle, take habitat: Habitat) -> Trip? {
+  for _ in 0..200 {
+    beetle.think(edit habitat)
+    if beetle.body.activity is :climbing(trip) { return trip }
+  }
+
+  none
+}
+
+test "a beetle plans for as long as both its patience and the fog will last" {
+  var habitat = Habitat { ..foggy_ridge(), dunes: plain() }
+  waking = Beetle { ..Beetle(0, Body(crest, 5000), edit habitat.dice), patience: 20 }
+
+  // A plain gives 1625 × (1 − e^−0.0504) = 79.87 drops a second, and the fog ends at 64 seconds.
+  (time, gain) = each((30, 1597), (44, 1597), (50, 1118), (56, 638))
+  habitat.steps = time * day.steps_per_second
+  expect trip_chosen(waking, habitat)?.gain == gain
+}
+
+test "a beetle doesn't leave its stance for one that's no better" {
+  var habitat = Habitat { ..foggy_ridge(), dunes: each(lone_ridge(), plain()) }
+  beetle = Beetle { ..standing(0, crest, edit habitat), patience: each(12, 36) }
+  expect trip_chosen(beetle, habitat) is none
+}
+
+test "a far ridge that's worth the walk early on isn't when the fog is about to end" {
+  var habitat = foggy_ridge()
+  beetle = Beetle { ..standing(0, vec2(38, 30), edit habitat), patience: 36 }
+  expect trip_chosen(beetle, habitat) is some(trip) and trip.goal.x > 55
+
+  // The walk would take most of the eight that are left.
+  habitat.steps = 56 * day.steps_per_second
+  expect trip_chosen(beetle, habitat) is none
+}
+
+test "a walk that a beetle chooses really leaves it with more water than staying would" {
+  var habitat = foggy_ridge()
+  beetle = standing(0, vec2(each(40, 52, 57, 59, 62, 70), each(15, 55)), edit habitat)
+  var staying: List<Beetle> = [beetle], going: List<Beetle> = [beetle]
+  var elsewhere = copy habitat
+  while going[0].body.activity is :drinking { going[0].think(edit habitat) }
+  run(edit going, edit habitat, 20)
+  run(edit staying, edit elsewhere, 20)
+  expect going[0].body.water > staying[0].body.water
 }
 
 test "a beetle with no water left can still drink where it is" {

@@ -66,7 +66,7 @@ fn Outlook.unshaded_at(self, place: Vec2) -> F32 {
   share
 }
 
-fn Outlook.is_free(self, place: Vec2) -> Bool {
+pub fn Outlook.is_free(self, place: Vec2) -> Bool {
   var is_free = true
   @claims.each_near(place, elbow_room, other => if other.id != @id { is_free = false })
   is_free
@@ -76,14 +76,11 @@ fn Outlook.is_free(self, place: Vec2) -> Bool {
 pub fn Outlook.offer_for(self, goal: Vec2, flow_now: F32) -> Offer {
   seconds_there = max(@horizon - (goal - @at).length() / walking_speed, 0)
   gain = @flow_at(goal) * seconds_there - flow_now * @horizon
-  Offer {
-    goal,
-    gain: gain.to_int_clamped(),
-    cost: @cost_to(goal).ceil().to_int_clamped(0, 1_000_000),
-  }
+  Offer { goal, gain: gain.to_int_clamped(), cost: @cost_to(goal) }
 }
 
-fn Outlook.cost_to(self, goal: Vec2) -> F32 {
+// The drops that a straight walk would take, rounded up.
+pub fn Outlook.cost_to(self, goal: Vec2) -> Size {
   distance = (goal - @at).length()
   legs = distance.ceil().to_int_clamped(1, field.width)
   var cost: F32 = 0, height = @sand.height_at(@at)
@@ -93,7 +90,7 @@ fn Outlook.cost_to(self, goal: Vec2) -> F32 {
     height = next_height
   }
 
-  cost
+  cost.ceil().to_int_clamped(0, 1_000_000)
 }
 
 // Weighs a few free places: some within a shuffle, and some on the skyline, both near and far.

@@ -1,26 +1,30 @@
-// The rules of one beetle's turn, as a comparison of the beetle before and after it. Both
-// `Beetle.act` and `World.step` are proved to keep them.
+// The rules of one beetle's turn, as a comparison of the beetle before and after it. `Beetle.act`
+// and `World.step` claim them.
 import ./beetle { Beetle }
 import ./body { Body, Offer, Trip }
+import ./day
+import ./habitat { Habitat }
+import ./stances { Outlook }
 import ./wind { Wind }
 
-pub spec fn is_fair(was: Beetle, now: Beetle) -> Bool {
+pub spec fn is_fair(was: Beetle, now: Beetle, time: F32) -> Bool {
   now.id == was.id
     and does_one_thing(was.body, now.body)
     and moves_only_by_walking(was.body, now.body)
     and sets_out_for_a_gain(was, now)
     and keeps_to_its_trip(was.body, now.body)
+    and holds_its_stance(was.body, now.body, time)
 }
 
 // It gains water only on its head and food only at a seed, so it never gains both.
-pub spec fn does_one_thing(was: Body, now: Body) -> Bool {
+spec fn does_one_thing(was: Body, now: Body) -> Bool {
   (now.water <= was.water or now.food == was.food)
     and (now.water <= was.water or was.activity is :drinking)
     and (now.food == was.food or was.activity is :feeding)
 }
 
 // Nothing shifts it while it stands, no move is free, and it comes to a stance only by a trip.
-pub spec fn moves_only_by_walking(was: Body, now: Body) -> Bool {
+spec fn moves_only_by_walking(was: Body, now: Body) -> Bool {
   has_walked = was.activity is :climbing(_) | :foraging and now.water < was.water
   (has_walked or identical(now.at, was.at))
     and (now.activity is not :drinking or was.activity is :drinking | :climbing(_))
@@ -35,7 +39,7 @@ pub spec fn sets_out_for_a_gain(was: Beetle, now: Beetle) -> Bool {
   }
 }
 
-pub spec fn is_justified(trip: Trip, offers: [Offer]) -> Bool {
+spec fn is_justified(trip: Trip, offers: [Offer]) -> Bool {
   any offer in offers {
     identical(offer.goal, trip.goal) and offer.gain == trip.gain and offer.gain > offer.cost
   }
@@ -43,12 +47,47 @@ pub spec fn is_justified(trip: Trip, offers: [Offer]) -> Bool {
 
 // A trip's account has every drop that's spent on it. Its goal and its expected gain never change,
 // and it ends in a stance.
-pub spec fn keeps_to_its_trip(was: Body, now: Body) -> Bool {
+spec fn keeps_to_its_trip(was: Body, now: Body) -> Bool {
   :climbing(earlier) = was.activity else return true
   :climbing(later) = now.activity else return now.activity is :drinking and now.water == was.water
   identical(later.goal, earlier.goal)
     and later.gain == earlier.gain
     and later.spent == earlier.spent + was.water - now.water
+}
+
+// A new trip's gain is what the beetle would catch by going, less what it would catch by staying,
+// for as long as both its patience and the fog last. That exceeds the cost of the walk, and the
+// place is free. This is written apart from `weigh_stances`, so that one slip can't change both.
+pub spec fn chooses_soundly(was: Beetle, now: Beetle, habitat: Habitat) -> Bool {
+  :climbing(trip) = now.body.activity else return true
+  if was.body.activity is :climbing(_) { return true }
+
+  at = now.body.at
+  seconds = min(was.patience, max(day.fog_ends - habitat.time(), 0))
+  view = Outlook {
+    id: was.id,
+    at,
+    horizon: seconds,
+    sand: habitat.dunes,
+    claims: habitat.claims,
+    downwind: habitat.wind.downwind,
+  }
+
+  seconds_walking = (trip.goal - at).length() / stances.walking_speed
+  by_going = view.flow_at(trip.goal) * max(seconds - seconds_walking, 0)
+  flow_here: F32 = if was.body.activity is :drinking { view.flow_at(at) } else { 0 }
+  trip.gain == (by_going - flow_here * seconds).to_int_clamped()
+    and trip.gain > view.cost_to(trip.goal)
+    and view.is_free(trip.goal)
+}
+
+// It can't dodge the price of a move by giving up its stance first. Until it's full, or the fog
+// has thinned, it leaves a stance only by a trip.
+spec fn holds_its_stance(was: Body, now: Body, time: F32) -> Bool {
+  was.activity is not :drinking
+    or now.activity is :drinking | :climbing(_)
+    or now.water == body.most_water
+    or time > day.fog_thins
 }
 
 // The drops that a parcel of fog should have lost to this turn: all that the beetle gained if the

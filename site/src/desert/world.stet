@@ -55,7 +55,9 @@ pub fn World.step(edit self) {
 
   // The beetles each take one fair turn, and nothing else befalls them.
   claim @beetles.size == ready.beetles.size
-  claim every index in 0..@beetles.size { turn.is_fair(ready.beetles[index], @beetles[index]) }
+  claim every index in 0..@beetles.size {
+    turn.is_fair(ready.beetles[index], @beetles[index], @time())
+  }
 
   // Each parcel of fog loses exactly what the beetles under it gain.
   claim every parcel in 0..air.parcel_count {
