@@ -146,3 +146,54 @@ test "each bite that a beetle swallows comes off its seed" {
   while beetle.body.activity is :feeding { beetle.nibble(edit habitat) }
   expect (beetle.body.food, habitat.meadow.seeds[3].bites, beetle.body.water) == (8, 0, 5000)
 }
+
+test "beetles that choose in the same step choose different places" {
+  var habitat = Habitat { ..foggy_ridge(), dice: Dice(each(1, 2, 3, 4)) }, goals = List<Vec2>()
+  for id in 0..30 {
+    var beetle = Beetle(id, Body(crest - vec2(3, 0), 5000), edit habitat.dice)
+    beetle.think(edit habitat)
+    if beetle.body.activity is :climbing(trip) {
+      expect goals.all(goal => (goal - trip.goal).length() > 1.14)
+      goals.push(trip.goal)
+    }
+  }
+
+  expect goals.size >= 8
+}
+
+// The places that a beetle passes on its way due east over a plain, from (20, 30) to (30, 30).
+fn path_past(bystanders: [Vec2]) -> List<Vec2> {
+  var habitat = Habitat { ..foggy_ridge(), dunes: plain() }, path = List<Vec2>()
+  for index, at in bystanders { habitat.bodies.add(index + 1, at) }
+  var walker = Beetle(0, Body(vec2(20, 30), 5000), edit habitat.dice)
+  walker.body.consider(Offer { goal: vec2(30, 30), gain: 5000, cost: 1100 })
+  while walker.body.activity is :climbing(_) {
+    walker.act(edit habitat)
+    path.push(walker.body.at)
+  }
+
+  expect (walker.body.at - vec2(30, 30)).length() < 0.01
+  path
+}
+
+test "a walker swerves around a beetle in its way, and goes straight past one that isn't" {
+  side = each(F32(1), -1)
+  in_the_way = vec2(25, 30 + side * 0.2)
+  expect path_past([in_the_way]).all(at => (at - in_the_way).length() > 0.6)
+  expect path_past([vec2(25, 30 + side * 1.2)]).all(at => at.y == 30)
+}
+
+test "a walker gets through a whole row that's across its way" {
+  path = path_past(List.filled_by(40, k => vec2(25, 20 + F32(k) / 2)))
+  expect path.size < 200
+}
+
+test "a beetle leaves a seed to one that's already at it" {
+  var habitat = foggy_ridge()
+  at = habitat.meadow.seeds[3].at
+  var beetle = Beetle { ..Beetle(0, Body(at, 5000), edit habitat.dice), seed: 3 }
+  beetle.body.forage()
+  habitat.bodies.add(1, at + vec2(0.5, 0))
+  beetle.approach_seed(edit habitat)
+  expect beetle.body.activity is :foraging and beetle.seed is none
+}

@@ -1,4 +1,5 @@
-import shading { abs, vec2 }
+import shading { Vec2, abs, vec2 }
+import ./field
 import ./fixtures { lone_ridge }
 
 fn drinkers(world: World) -> List<Beetle> {
@@ -82,4 +83,79 @@ fn fog_along(x: F32, beetle_count: u16) -> Int {
 test "the fog is drier behind a row than it would be with no beetles, and as thick before it" {
   expect fog_along(63, 60) < fog_along(63, 0) * 3 / 4
   expect fog_along(50, 60) > fog_along(50, 0) * 9 / 10
+}
+
+// Steps a crowded world through its morning, while a viewer raises a ridge and turns the wind.
+// `check` is given the beetles as they were before each step, and the world after it.
+fn watch_a_morning(seed: u32, check: fn([Beetle], World)) {
+  var world = World.on(Dunes(seed), Wind(0.2), 200, seed), viewer = Dice(seed +% 1)
+  for step in 1..70 * day.steps_per_second {
+    if step % (15 * day.steps_per_second) == 0 {
+      world.sculpt(Stroke { from: viewer.anywhere(), to: viewer.anywhere(), raises: true }, 1)
+      world.turn_wind(viewer.between(-3, 3))
+    }
+
+    before = copy world.beetles
+    world.step()
+    check(before, world)
+  }
+}
+
+// This doesn't ask `Beetle.stance`, which it checks.
+fn is_near_its_place(beetle: Beetle, place: Vec2) -> Bool {
+  if beetle.body.activity is :climbing(trip) { return (trip.goal - place).length() < 1.14 }
+  beetle.body.activity is :drinking and (beetle.body.at - place).length() < 1.14
+}
+
+test "no beetle sets out for a place that another holds or is heading for" {
+  set_time_limit(2m)
+  var trips = 0
+  watch_a_morning(each(1, 2, 3, 4), (before, world) => {
+    for index, beetle in world.beetles {
+      if before[index].body.activity is :climbing(_) { continue }
+      :climbing(trip) = beetle.body.activity else continue
+      expect world.beetles.count(other => is_near_its_place(other, trip.goal)) == 1
+      trips += 1
+    }
+  })
+
+  expect trips > 400
+}
+
+test "no beetle sets out for a place that it can't reach before the fog ends" {
+  set_time_limit(2m)
+  watch_a_morning(each(1, 2, 3, 4), (before, world) => {
+    for index, beetle in world.beetles {
+      if before[index].body.activity is :climbing(_) { continue }
+      :climbing(trip) = beetle.body.activity else continue
+      expect world.time() + (trip.goal - beetle.body.at).length() / 3 < 64
+    }
+  })
+}
+
+test "each stride is short, and is paid for by its length and its climb" {
+  set_time_limit(2m)
+  watch_a_morning(each(1, 2, 3, 4), (before, world) => {
+    for index, beetle in world.beetles {
+      (was, now) = (before[index].body, beetle.body)
+      if was.at == now.at { continue }
+      length = (now.at - was.at).length()
+      rise = world.habitat.dunes.height_at(now.at) - world.habitat.dunes.height_at(was.at)
+      expect length < 0.1001 and field.has(now.at)
+      expect F32(was.water - now.water).is_near(max(length * 110 + max(rise, 0) * 420, 1), 0.501)
+    }
+  })
+}
+
+test "a beetle feels just those neighbors that are above ground, where they last were" {
+  var world = World.on(lone_ridge(), Wind(0), 60, 1)
+  world.run_for(10)
+  above_ground = world.beetles
+    .filter(beetle => beetle.body.activity is not :buried)
+    .map(beetle => crowd.Member { id: beetle.id, at: beetle.body.at })
+  world.step()
+
+  var felt = List<crowd.Member>()
+  world.habitat.bodies.each_near(field.center, 200, member => felt.push(member))
+  expect 10 < felt.size < 50 and felt.sorted_by(member => member.id) == above_ground
 }
