@@ -43,3 +43,4 @@ pub fn clock(time: F32) -> Text {
 expect clock(0) == "00:00" and clock(28) == "05:00" and clock(sunrise) == "06:00"
 expect clock(time_at(length * steps_per_second - 1)) == "23:55"
 expect time_at(length * steps_per_second) == 0
+expect every step in 1..length * steps_per_second { time_at(step) > 0 }

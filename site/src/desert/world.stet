@@ -8,6 +8,7 @@ import ./dice { Dice }
 import ./dunes { Dunes, Stroke }
 import ./habitat { Habitat }
 import ./meadow { Meadow }
+import ./midnight
 import ./tracks { Tracks }
 import ./turn
 import ./wind { Wind }
@@ -25,6 +26,9 @@ pub type World {
 }
   // The beetles hold exactly the drops that are missing from the air.
   claim @beetles.sum(beetle => beetle.body.water) == @habitat.air.missing()
+  // No two share an id, by which a beetle tells itself from its neighbors.
+  claim @beetles.all_distinct(beetle => beetle.id)
+  claim every beetle in @beetles { beetle.id < @next_id }
   // Only time changes a beetle. Sculpting and turning the wind don't.
   claim every pub method except [step, run_for] { identical(@beetles, old @beetles) }
 
@@ -34,6 +38,8 @@ pub fn World.new(seed: u32) -> World { World.on(Dunes(seed), Wind(0.2), 400, see
 pub fn World.on(take dunes: Dunes, wind: Wind, beetle_count: u16, seed: u32) -> World {
   var dice = Dice(seed), beetles = List<Beetle>()
   for id in 0..Int(beetle_count) {
+    invariant beetles.all_distinct(beetle => beetle.id) and beetles.all(beetle => beetle.id < id)
+
     beetles.push(Beetle(id, Body(dice.anywhere(), starting_water), edit dice))
   }
 
@@ -94,7 +100,11 @@ spec fn drunk_from(parcel: Int, ready: World, beetles: [Beetle], count: Int) -> 
 // All of a step that comes before the beetles' turns.
 fn World.tick(edit self) {
   claim @habitat.steps == old @habitat.steps + 1
-  claim @time() == 0 or identical(@beetles, old @beetles)
+  claim if @time() == 0 {
+    midnight.is_fair(old @beetles, @beetles, old @next_id)
+  } else {
+    identical(@beetles, old @beetles)
+  }
 
   @habitat.steps += 1
   if @time() == 0 { @pass_midnight() }
@@ -112,14 +122,36 @@ fn World.after_tick(self) -> World {
 // Beetles that drank and ate well have young, and those that have run dry die. So the colony grows
 // or shrinks to fit the fog that its dunes can catch.
 fn World.pass_midnight(edit self) {
-  claim min(old @beetles.size, fewest_beetles)
-    <= @beetles.size
-    <= max(old @beetles.size, most_beetles)
+  claim midnight.is_fair(old @beetles, @beetles, old @next_id)
 
-  spec at_dusk = @beetles.size
+  // No beetle is born too parched to live through its first night.
+  claim every beetle in @beetles {
+    beetle.id < old @next_id or midnight.left_by_morning(beetle.body.water) > 0
+  }
+
+  spec elders = @beetles
+  spec first_young = @next_id
   for index in reverse 0..@beetles.size {
     invariant @beetles.sum(beetle => beetle.body.water) == @habitat.air.missing()
-    invariant min(at_dusk, fewest_beetles) <= @beetles.size <= max(at_dusk, most_beetles)
+    invariant min(elders.size, fewest_beetles) <= @beetles.size <= max(elders.size, most_beetles)
+    invariant index <= @beetles.size and every k in 0..index { identical(@beetles[k], elders[k]) }
+    invariant @beetles.all_distinct(beetle => beetle.id)
+    invariant every beetle in @beetles { beetle.id < @next_id }
+    invariant @beetles.count(beetle => beetle.id >= first_young) == @next_id - first_young
+    invariant @beetles.size <= elders.size + @next_id - first_young
+    invariant @next_id - first_young <= elders[index..].count(midnight.did_well)
+    invariant @next_id - first_young == elders[index..].count(midnight.did_well)
+      or elders.size + elders[index..].count(midnight.did_well) > most_beetles
+    invariant every k in index..@beetles.size {
+      midnight.comes_from(elders, @beetles[k], first_young)
+    }
+
+    invariant every k in index..elders.size {
+      midnight.left_by_morning(elders[k].body.water) == 0 or midnight.is_among(elders[k], @beetles)
+    }
+
+    invariant @beetles.size - (@next_id - first_young) <= fewest_beetles
+      or every k in index..@beetles.size { @beetles[k].body.water > 0 }
 
     elder = @beetles[index].body
     if elder.water > water_to_breed

@@ -159,3 +159,54 @@ test "a beetle feels just those neighbors that are above ground, where they last
   world.habitat.bodies.each_near(field.center, 200, member => felt.push(member))
   expect 10 < felt.size < 50 and felt.sorted_by(member => member.id) == above_ground
 }
+
+// What a beetle holds.
+data Store { water: body.Water, food: body.Food = 0 }
+
+// What each beetle holds just after midnight, in the order of their births.
+fn after_midnight(at_dusk: [Store]) -> List<Store> {
+  var world = World.on(fixtures.plain(), Wind(0), 0, 1), beetles = List<Beetle>()
+  for id, store in at_dusk {
+    var fed = Body(field.center, store.water)
+    fed.forage()
+    fed.start_feeding()
+    for _ in 0..store.food { _ = fed.swallow() }
+    fed.bury()
+    beetles.push(Beetle(id, fed, edit world.habitat.dice))
+  }
+
+  air = Air(missing: at_dusk.sum(store => store.water))
+  last_step = day.length * day.steps_per_second - 1
+  world = World {
+    habitat: Habitat { ..world.habitat, air, steps: last_step },
+    beetles,
+    next_id: at_dusk.size,
+  }
+
+  world.step()
+  world.beetles
+    .sorted_by(beetle => beetle.id)
+    .map(beetle => Store { water: beetle.body.water, food: beetle.body.food })
+}
+
+test "only a beetle that has both drunk and eaten well has young, who get a third of its water" {
+  expect after_midnight([Store { water: 54_000, food: 24 }])
+    == [Store { water: 21_000 }, Store { water: 18_000 }]
+  expect after_midnight([Store { water: 54_000, food: 23 }]) == [Store { water: 33_000 }]
+  expect after_midnight([Store { water: 48_000, food: 24 }]) == [Store { water: 29_000 }]
+  expect after_midnight([]).is_empty()
+}
+
+test "a beetle that runs dry dies, unless the colony is down to 80" {
+  (dry, damp) = (Store { water: 4500 }, Store { water: 4501 })
+  expect after_midnight(List.filled(10, dry) + List.filled(90, damp))
+    == List.filled(90, Store { water: 1 })
+  expect after_midnight(List.filled(100, dry)).size == 80
+  expect after_midnight(List.filled(50, dry)).size == 50
+}
+
+test "births stop when the colony reaches 600" {
+  thriving = Store { water: 54_000, food: 24 }
+  expect after_midnight(List.filled(299, thriving)).size == 598
+  expect after_midnight(List.filled(400, thriving)).size == 600
+}
