@@ -1,5 +1,5 @@
 // Opens the page with a GPU, and looks at places on the field.
-import shading { Vec2, vec2 }
+import shading { Camera2d, Vec2, vec2 }
 import test_tabs { BrowserTab, TestColor, css, open_blank_tab, wait }
 import ./camera
 
@@ -26,28 +26,31 @@ pub fn look(tab: BrowserTab, after: Duration = 250ms) {
   wait(250ms)
 }
 
-pub fn on_screen(at: Vec2) -> Vec2 {
-  view = camera.widest_view(window)
+pub const whole_field = camera.widest_view(window)
+
+// A test can't ask the page what its camera shows, so it passes the `view` that it expects.
+pub fn on_screen(at: Vec2, view: Camera2d = whole_field) -> Vec2 {
   (at - view.top_left) / view.size * window
 }
 
-pub fn color_at(tab: BrowserTab, at: Vec2) -> TestColor {
-  pixel = on_screen(at)
+pub fn color_at(tab: BrowserTab, at: Vec2, view: Camera2d = whole_field) -> TestColor {
+  pixel = on_screen(at, view)
   tab.color_at(css("canvas"), F64(pixel.x), F64(pixel.y))
 }
 
 // The mean green of these places, from 0 to 255.
-pub fn brightness(tab: BrowserTab, places: [Vec2]) -> Int {
-  places.map(at => color_at(tab, at).g).sum() / places.size
+pub fn brightness(tab: BrowserTab, places: [Vec2], view: Camera2d = whole_field) -> Int {
+  places.map(at => color_at(tab, at, view).g).sum() / places.size
 }
 
-pub fn drag(tab: BrowserTab, from: Vec2, to: Vec2) {
-  point_at(tab, from)
+pub fn drag(tab: BrowserTab, from: Vec2, to: Vec2, view: Camera2d = whole_field) {
+  point_at(tab, from, view)
   tab.pointer_down()
-  point_at(tab, to)
+  point_at(tab, to, view)
   tab.pointer_up()
 }
 
-fn point_at(tab: BrowserTab, at: Vec2) {
-  tab.point_at(css("canvas"), F64(on_screen(at).x), F64(on_screen(at).y))
+fn point_at(tab: BrowserTab, at: Vec2, view: Camera2d) {
+  pixel = on_screen(at, view)
+  tab.point_at(css("canvas"), F64(pixel.x), F64(pixel.y))
 }
