@@ -132,6 +132,7 @@ fn World.pass_midnight(edit self) {
   spec elders = @beetles
   spec first_young = @next_id
   for index in reverse 0..@beetles.size {
+    // Those before `index` are still as they were, and the rest keep `midnight.is_fair` so far.
     invariant @beetles.sum(beetle => beetle.body.water) == @habitat.air.missing()
     invariant min(elders.size, fewest_beetles) <= @beetles.size <= max(elders.size, most_beetles)
     invariant index <= @beetles.size and every k in 0..index { identical(@beetles[k], elders[k]) }
