@@ -17,11 +17,13 @@ fn foggy_ridge() -> Habitat {
 }
 
 fn run(edit beetles: List<Beetle>, edit habitat: Habitat, seconds: Int) {
-  for _ in 0..seconds * day.steps_per_second {
-    habitat.steps += 1
-    habitat.wind.blow(edit habitat.air, habitat.steps)
-    for edit beetle in beetles { beetle.act(edit habitat) }
-  }
+  for _ in 0..seconds * day.steps_per_second { step(edit beetles, edit habitat) }
+}
+
+fn step(edit beetles: List<Beetle>, edit habitat: Habitat) {
+  habitat.steps += 1
+  habitat.wind.blow(edit habitat.air, habitat.steps)
+  for edit beetle in beetles { beetle.act(edit habitat) }
 }
 
 // A beetle that holds this stance, and won't reconsider it for a long time.
@@ -128,6 +130,31 @@ test "a walk that a beetle chooses really leaves it with more water than staying
   run(edit going, edit habitat, 20)
   run(edit staying, edit elsewhere, 20)
   expect going[0].body.water > staying[0].body.water
+}
+
+// What a beetle holds when the fog has gone, if it looks around now and if it doesn't.
+fn water_by_choosing_and_by_staying(take beetle: Beetle, take habitat: Habitat) -> (Int, Int) {
+  var staying: List<Beetle> = [beetle], choosing: List<Beetle> = [beetle]
+  var elsewhere = copy habitat
+  for _ in 0..200 {
+    if choosing[0].body.activity is :drinking { choosing[0].think(edit habitat) }
+  }
+
+  (choosing[0].seconds_to_next_thought, staying[0].seconds_to_next_thought) = (1.5, 1.5)
+  (water_on_giving_up(choosing, habitat), water_on_giving_up(staying, elsewhere))
+}
+
+fn water_on_giving_up(take alone: List<Beetle>, take habitat: Habitat) -> Int {
+  while alone[0].body.activity is :drinking | :climbing(_) { step(edit alone, edit habitat) }
+  alone[0].body.water
+}
+
+test "a beetle that's about to give up on the fog doesn't waste water on a last climb" {
+  var habitat = foggy_ridge(), nobody = List<Beetle>()
+  run(edit nobody, edit habitat, 24)
+  beetle = Beetle { ..standing(0, vec2(50, 30), edit habitat), patience: 12 }
+  (by_choosing, by_staying) = water_by_choosing_and_by_staying(beetle, habitat)
+  expect by_choosing >= by_staying
 }
 
 test "a beetle with no water left can still drink where it is" {
