@@ -136,6 +136,7 @@ fn Beetle.wants_food(self, time: F32) -> Bool {
 
 fn Beetle.weigh_stances(edit self, edit habitat: Habitat) {
   claim turn.sets_out_for_a_gain(old self, self)
+  claim turn.sets_out_in_time(old self, self, habitat.time())
   claim turn.chooses_soundly(old self, self, old habitat)
 
   outlook = Outlook {

@@ -157,6 +157,24 @@ test "a beetle that's about to give up on the fog doesn't waste water on a last 
   expect by_choosing >= by_staying
 }
 
+// It lives as it likes once it has set out. Its forecast is for thinner fog than the average, so
+// only a thin billow leaves it a little short.
+test "a lone beetle really collects what it expects to, at any time of the morning" (seed: u32) {
+  var dice = Dice(seed), habitat = foggy_ridge(), nobody = List<Beetle>()
+  run(edit nobody, edit habitat, dice.below(32))
+  body = Body(dice.near(crest, 25), 9000)
+  var alone: List<Beetle> = [Beetle(0, body, edit dice)], collected = 0
+  alone[0].think(edit habitat)
+  :climbing(trip) = alone[0].body.activity else return
+  while alone[0].body.activity is :drinking | :climbing(_) {
+    had = alone[0].body.water
+    step(edit alone, edit habitat)
+    collected += max(alone[0].body.water - had, 0)
+  }
+
+  expect collected >= trip.gain * 9 / 10
+}
+
 test "a beetle with no water left can still drink where it is" {
   var habitat = foggy_ridge()
   var alone: List<Beetle> = [Beetle(0, Body(vec2(30, 30), 0), edit habitat.dice)]

@@ -12,8 +12,9 @@ pub spec fn is_fair(was: Beetle, now: Beetle, time: F32) -> Bool {
     and does_one_thing(was.body, now.body)
     and moves_only_by_walking(was.body, now.body)
     and sets_out_for_a_gain(was, now)
+    and sets_out_in_time(was, now, time)
     and keeps_to_its_trip(was.body, now.body)
-    and holds_its_stance(was.body, now.body, time)
+    and holds_its_stance(was, now, time)
 }
 
 // It gains water only on its head and food only at a seed, so it never gains both.
@@ -44,6 +45,15 @@ spec fn is_justified(trip: Trip, offers: [Offer]) -> Bool {
     identical(offer.goal, trip.goal) and offer.gain == trip.gain and offer.gain > offer.cost
   }
 }
+
+// It never sets out for a place that it couldn't reach before it gives up on the fog.
+pub spec fn sets_out_in_time(was: Beetle, now: Beetle, time: F32) -> Bool {
+  :climbing(trip) = now.body.activity else return true
+  was.body.activity is :climbing(_)
+    or time + (trip.goal - now.body.at).length() / stances.walking_speed < gives_up_at(was)
+}
+
+spec fn gives_up_at(beetle: Beetle) -> F32 { day.fog_thins + beetle.patience / 4 }
 
 // A trip's account has every drop that's spent on it. Its goal and its expected gain never change,
 // and it ends in a stance.
@@ -81,13 +91,13 @@ pub spec fn chooses_soundly(was: Beetle, now: Beetle, habitat: Habitat) -> Bool 
     and view.is_free(trip.goal)
 }
 
-// It can't dodge the price of a move by giving up its stance first. Until it's full, or the fog
-// has thinned, it leaves a stance only by a trip.
-spec fn holds_its_stance(was: Body, now: Body, time: F32) -> Bool {
-  was.activity is not :drinking
-    or now.activity is :drinking | :climbing(_)
-    or now.water == body.most_water
-    or time > day.fog_thins
+// It can't dodge the price of a move by giving up its stance first. Until it's full, or gives up
+// on the thinning fog, it leaves a stance only by a trip.
+spec fn holds_its_stance(was: Beetle, now: Beetle, time: F32) -> Bool {
+  was.body.activity is not :drinking
+    or now.body.activity is :drinking | :climbing(_)
+    or now.body.water == body.most_water
+    or time > gives_up_at(was)
 }
 
 // The drops that a parcel of fog should have lost to this turn: all that the beetle gained if the
