@@ -123,8 +123,10 @@ fn Beetle.think(edit self, edit habitat: Habitat) {
 }
 
 // The impatient give up first as the fog thins, so a row frays before it breaks.
+fn Beetle.gives_up_at(self) -> F32 { day.fog_thins + @patience / 4 }
+
 fn Beetle.wants_fog(self, habitat: Habitat) -> Bool {
-  if habitat.time() > day.fog_thins + @patience / 4 { return false }
+  if habitat.time() > @gives_up_at() { return false }
   if @body.activity is :drinking { return @body.water < body.most_water }
   @body.water < thirsty_below and habitat.air.fog[habitat.wind.parcel_at(@body.at)] > noticeable_fog
 }
@@ -142,7 +144,8 @@ fn Beetle.weigh_stances(edit self, edit habitat: Habitat) {
   outlook = Outlook {
     id: @id,
     at: @body.at,
-    horizon: min(@patience, day.fog_seconds_left(habitat.time())),
+    now: habitat.time(),
+    until: min(habitat.time() + @patience, @gives_up_at()),
     sand: habitat.dunes,
     claims: habitat.claims,
     downwind: habitat.wind.downwind,

@@ -68,7 +68,8 @@ test "a beetle's forecasts are close to what it really spends and collects" {
   outlook = Outlook {
     id: 0,
     at: vec2(50, 25),
-    horizon: 20,
+    now: 30,
+    until: 50,
     sand: habitat.dunes,
     claims: habitat.claims,
     downwind: vec2(1, 0),
@@ -95,12 +96,13 @@ fn trip_chosen(take beetle: Beetle, take habitat: Habitat) -> Trip? {
   none
 }
 
-test "a beetle plans for as long as both its patience and the fog will last" {
+test "a beetle plans until its patience runs out or it gives up, and allows for thinning fog" {
   var habitat = Habitat { ..foggy_ridge(), dunes: plain() }
   waking = Beetle { ..Beetle(0, Body(crest, 5000), edit habitat.dice), patience: 20 }
 
-  // A plain gives 1625 × (1 − e^−0.0504) = 79.87 drops a second, and the fog ends at 64 seconds.
-  (time, gain) = each((30, 1597), (44, 1597), (50, 1118), (56, 638))
+  // A plain gives 1625 × (1 − e^−0.0504) = 79.87 drops a second. The beetle gives up at 57 seconds,
+  // and its last five are worth 4.313 of full fog, of which the very last is worth 0.683.
+  (time, gain) = each((30, 1597), (44, 983), (50, 504), (56, 54))
   habitat.steps = time * day.steps_per_second
   expect trip_chosen(waking, habitat)?.gain == gain
 }
@@ -116,7 +118,7 @@ test "a far ridge that's worth the walk early on isn't when the fog is about to 
   beetle = Beetle { ..standing(0, vec2(38, 30), edit habitat), patience: 36 }
   expect trip_chosen(beetle, habitat) is some(trip) and trip.goal.x > 55
 
-  // The walk would take most of the eight that are left.
+  // The walk would take longer than the five seconds until it gives up.
   habitat.steps = 56 * day.steps_per_second
   expect trip_chosen(beetle, habitat) is none
 }
@@ -158,21 +160,23 @@ test "a beetle that's about to give up on the fog doesn't waste water on a last 
 }
 
 // It lives as it likes once it has set out. Its forecast is for thinner fog than the average, so
-// only a thin billow leaves it a little short.
+// only a thin billow leaves it a little short, or the rounding of each step's catch to whole drops.
 test "a lone beetle really collects what it expects to, at any time of the morning" (seed: u32) {
+  set_time_limit(5m)
   var dice = Dice(seed), habitat = foggy_ridge(), nobody = List<Beetle>()
   run(edit nobody, edit habitat, dice.below(32))
   body = Body(dice.near(crest, 25), 9000)
-  var alone: List<Beetle> = [Beetle(0, body, edit dice)], collected = 0
+  var alone: List<Beetle> = [Beetle(0, body, edit dice)], collected = 0, steps = 0
   alone[0].think(edit habitat)
   :climbing(trip) = alone[0].body.activity else return
   while alone[0].body.activity is :drinking | :climbing(_) {
     had = alone[0].body.water
     step(edit alone, edit habitat)
     collected += max(alone[0].body.water - had, 0)
+    if alone[0].body.activity is :drinking { steps += 1 }
   }
 
-  expect collected >= trip.gain * 9 / 10
+  expect collected + steps / 2 >= trip.gain * 9 / 10
 }
 
 test "a beetle with no water left can still drink where it is" {

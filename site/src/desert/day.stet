@@ -1,5 +1,5 @@
 // The desert's timetable. A time of day is in seconds since midnight.
-import shading { mix, smoothstep }
+import shading { mix, saturate, smoothstep }
 
 pub const steps_per_second = 30
 pub const step_seconds: F32 = 1.0 / steps_per_second
@@ -19,8 +19,16 @@ pub fn fogginess(time: F32) -> F32 {
   smoothstep(0, fog_arrives, time) * smoothstep(fog_ends, fog_thins, time)
 }
 
-// The beetles know when the fog will have gone, so a late walk has less time to pay for itself.
-pub fn fog_seconds_left(time: F32) -> F32 { max(fog_ends - time, 0) }
+// How many seconds of full fog the time from `start` to `end` is worth, once the fog has arrived.
+pub fn fog_seconds(start: F32, end: F32) -> F32 {
+  if start < end { fog_seconds_by(end) - fog_seconds_by(start) } else { 0 }
+}
+
+// The second term is the area under the curve by which `fogginess` falls.
+fn fog_seconds_by(time: F32) -> F32 {
+  thinned = saturate((time - fog_thins) / (fog_ends - fog_thins))
+  min(time, fog_thins) + (thinned - thinned.powi(3) + thinned.powi(4) / 2) * (fog_ends - fog_thins)
+}
 
 // The clock hurries through the night and lingers before dawn. Each pair is a time and its hour.
 const hours: [(F32, F32); _] = [
@@ -44,3 +52,13 @@ expect clock(0) == "00:00" and clock(28) == "05:00" and clock(sunrise) == "06:00
 expect clock(time_at(length * steps_per_second - 1)) == "23:55"
 expect time_at(length * steps_per_second) == 0
 expect every step in 1..length * steps_per_second { time_at(step) > 0 }
+
+test "the fog that's foreseen is the sum of what each step brings" {
+  (start, end) = (fog_arrives + each(0..10) * 7, fog_arrives + each(0..18) * 4)
+  var sent: F32 = 0
+  for step in start * steps_per_second..end * steps_per_second {
+    sent += fogginess(time_at(step) + step_seconds / 2) * step_seconds
+  }
+
+  expect fog_seconds(F32(start), F32(end)).is_near(sent, 0.01)
+}

@@ -35,11 +35,12 @@ pub fn effort(distance: F32, rise: F32) -> F32 {
 }
 
 // What one beetle knows as it chooses. `claims` has the places where beetles stand, or are on their
-// way to stand, and `horizon` is how many seconds it plans for.
+// way to stand, and it plans for the time of day from `now` to `until`.
 pub data Outlook {
   id: Int,
   at: Vec2,
-  horizon: F32,
+  now: F32,
+  until: F32,
   sand: read Dunes,
   claims: read Crowd,
   downwind: Vec2,
@@ -74,9 +75,16 @@ pub fn Outlook.is_free(self, place: Vec2) -> Bool {
 
 // The beetle collects nothing while it walks, and gives up what it would have caught by staying.
 pub fn Outlook.offer_for(self, goal: Vec2, flow_now: F32) -> Offer {
-  seconds_there = max(@horizon - (goal - @at).length() / walking_speed, 0)
-  gain = @flow_at(goal) * seconds_there - flow_now * @horizon
-  Offer { goal, gain: gain.to_int_clamped(), cost: @cost_to(goal) }
+  claim result.gain <= 0 or @now + (goal - @at).length() / walking_speed < @until
+
+  arrival = @now + (goal - @at).length() / walking_speed
+  gain = @catch_after(arrival, @flow_at(goal)) - @catch_after(@now, flow_now)
+  Offer { goal, gain, cost: @cost_to(goal) }
+}
+
+// The drops that a stance with this flow would bring, from `start` to the end of the plan.
+fn Outlook.catch_after(self, start: F32, flow: F32) -> Size {
+  (flow * day.fog_seconds(start, @until)).to_int_clamped(0, 1_000_000)
 }
 
 // The drops that a straight walk would take, rounded up.

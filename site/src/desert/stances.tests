@@ -5,7 +5,7 @@ const crest = vec2(60, 30)
 const ridge = lone_ridge()
 
 fn outlook(at: Vec2, sand: Dunes, claims: Crowd, horizon: F32 = 20) -> Outlook {
-  Outlook { id: 0, at, horizon, sand, claims, downwind: eastward }
+  Outlook { id: 0, at, now: 10, until: 10 + horizon, sand, claims, downwind: eastward }
 }
 
 fn flow_beside(neighbor: Vec2, id: Int = 1) -> F32 {

@@ -66,30 +66,34 @@ spec fn keeps_to_its_trip(was: Body, now: Body) -> Bool {
 }
 
 // A new trip's gain is what the beetle would catch by going, less what it would catch by staying,
-// for as long as both its patience and the fog last. That exceeds the cost of the walk, and the
+// until its patience runs out or it gives up on the fog. That exceeds the cost of the walk, and the
 // place is free. This is written apart from `weigh_stances`, so that one slip can't change both.
 pub spec fn chooses_soundly(was: Beetle, now: Beetle, habitat: Habitat) -> Bool {
   :climbing(trip) = now.body.activity else return true
   if was.body.activity is :climbing(_) { return true }
 
-  at = now.body.at
-  seconds = min(was.patience, max(day.fog_ends - habitat.time(), 0))
+  (at, time) = (now.body.at, habitat.time())
+  until = min(time + was.patience, gives_up_at(was))
   view = Outlook {
     id: was.id,
     at,
-    horizon: seconds,
+    now: time,
+    until,
     sand: habitat.dunes,
     claims: habitat.claims,
     downwind: habitat.wind.downwind,
   }
 
-  seconds_walking = (trip.goal - at).length() / stances.walking_speed
-  by_going = view.flow_at(trip.goal) * max(seconds - seconds_walking, 0)
+  arrival = time + (trip.goal - at).length() / stances.walking_speed
+  by_going = drops(view.flow_at(trip.goal) * day.fog_seconds(arrival, until))
   flow_here: F32 = if was.body.activity is :drinking { view.flow_at(at) } else { 0 }
-  trip.gain == (by_going - flow_here * seconds).to_int_clamped()
+  by_staying = drops(flow_here * day.fog_seconds(time, until))
+  trip.gain == by_going - by_staying
     and trip.gain > view.cost_to(trip.goal)
     and view.is_free(trip.goal)
 }
+
+spec fn drops(amount: F32) -> Int { amount.to_int_clamped(0, 1_000_000) }
 
 // It can't dodge the price of a move by giving up its stance first. Until it's full, or gives up
 // on the thinning fog, it leaves a stance only by a trip.
