@@ -27,8 +27,8 @@ fn step(edit beetles: List<Beetle>, edit habitat: Habitat) {
 }
 
 // A beetle that holds this stance, and won't reconsider it for a long time.
-fn standing(id: Int, at: Vec2, edit habitat: Habitat) -> Beetle {
-  var beetle = Beetle(id, Body(at, 5000), edit habitat.dice)
+fn standing(id: Int, at: Vec2, edit habitat: Habitat, water: body.Water = 5000) -> Beetle {
+  var beetle = Beetle(id, Body(at, water), edit habitat.dice)
   beetle.body.consider(Offer { goal: at, gain: 1, cost: 0 })
   beetle.body.stand()
   habitat.claims.add(id, at)
@@ -157,6 +157,12 @@ test "a beetle that's about to give up on the fog doesn't waste water on a last 
   beetle = Beetle { ..standing(0, vec2(50, 30), edit habitat), patience: 12 }
   (by_choosing, by_staying) = water_by_choosing_and_by_staying(beetle, habitat)
   expect by_choosing >= by_staying
+}
+
+test "a beetle that's nearly full doesn't climb for water that it couldn't hold" {
+  var habitat = foggy_ridge()
+  beetle = standing(0, vec2(50, 30), edit habitat, water: body.most_water - 200)
+  expect trip_chosen(beetle, habitat) is none
 }
 
 // It lives as it likes once it has set out. Its forecast is for thinner fog than the average, so
