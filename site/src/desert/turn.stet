@@ -31,18 +31,21 @@ spec fn moves_only_by_walking(was: Body, now: Body) -> Bool {
     and (now.activity is not :drinking or was.activity is :drinking | :climbing(_))
 }
 
-// It starts a trip only for an offer that it has weighed, and whose gain exceeds its cost.
+// It starts a trip only for an offer that it has weighed, and whose gain exceeds its cost, by no
+// more than it has room for.
 pub spec fn sets_out_for_a_gain(was: Beetle, now: Beetle) -> Bool {
   if now.body.activity is :climbing(trip) and was.body.activity is not :climbing(_) {
-    trip.spent == 0 and is_justified(trip, now.offers)
+    trip.spent == 0 and is_justified(trip, now.offers, body.most_water - now.body.water)
   } else {
     true
   }
 }
 
-spec fn is_justified(trip: Trip, offers: [Offer]) -> Bool {
+spec fn is_justified(trip: Trip, offers: [Offer], room: Int) -> Bool {
   any offer in offers {
-    identical(offer.goal, trip.goal) and offer.gain == trip.gain and offer.gain > offer.cost
+    identical(offer.goal, trip.goal)
+      and offer.gain == trip.gain
+      and 0 < offer.gain - offer.cost <= room
   }
 }
 
