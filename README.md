@@ -14,18 +14,18 @@ A dune field from above, in a browser that has WebGPU. Before each dawn, fog rol
 Water is counted in whole drops. These are proved of `World.step`, which is how the page passes time. Sculpting and turning the wind are proved to change no beetle. turn.stet and midnight.stet spell the rules out.
 
 - **Every drop that a beetle collects is removed from the passing fog.** As the beetles take their turns, each parcel of fog loses exactly what those under it gain. They always hold exactly the drops that have arrived and are now neither fog nor vapor.
-- **A beetle moves to another stance only if the gain it expects exceeds the water spent walking.** It sets out only when its forecast gain exceeds its forecast cost, and the water that it really spends on the trip stays below that gain, even if you raise a ridge in its way. It can't come to a stance except by such a trip, and nothing shifts it while it stands. It can't leave one in any other way until it's full or gives up on the thinning fog, and it never sets out for one that a straight walk wouldn't reach before then.
+- **A beetle moves to another stance only if the gain it expects exceeds the water spent walking.** It sets out only when its forecast gain exceeds its forecast cost, by no more than it has room for, and the water that it really spends on the trip stays below that gain, even if you raise a ridge in its way. It can't come to a stance except by such a trip, and nothing shifts it while it stands. It can't leave one in any other way until it's full or gives up on the thinning fog, and it never sets out for one that a straight walk wouldn't reach before then.
 - **It can't drink and feed at the same time.** It gains water only on its head and food only while feeding, and never both in one step.
 - **At midnight,** only a beetle that's full of food and holds over 48,000 drops has young, which get a third of its water. There are as many young as such beetles, unless that could take the colony above 600. No beetle dies with water left. One that runs dry dies, unless no more than 80 of the old beetles are left. Deaths never take it below 80, nor births above 600.
 
-One more is proved of `Beetle.act`, a single beetle's turn. The gain that it expects is what it would catch by going less what it would catch by staying, until its patience runs out or it gives up, and it only sets out for a place that it finds free, and whose walk it foresees costing less than that gain.
+One more is proved of `Beetle.act`, a single beetle's turn. The gain that it expects is what it would catch by going less what it would catch by staying, until it's full, its patience runs out or it gives up, and it only sets out for a place that it finds free, and whose walk it foresees costing less than that gain.
 
 ### Where the proofs stop
 
 The proofs take these answers as they come, and they're only tested:
 
 - Which parcel is passing over a place, and that the weather leaves a dry streak downwind.
-- The flow that a beetle foresees at a place, how the fog will thin, the cost that it foresees for a walk, and whether a place is free. Its forecasts are compared with the truth only for a lone beetle. It doesn't allow for getting full.
+- The flow that a beetle foresees at a place, how the fog will thin, the cost that it foresees for a walk, and whether a place is free. Its forecasts are compared with the truth only for a lone beetle.
 - The length and price of a stride. It's only proved that no move is free.
 - That the world tells each beetle the truth about its neighbors, and that `run_for`, with which the page opens, does nothing but step.
 

@@ -146,6 +146,7 @@ fn Beetle.weigh_stances(edit self, edit habitat: Habitat) {
     at: @body.at,
     now: habitat.time(),
     until: min(habitat.time() + @patience, @gives_up_at()),
+    room: body.most_water - @body.water,
     sand: habitat.dunes,
     claims: habitat.claims,
     downwind: habitat.wind.downwind,

@@ -70,6 +70,7 @@ test "a beetle's forecasts are close to what it really spends and collects" {
     at: vec2(50, 25),
     now: 30,
     until: 50,
+    room: 60_000,
     sand: habitat.dunes,
     claims: habitat.claims,
     downwind: vec2(1, 0),

@@ -1,7 +1,7 @@
 // How a beetle judges a place to stand: what it would catch there, and what the walk would cost.
 import shading { Vec2, abs, exp, smoothstep }
 import ./air
-import ./body { Offer }
+import ./body { Offer, Water }
 import ./crowd { Crowd }
 import ./day
 import ./dice { Dice }
@@ -35,12 +35,14 @@ pub fn effort(distance: F32, rise: F32) -> F32 {
 }
 
 // What one beetle knows as it chooses. `claims` has the places where beetles stand, or are on their
-// way to stand, and it plans for the time of day from `now` to `until`.
+// way to stand, and it plans for the time of day from `now` to `until`. It has `room` for
+// this many more drops.
 pub data Outlook {
   id: Int,
   at: Vec2,
   now: F32,
   until: F32,
+  room: Water,
   sand: read Dunes,
   claims: read Crowd,
   downwind: Vec2,
@@ -73,13 +75,17 @@ pub fn Outlook.is_free(self, place: Vec2) -> Bool {
   is_free
 }
 
-// The beetle collects nothing while it walks, and gives up what it would have caught by staying.
+// The beetle collects nothing while it walks, and gives up what it would have caught by staying. It
+// can catch only what it has room for, which the walk adds to.
 pub fn Outlook.offer_for(self, goal: Vec2, flow_now: F32) -> Offer {
   claim result.gain <= 0 or @now + (goal - @at).length() / walking_speed < @until
+  claim result.gain - result.cost <= @room
 
+  cost = @cost_to(goal)
   arrival = @now + (goal - @at).length() / walking_speed
-  gain = @catch_after(arrival, @flow_at(goal)) - @catch_after(@now, flow_now)
-  Offer { goal, gain, cost: @cost_to(goal) }
+  by_going = min(@catch_after(arrival, @flow_at(goal)), @room + cost)
+  by_staying = min(@catch_after(@now, flow_now), @room)
+  Offer { goal, gain: by_going - by_staying, cost }
 }
 
 // The drops that a stance with this flow would bring, from `start` to the end of the plan.
@@ -120,4 +126,7 @@ fn Outlook.summit_toward(self, heading: Vec2, reach: Int) -> Vec2 {
   summit
 }
 
-pub fn best_of(offers: [Offer]) -> Offer? { offers.max_by(offer => offer.gain - offer.cost) }
+// Every place that would fill a beetle leaves it as well off, so the easiest walk breaks a tie.
+pub fn best_of(offers: [Offer]) -> Offer? {
+  offers.max_by(offer => (offer.gain - offer.cost, -offer.cost))
+}

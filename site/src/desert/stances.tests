@@ -5,7 +5,16 @@ const crest = vec2(60, 30)
 const ridge = lone_ridge()
 
 fn outlook(at: Vec2, sand: Dunes, claims: Crowd, horizon: F32 = 20) -> Outlook {
-  Outlook { id: 0, at, now: 10, until: 10 + horizon, sand, claims, downwind: eastward }
+  Outlook {
+    id: 0,
+    at,
+    now: 10,
+    until: 10 + horizon,
+    room: 60_000,
+    sand,
+    claims,
+    downwind: eastward,
+  }
 }
 
 fn flow_beside(neighbor: Vec2, id: Int = 1) -> F32 {
@@ -44,6 +53,14 @@ test "a patient beetle prefers the far open crest, and a hasty one the shaded cr
   (horizon, choice) = each((F32(30), far), (F32(8), crest))
   view = outlook(crest + vec2(1, 0), ridge, claims, horizon)
   expect best_of([view.offer_for(crest, 0), view.offer_for(far, 0)])?.goal == choice
+}
+
+test "of two places that would both fill it, a beetle prefers the easier walk" {
+  nobody = Crowd()
+  view = Outlook { ..outlook(crest - vec2(1, 0), ridge, nobody), room: 2000 }
+  (near, far) = (view.offer_for(crest, 0), view.offer_for(crest + vec2(0, 15), 0))
+  expect (near.gain, far.gain) == (2000 + near.cost, 2000 + far.cost)
+  expect best_of([near, far]) == near and best_of([far, near]) == near
 }
 
 test "a place that's taken is never offered" (seed: u32) {

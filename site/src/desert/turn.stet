@@ -69,19 +69,22 @@ spec fn keeps_to_its_trip(was: Body, now: Body) -> Bool {
 }
 
 // A new trip's gain is what the beetle would catch by going, less what it would catch by staying,
-// until its patience runs out or it gives up on the fog. That exceeds the cost of the walk, and the
-// place is free. This is written apart from `weigh_stances`, so that one slip can't change both.
+// until it's full, its patience runs out or it gives up on the fog. That exceeds the cost of the
+// walk, and the place is free. This is written apart from `weigh_stances`, so that one slip can't
+// change both.
 pub spec fn chooses_soundly(was: Beetle, now: Beetle, habitat: Habitat) -> Bool {
   :climbing(trip) = now.body.activity else return true
   if was.body.activity is :climbing(_) { return true }
 
   (at, time) = (now.body.at, habitat.time())
   until = min(time + was.patience, gives_up_at(was))
+  room = body.most_water - now.body.water
   view = Outlook {
     id: was.id,
     at,
     now: time,
     until,
+    room,
     sand: habitat.dunes,
     claims: habitat.claims,
     downwind: habitat.wind.downwind,
@@ -91,8 +94,9 @@ pub spec fn chooses_soundly(was: Beetle, now: Beetle, habitat: Habitat) -> Bool 
   by_going = drops(view.flow_at(trip.goal) * day.fog_seconds(arrival, until))
   flow_here: F32 = if was.body.activity is :drinking { view.flow_at(at) } else { 0 }
   by_staying = drops(flow_here * day.fog_seconds(time, until))
-  trip.gain == by_going - by_staying
-    and trip.gain > view.cost_to(trip.goal)
+  cost = view.cost_to(trip.goal)
+  trip.gain == min(by_going, room + cost) - min(by_staying, room)
+    and trip.gain > cost
     and view.is_free(trip.goal)
 }
 
