@@ -1,8 +1,10 @@
 // What the card says that a beetle has in mind.
 import shading { vec2 }
 import ./desert/body { Body, Water }
+import ./desert/crowd { Crowd }
 import ./desert/dice { Dice }
 import ./desert/fixtures { lone_ridge }
+import ./desert/stances { Outlook }
 import ./desert/wind { Wind }
 import ./desert/world { World }
 
@@ -39,4 +41,46 @@ test "a beetle that has just arrived doesn't show what it weighed before it set 
 
   expect arrived is some(beetle) and beetle.body.at.x > 55
   expect arrived?.offers.size == 0
+}
+
+// Everything that could truly be said of these offers, by a beetle that held this much water as it
+// weighed them.
+fn true_thoughts(offers: [body.Offer], water: Water) -> List<Text> {
+  if offers.is_empty() { return ["It's looking around."] }
+  if offers.all(offer => offer.gain <= 0) { return ["It sees nowhere better."] }
+  offers.filter_map(offer => {
+    (gain, cost) = (offer.gain.with_commas(), offer.cost.with_commas())
+    if 0 < offer.gain <= offer.cost {
+      return some("It passed up a gain of {gain} drops, as the walk would cost {cost}.")
+    }
+
+    if offer.gain <= offer.cost or offer.cost <= water { return none }
+    "It passed up a gain of {gain} drops, as it hadn't the {cost} for the walk."
+  })
+}
+
+test "all that Watch tells of a standing beetle is true of the place where it stands" (seed: u32) {
+  set_time_limit(5m)
+  var dice = Dice(seed), last_offers = List<body.Offer>(), water_then: Water = 0
+  (sand, nobody) = (lone_ridge(), Crowd())
+  follow(dice.near(vec2(60, 30), 20), dice.below(6000), seed, beetle => {
+    if beetle.offers != last_offers {
+      (last_offers, water_then) = (beetle.offers, beetle.body.water)
+    }
+
+    if beetle.body.activity is not :drinking { return }
+    from_here = Outlook {
+      id: 0,
+      at: beetle.body.at,
+      now: 0,
+      until: 0,
+      room: 0,
+      sand,
+      claims: nobody,
+      downwind: vec2(1, 0),
+    }
+
+    expect beetle.offers.all(offer => offer.cost == from_here.cost_to(offer.goal))
+    expect true_thoughts(beetle.offers, water_then).has(thought(beetle))
+  })
 }
