@@ -31,7 +31,7 @@ The proofs take these answers as they come, and they're only tested:
 
 Beetles that never stirred would keep the brief's three rules, so tests show that they do drink, move and feed, and that rows form and break up. Also only tested are the jostling (no beetle sets out for a place that another holds or is heading for, and walkers swerve), the seeds, tracks and sculpting. A trip that's cut short ends where it is, even beside another beetle.
 
-app.tests and hand.tests try the picture and the controls in a tab with a software GPU, including pan, pinch, the wheel, and the tools while zoomed in. Nothing tests the glints, the small shadows, the card's words for a beetle that isn't walking, or the wheel away from the middle of the window. It hasn't been run on a real GPU.
+watching.tests checks what Watch tells of a standing beetle. app.tests and hand.tests try the picture and the controls in a tab with a software GPU, including pan, pinch, the wheel, and the tools while zoomed in. Nothing tests the glints, the small shadows, the card's heading for a beetle that isn't walking, or the wheel away from the middle of the window. It hasn't been run on a real GPU.
 
 That a beetle's patience isn't negative is checked at run time, as it's born.
 

@@ -50,7 +50,17 @@ fn thought(beetle: Beetle) -> Text {
   }
 
   if beetle.body.activity is not :drinking { return "" }
-  refused = beetle.offers.filter(offer => offer.gain > 0 and not beetle.body.would_take(offer))
-  best = stances.best_of(refused) else return "It sees nowhere better."
-  "It passed up a gain of {best.gain.with_commas()} drops, as the walk would cost {best.cost.with_commas()}."
+  if beetle.offers.is_empty() { return "It's looking around." }
+  better = beetle.offers.filter(offer => offer.gain > 0)
+  best = stances.best_of(better) else return "It sees nowhere better."
+
+  // It stayed, so if the walk was worth its cost, it must have been too dry for it.
+  cost = best.cost.with_commas()
+  reason = if best.gain > best.cost {
+    "it hadn't the {cost} for the walk"
+  } else {
+    "the walk would cost {cost}"
+  }
+
+  "It passed up a gain of {best.gain.with_commas()} drops, as {reason}."
 }

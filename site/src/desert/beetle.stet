@@ -66,7 +66,7 @@ pub fn Beetle.act(edit self, edit habitat: Habitat) {
 
   before = @body
   match before.activity {
-    :climbing(trip) => if not @walk_toward(trip.goal, edit habitat) { @body.stand() }
+    :climbing(trip) => if not @walk_toward(trip.goal, edit habitat) { @end_trip() }
     :drinking => @drink(edit habitat)
     :foraging => @approach_seed(edit habitat)
     :feeding => @nibble(edit habitat)
@@ -167,6 +167,12 @@ fn Beetle.choose_seed(edit self, edit habitat: Habitat) {
 }
 
 // ## Doing
+
+// What it weighed before it set out is no guide from here.
+fn Beetle.end_trip(edit self) {
+  @body.stand()
+  @offers.clear()
+}
 
 fn Beetle.approach_seed(edit self, edit habitat: Habitat) {
   seed = habitat.meadow.seeds[@seed else return]
