@@ -1,7 +1,7 @@
 // Panning and zooming, and using the tools while zoomed in. The world is paused as it opens, so
 // these tests know where every beetle is, and can tell what the window shows by tapping them.
 import shading { Camera2d, Vec2, vec2 }
-import test_tabs { BrowserTab, css, wait }
+import test_tabs { BrowserTab, TestColor, css, wait }
 import ./desert/beetle { Beetle }
 import ./desert/body
 import ./viewer { brightness, color_at, drag, look, on_screen, open, whole_field, window }
@@ -159,4 +159,32 @@ test "a ridge that's drawn while zoomed in rises under the pointer, and a pinch 
   look(tab)
   expect brightness(tab, lee, pulled_back) < lee_before - 15
   expect untouched.map(at => color_at(tab, at, pulled_back)) == colors_before
+}
+
+test "new dunes let the watched beetle go" {
+  set_time_limit(12m)
+  tab = open(is_paused: true)
+  tab.click("Watch")
+  beetle = beetles_in(zoomed(7))[0]
+  drag(tab, beetle.body.at, beetle.body.at)
+  expect is_watching(tab, beetle)
+  tab.click("New dunes")
+  expect not tab.is_visible(css(".card"))
+}
+
+// The colors along a line through `focus`, as it is with no zoom.
+fn glance(tab: BrowserTab, after: Duration) -> List<TestColor> {
+  look(tab, after: after)
+  colors = List.filled_by(9, k => color_at(tab, focus + vec2(F32(k) * 2 - 8, 0)))
+  tab.set_gpu_drawing(false)
+  colors
+}
+
+test "a ridge that was still rising on the old dunes doesn't rise on the new" {
+  set_time_limit(12m)
+  tab = open(is_paused: true)
+  drag(tab, focus - vec2(0, 8), focus + vec2(0, 8))
+  tab.click("New dunes")
+  at_first = glance(tab, 500ms)
+  expect glance(tab, 1s) == at_first
 }
