@@ -188,3 +188,23 @@ test "a ridge that was still rising on the old dunes doesn't rise on the new" {
   at_first = glance(tab, 500ms)
   expect glance(tab, 1s) == at_first
 }
+
+// The world is paused, so anything that moves in the picture is left over from before.
+test "new dunes are untouched and in full view, whatever a tool was doing to the old" {
+  set_time_limit(12m)
+  tab = open(is_paused: true)
+  tab.click(Tool.all[each(0..Tool.all.size)].label)
+  pinch(tab, 2.0)
+  drag(tab, focus - vec2(0, 8), focus + vec2(0, 8), zoomed(2))
+  drag(tab, focus + vec2(0, 8), focus - vec2(0, 8), zoomed(2))
+  beetle = beetles_in(zoomed(7))[0]
+  drag(tab, beetle.body.at, beetle.body.at, zoomed(2))
+  tab.pointer_down()
+  tab.press_in("New dunes", "enter")
+  tab.pointer_up()
+
+  at_first = glance(tab, 500ms)
+  expect not tab.is_visible(css(".card")) and tab.is_visible("Wind from W")
+  spin_wheel(tab, 300.0)
+  expect glance(tab, 1s) == at_first
+}
