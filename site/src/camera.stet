@@ -31,6 +31,8 @@ pub fn pin(place: Vec2, fraction: Vec2, factor: F32, window: Vec2) {
   @center = place - (fraction - 0.5) * view_in(window).size
 }
 
+pub fn reset() { (@center, @zoom, @wanted_zoom) = (field.center, 1, 1) }
+
 pub fn close_in() { @wanted_zoom = max(@zoom, watching_zoom) }
 
 pub fn pull_back() { @wanted_zoom = 1 }

@@ -20,12 +20,17 @@ pub view Controls() {
       <button aria-pressed={session.pace == :hurried} on.click={session.toggle_pace(:hurried)}>
         <Icon name={icons.fast_forward}/>"Hurry"
       </button>
-      <button aria-label="New dunes" on.click={session.start_afresh()}>
+      <button aria-label="New dunes" on.click={start_afresh()}>
         <Icon name={icons.refresh_cw}/>"New"
       </button>
     </div>
   </footer>
   <WindDial/>
+}
+
+fn start_afresh() {
+  hand.let_go()
+  session.start_afresh()
 }
 
 view WindDial() {

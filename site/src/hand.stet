@@ -33,6 +33,13 @@ var pointers = Pointers.new()
 
 pub fn choose(chosen: Tool) { @tool = chosen }
 
+// Drops all that the viewer was doing to the world, which would mean nothing in another.
+pub fn let_go() {
+  (@anchor, @pours, @pointers) = (none, [], Pointers.new())
+  watching.stop()
+  camera.reset()
+}
+
 fn window_of(event: PointerEvent) -> Vec2 {
   vec2(F32(event.width), F32(event.height)).max(vec2(1, 1))
 }
