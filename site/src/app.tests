@@ -118,6 +118,14 @@ test "the wind turns by its dial, or by a drag on the sand" {
   expect tab.is_visible("Wind from SE")
 }
 
+test "a right click on the dial leaves the wind alone" {
+  set_time_limit(12m)
+  tab = open(is_paused: true)
+  tab.point_at(css(".dial svg"), 0.0, 35.0)
+  tab.right_click(css(".dial svg"))
+  expect tab.is_visible("Wind from W")
+}
+
 test "the almanac follows the world as it pauses, hurries, loses its GPU and starts afresh" {
   set_time_limit(12m)
   tab = open(is_paused: true)
