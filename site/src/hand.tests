@@ -208,3 +208,21 @@ test "new dunes are untouched and in full view, whatever a tool was doing to the
   spin_wheel(tab, 300.0)
   expect glance(tab, 1s) == at_first
 }
+
+test "a right click changes nothing, on the sand or the dial, with any tool" {
+  set_time_limit(12m)
+  tab = open(is_paused: true)
+  at_first = glance(tab, 250ms)
+  pixel = on_screen(focus)
+  for tool in Tool.all {
+    tab.click(tool.label)
+    shown = tab.screen()
+    tab.point_at(css("canvas"), F64(pixel.x), F64(pixel.y))
+    tab.right_click(css("canvas"))
+    tab.point_at(css(".dial svg"), -35.0, 0.0)
+    tab.right_click(css(".dial svg"))
+    expect tab.screen() == shown
+  }
+
+  expect glance(tab, 1s) == at_first
+}
