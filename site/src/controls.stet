@@ -43,6 +43,7 @@ view WindDial() {
       role="img"
       aria-label="The wind. Drag the arrow to turn it."
       on.pointerdown={
+        if event.button != 0 { return }
         @is_held = true
         aim_wind(event)
       }
