@@ -8,6 +8,7 @@ A dune field from above, in a browser that has WebGPU. Before each dawn, fog rol
 - **Wind**, or the dial, turns the wind. Crests that lie across it catch the most fog.
 - **Watch** follows a beetle, and shows the stances that it weighs. Scroll or pinch to zoom.
 - You can also pause, hurry, or start again on new dunes.
+- With a keyboard, Tab to the sand. Arrows move a cursor, and drag the tool while Shift is held. Enter taps, and +, − and 0 zoom. Arrows turn the dial too.
 
 ## Its rules
 
@@ -31,7 +32,7 @@ The proofs take these answers as they come, and they're only tested:
 
 Beetles that never stirred would keep the brief's three rules, so tests show that they do drink, move and feed, and that rows form and break up. Also only tested are the jostling (no beetle sets out for a place that another holds or is heading for, and walkers swerve), the seeds, tracks and sculpting. A trip that's cut short ends where it is, even beside another beetle.
 
-watching.tests checks what Watch tells of a standing beetle. app.tests and hand.tests try the picture and the controls in a tab with a software GPU, including pan, pinch, the wheel, and the tools while zoomed in. Nothing tests the glints, the small shadows, the card's heading for a beetle that isn't walking, or the wheel away from the middle of the window. It hasn't been run on a real GPU.
+watching.tests checks what Watch tells of a standing beetle. app.tests and hand.tests try the picture and the controls in a tab with a software GPU, including pan, pinch, the wheel, and the tools while zoomed in, and keys.tests does each tool's work from the keyboard. Nothing tests the glints, the small shadows, the card's heading for a beetle that isn't walking, or the wheel away from the middle of the window. It hasn't been run on a real GPU.
 
 That a beetle's patience isn't negative is checked at run time, as it's born.
 
@@ -41,4 +42,4 @@ The brief doesn't price the walk to the seeds. Here it costs water too, but isn'
 
 In site/src, desert/ is the simulation (start with world.stet), picture/ draws it (start with painter.stet), and the rest is the page.
 
-The page uses Stet's icons and extra/gestures. extra/zoomable would only stretch the canvas, so the page has a camera of its own. It leaves out the starter's look, which is for documents and forms, since its few panels float over the scene. It has no tooltips or shortcuts, as each button has a label and each tool a line of help.
+The page uses Stet's icons and extra/gestures. extra/zoomable would only stretch the canvas, so the page has a camera of its own. It leaves out the starter's look, which is for documents and forms, since its few panels float over the scene. It has no tooltips, as each button has a label and each tool a line of help. It leaves out widgets/shortcuts, which is for commands to the whole page, since its keys steer whichever control has the focus.

@@ -2,6 +2,7 @@
 html, body { margin: 0; height: 100%; overflow: hidden; }
 body { font: 14px/1.4 system-ui, sans-serif; color: var(--ink); background: #23234a; }
 canvas { position: fixed; inset: 0; width: 100%; height: 100%; touch-action: none; cursor: crosshair; }
+canvas:focus-visible { outline: 2px solid var(--accent); outline-offset: -2px; }
 h1, h2, p { margin: 0; }
 
 .panel { box-sizing: border-box; padding: 0.6rem 0.9rem; border-radius: 14px; background: rgb(24 19 48 / 0.74); user-select: none; }
@@ -9,6 +10,8 @@ h1, h2, p { margin: 0; }
 
 footer { position: fixed; inset: auto 0.5rem 0.75rem; display: grid; justify-items: center; gap: 0.35rem; pointer-events: none; }
 .hint { padding: 0.15rem 0.75rem; border-radius: 1rem; background: rgb(24 19 48 / 0.6); font-size: 0.8rem; text-align: center; }
+.cursor { position: fixed; width: 18px; height: 18px; translate: -50% -50%; border: 2px solid var(--ink); border-radius: 50%; box-shadow: 0 0 0 2px #2b1c30; pointer-events: none; }
+main:not(:has(canvas:focus-visible)) :is(.cursor, .keys) { display: none; }
 .toolbar { display: flex; padding: 0.3rem; pointer-events: auto; }
 button { display: grid; justify-items: center; gap: 0.1rem; width: min(4rem, 12.8vw); padding: 0.4rem 0; border: 0; border-radius: 10px; font: inherit; font-size: 0.72rem; color: inherit; background: none; cursor: pointer; }
 button svg { width: 20px; height: 20px; }

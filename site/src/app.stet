@@ -7,6 +7,7 @@ import ./almanac { Almanac }
 import ./camera
 import ./controls { Controls }
 import ./hand
+import ./keys
 import ./picture/painter { Painter }
 import ./session
 import ./watching
@@ -52,7 +53,8 @@ task play {
 view Page() {
   <main>
     <canvas
-      role="img"
+      role="application"
+      tabindex="0"
       aria-label="Dunes from above, where beetles line the crests to drink the fog."
       on.mount={@screen = element}
       on.pointerdown={hand.press(event)}
@@ -60,10 +62,12 @@ view Page() {
       on.pointerup={hand.lift(event)}
       on.pointercancel={hand.cancel(event)}
       on.wheel.prevent={hand.scroll(event)}
+      on.keydown={keys.hear(event)}
     ></canvas>
     if @has_gpu == false {
       <p class="notice">"This page needs WebGPU."</p>
     } else {
+      <keys.Cursor/>
       <aside><Almanac/><watching.Card/></aside>
       <Controls/>
     }

@@ -2,10 +2,14 @@
 import icons { Icon }
 import ./desert/wind
 import ./hand { Tool }
+import ./keys
 import ./session
+
+const degrees_per_press = 15
 
 pub view Controls() {
   <footer>
+    <p class="hint keys">{keys.help}</p>
     <p class="hint">{hand.tool.hint}</p>
     <div class="toolbar panel">
       for tool in Tool.all {
@@ -40,8 +44,14 @@ view WindDial() {
   <div class="dial panel">
     <svg
       viewBox="-50 -50 100 100"
-      role="img"
+      role="slider"
+      tabindex="0"
       aria-label="The wind. Drag the arrow to turn it."
+      aria-valuemin="0"
+      aria-valuemax="359"
+      aria-valuenow={@angle.to_degrees().to_int_clamped().floor_mod(360)}
+      aria-valuetext="From {wind.quarter(@angle)}"
+      on.keydown={nudge_wind(event)}
       on.pointerdown={
         if event.button != 0 { return }
         @is_held = true
@@ -63,4 +73,16 @@ view WindDial() {
 
 fn aim_wind(event: PointerEvent) {
   session.turn_wind(F32((event.y - event.height / 2).atan2(event.x - event.width / 2)))
+}
+
+fn nudge_wind(event: KeyEvent) {
+  if event.ctrl or event.alt or event.meta { return }
+  degrees: F32 = match event.key {
+    "ArrowRight" | "ArrowUp" => degrees_per_press
+    "ArrowLeft" | "ArrowDown" => -degrees_per_press
+    else => return
+  }
+
+  session.turn_wind(session.desert.habitat.wind.wanted_angle + degrees.to_radians())
+  event.prevent_default()
 }

@@ -76,7 +76,7 @@ pub fn move(event: PointerEvent) {
   from = @anchor else return move_camera(motion, window_of(event))
   to = place_of(event)
   if (to - from).length() < shortest_stroke { return }
-  if @tool == :wind { return session.turn_wind((to - from).y.atan2((to - from).x)) }
+  if @tool == :wind { return blow_along(from, to) }
   start_pour(from, to)
   @anchor = to
 }
@@ -90,6 +90,33 @@ pub fn cancel(event: PointerEvent) {
   @pointers.cancel(event)
   @anchor = none
 }
+
+// ## The same, for a keyboard's cursor
+
+pub fn tap_at(pixel: Vec2, window: Vec2) {
+  place = place_under(pixel, window)
+  if @tool == :watch { watching.pick(place) } else { start_pour(place, place) }
+}
+
+pub fn drag_between(from_pixel: Vec2, to_pixel: Vec2, window: Vec2) {
+  (from, to) = (place_under(from_pixel, window), place_under(to_pixel, window))
+  match @tool {
+    :ridge | :scoop => start_pour(from, to)
+    :wind => blow_along(from, to)
+    :watch => {
+      camera.pin(from, to_pixel / window, 1, window)
+      watching.stop()
+    }
+  }
+}
+
+pub fn zoom_about(pixel: Vec2, factor: F64, window: Vec2) {
+  camera.pin(place_under(pixel, window), pixel / window, F32(factor), window)
+}
+
+// ## What the tools do
+
+fn blow_along(from: Vec2, to: Vec2) { session.turn_wind((to - from).y.atan2((to - from).x)) }
 
 fn start_pour(from: Vec2, to: Vec2) {
   if @tool is :ridge | :scoop {

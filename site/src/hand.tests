@@ -90,6 +90,24 @@ test "a pinch zooms by as much as the fingers spread, about the place between th
   expect shows(tab, zoomed(3)) and not shows(tab, whole_field)
 }
 
+test "the keys zoom in about their cursor, and out to the whole field" {
+  set_time_limit(12m)
+  tab = open(is_paused: true)
+  tab.click("Watch")
+
+  // This takes the cursor from the middle to (300, 240).
+  for _ in 0..9 { tab.press_in(css("canvas"), "left") }
+  for _ in 0..3 { tab.press("up") }
+  for _ in 0..20 { tab.press("+") }
+  expect shows(
+    tab,
+    zoomed(7, about: whole_field.top_left + vec2(300, 240) / window * whole_field.size),
+  )
+
+  tab.press_in(css("canvas"), "0")
+  expect shows(tab, whole_field)
+}
+
 test "a drag with Watch pans, as far as the edge of the field" {
   set_time_limit(12m)
   tab = open(is_paused: true)

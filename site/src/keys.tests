@@ -87,3 +87,19 @@ test "with every tool, the keys do what a drag and a tap would" {
 
   expect by_keys.is_like(by_pointer) and not by_keys.is_like(outcome(tool, _ => {}))
 }
+
+test "the cursor and its help show only while the keyboard has the sand" {
+  set_time_limit(12m)
+  tab = open(is_paused: true)
+  tab.click(css("canvas"))
+  expect not tab.is_visible(css(".cursor")) and not tab.is_visible(css(".keys"))
+  tab.press("tab")
+  tab.press("shift+tab")
+  expect tab.is_visible(css(".cursor")) and tab.is_visible(css(".keys"))
+
+  // It stops at the window's edge.
+  press(tab, "left", times: 30)
+  press(tab, "right", times: 2)
+  box = tab.bounding_box(css(".cursor"))
+  expect (box.x + box.width / 2.0).is_near(40.0, 0.5)
+}

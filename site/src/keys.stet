@@ -1,0 +1,45 @@
+// A cursor that the keyboard moves over the sand, and that does what the pointer would.
+import shading { Vec2, vec2 }
+import extra/gestures
+import ./hand
+
+const pixels_per_press = 20
+
+pub const help = "Arrows move the cursor, and drag with Shift. Enter taps, and + and − zoom."
+
+// This is a fraction of the window, so that it stays inside one that shrinks.
+var cursor = vec2(0.5, 0.5)
+
+pub fn hear(event: KeyEvent) {
+  if event.ctrl or event.alt or event.meta { return }
+  (width, height) = Window.size()
+  window = vec2(F32(width), F32(height)).max(vec2(1, 1))
+  pixel = @cursor * window
+  if heading_of(event.key) is some(heading) {
+    to = pixel + heading * pixels_per_press
+    if event.shift { hand.drag_between(pixel, to, window) }
+    @cursor = (to / window).max(Vec2.zero()).min(vec2(1, 1))
+  } else if event.key == "Enter" or event.key == " " {
+    hand.tap_at(pixel, window)
+  } else {
+    motion = gestures.key(event, F64(width), F64(height)) else return
+    hand.zoom_about(pixel, motion.scale, window)
+  }
+
+  event.prevent_default()
+}
+
+fn heading_of(key: Str) -> Vec2? {
+  match key {
+    "ArrowLeft" => vec2(-1, 0)
+    "ArrowRight" => vec2(1, 0)
+    "ArrowUp" => vec2(0, -1)
+    "ArrowDown" => vec2(0, 1)
+    else => none
+  }
+}
+
+// The style sheet shows it only while the keyboard has the canvas.
+pub view Cursor() {
+  <div class="cursor" style.left="{@cursor.x * 100}%" style.top="{@cursor.y * 100}%"></div>
+}
