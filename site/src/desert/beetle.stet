@@ -190,7 +190,7 @@ fn Beetle.approach_seed(edit self, edit habitat: Habitat) {
 }
 
 fn Beetle.nibble(edit self, edit habitat: Habitat) {
-  slot = @seed else return
+  slot = @seed else panic("a beetle only starts to feed at the seed that it's after")
   seed = habitat.meadow.seeds[slot]
   if seed.bites == 0 or (seed.at - @body.at).length() > reach {
     @body.forage()

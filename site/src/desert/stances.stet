@@ -35,8 +35,8 @@ pub fn effort(distance: F32, rise: F32) -> F32 {
 }
 
 // What one beetle knows as it chooses. `claims` has the places where beetles stand, or are on their
-// way to stand, and it plans for the time of day from `now` to `until`. It has `room` for
-// this many more drops.
+// way to stand, and it plans for the time of day from `now` to `until`. `room` is how many more
+// drops it can hold.
 pub data Outlook {
   id: Int,
   at: Vec2,
