@@ -5,19 +5,28 @@ A dune field from above, in a browser that has WebGPU. Before each dawn, fog rol
     stet run    # serves it at http://127.0.0.1:8080
 
 - **Ridge** and **Scoop** sculpt the sand as you drag.
-- **Wind**, or the dial, turns the wind. Crests that lie across it catch the most fog.
+- **Wind**, or the dial, turns the wind. Crests that lie across it catch the most fog. It also veers a little each midnight.
 - **Watch** follows a beetle, and shows the stances that it weighs. Scroll or pinch to zoom.
-- You can also pause, hurry, or start again on new dunes.
+- You can also pause, hurry, or start again on new dunes, in full view.
 - With a keyboard, Tab to the sand. Arrows move a cursor, and drag the tool while Shift is held. Enter taps, and +, − and 0 zoom. Arrows turn the dial too.
+
+## Questions for the owner
+
+The brief doesn't settle these.
+
+- **Should a beetle finish a trip that has stopped paying?** It halts, and stands where it is, before the walk costs its whole gain or more water than it has. That ends about 1 trip in 200, and a few each morning stop beside another beetle. Walking on would keep the rows neater, but it could then spend more than it expected to gain.
+- **Should midnight's deaths all come before its births?** They're settled one beetle at a time, so at the limits the order of the list matters. A colony of 600 with 20 parents and 20 dry beetles may end at 580 or at 600, and one of 80 at 80 or at 100. With deaths first, the size would be the same in any order.
+- **Should sculpted dunes be kept?** A reload or New discards them, without asking.
+- **Should hunger kill?** Only thirst does. A beetle that finds no seeds just has no young.
 
 ## Its rules
 
 Water is counted in whole drops. These are proved of `World.step`, which is how the page passes time. Sculpting and turning the wind are proved to change no beetle. turn.stet and midnight.stet spell the rules out.
 
 - **Every drop that a beetle collects is removed from the passing fog.** As the beetles take their turns, each parcel of fog loses exactly what those under it gain. They always hold exactly the drops that have arrived and are now neither fog nor vapor.
-- **A beetle moves to another stance only if the gain it expects exceeds the water spent walking.** It sets out only when its forecast gain exceeds its forecast cost, by no more than it has room for, and the water that it really spends on the trip stays below that gain, even if you raise a ridge in its way. It can't come to a stance except by such a trip, and nothing shifts it while it stands. It can't leave one in any other way until it's full or gives up on the thinning fog, and it never sets out for one that a straight walk wouldn't reach before then.
+- **A beetle moves to another stance only if the gain it expects exceeds the water spent walking.** It sets out only when its forecast gain exceeds its forecast cost, by no more than it has room for, and the water that it really spends on the trip stays below that gain, even if you raise a ridge in its way. That's checked at every stride, and the trip is cut short if need be. It can't come to a stance except by such a trip, and nothing shifts it while it stands. It can't leave one in any other way until it's full or gives up on the thinning fog, and it never sets out for one that a straight walk wouldn't reach before then.
 - **It can't drink and feed at the same time.** It gains water only on its head and food only while feeding, and never both in one step.
-- **At midnight,** only a beetle that's full of food and holds over 48,000 drops has young, which get a third of its water. There are as many young as such beetles, unless that could take the colony above 600. No beetle dies with water left. One that runs dry dies, unless no more than 80 of the old beetles are left. Deaths never take it below 80, nor births above 600.
+- **At midnight,** only a beetle that's full of food and holds over 48,000 drops has young, which get a third of its water. There are as many young as such beetles, unless that could take the colony above 600. The night takes a third of each old beetle's water and 3,000 drops more, and none dies with any left. One that runs dry dies, unless no more than 80 of the old beetles are left. Deaths never take it below 80, nor births above 600.
 
 One more is proved of `Beetle.act`, a single beetle's turn. The gain that it expects is what it would catch by going less what it would catch by staying, until it's full, its patience runs out or it gives up, and it only sets out for a place that it finds free, and whose walk it foresees costing less than that gain.
 
@@ -26,11 +35,11 @@ One more is proved of `Beetle.act`, a single beetle's turn. The gain that it exp
 The proofs take these answers as they come, and they're only tested:
 
 - Which parcel is passing over a place, and that the weather leaves a dry streak downwind.
-- The flow that a beetle foresees at a place, how the fog will thin, the cost that it foresees for a walk, and whether a place is free. Its forecasts are compared with the truth only for a lone beetle.
+- The flow that a beetle foresees at a place, how the fog will thin, the cost that it foresees for a walk, and whether a place is free. Its forecasts are compared with the truth only for a lone beetle that isn't yet standing. In the deepest lee, rounding to whole drops can leave it with none of the few that it expected.
 - The length and price of a stride. It's only proved that no move is free.
 - That the world tells each beetle the truth about its neighbors, and that `run_for`, with which the page opens, does nothing but step.
 
-Beetles that never stirred would keep the brief's three rules, so tests show that they do drink, move and feed, and that rows form and break up. Also only tested are the jostling (no beetle sets out for a place that another holds or is heading for, and walkers swerve), the seeds, tracks and sculpting. A trip that's cut short ends where it is, even beside another beetle.
+Beetles that never stirred would keep the brief's three rules, so tests show that they do drink, move and feed, and that rows form and break up. Also only tested are the jostling (no beetle sets out for a place that another holds or is heading for, and walkers swerve), the seeds, tracks and sculpting. So is that a beetle takes the best of the stances that it weighs, and really arrives.
 
 watching.tests checks what Watch tells of a standing beetle. app.tests and hand.tests try the picture and the controls in a tab with a software GPU, including pan, pinch, the wheel, and the tools while zoomed in, and keys.tests does each tool's work from the keyboard. Nothing tests the glints, the small shadows, the card's heading for a beetle that isn't walking, or the wheel away from the middle of the window. It hasn't been run on a real GPU.
 
