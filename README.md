@@ -35,7 +35,7 @@ One more is proved of `Beetle.act`, a single beetle's turn. The gain that it exp
 The proofs take these answers as they come, and they're only tested:
 
 - Which parcel is passing over a place, and that the weather leaves a dry streak downwind.
-- The flow that a beetle foresees at a place, how the fog will thin, the cost that it foresees for a walk, and whether a place is free. Its forecasts are compared with the truth only for a lone beetle that isn't yet standing. In the deepest lee, rounding to whole drops can leave it with none of the few that it expected.
+- The flow that a beetle foresees at a place, how the fog will thin, the cost that it foresees for a walk, and whether a place is free. Its forecasts are compared with the truth only for a lone beetle. In the deepest lee, rounding to whole drops can leave it with none of the few that it expected.
 - The length and price of a stride. It's only proved that no move is free.
 - That the world tells each beetle the truth about its neighbors, and that `run_for`, with which the page opens, does nothing but step.
 
