@@ -10,14 +10,11 @@ A dune field from above, in a browser that has WebGPU. Before each dawn, fog rol
 - You can also pause, hurry, or start again on new dunes, in full view.
 - With a keyboard, Tab to the sand. Arrows move a cursor, and drag the tool while Shift is held. Enter taps, and +, − and 0 zoom. Arrows turn the dial too.
 
-## Questions for the owner
+## Its limits
 
-The brief doesn't settle these.
-
-- **Should a beetle finish a trip that has stopped paying?** It halts, and stands where it is, before the walk costs its whole gain or more water than it has. That ends about 1 trip in 200, and a few each morning stop beside another beetle. Walking on would keep the rows neater, but it could then spend more than it expected to gain.
-- **Should midnight's deaths all come before its births?** They're settled one beetle at a time, so at the limits the order of the list matters. A colony of 600 with 20 parents and 20 dry beetles may end at 580 or at 600, and one of 80 at 80 or at 100. With deaths first, the size would be the same in any order.
-- **Should sculpted dunes be kept?** A reload or New discards them, without asking.
-- **Should hunger kill?** Only thirst does. A beetle that finds no seeds just has no young.
+- **A trip that stops paying halts where it is,** before the walk costs its whole gain or more water than the beetle has. That ends about 1 trip in 200, and a few each morning stop beside another beetle.
+- **Only thirst kills.** A beetle that finds no seeds just has no young.
+- **A reload or New discards sculpted dunes,** without asking.
 
 ## Its rules
 
