@@ -1,3 +1,4 @@
+import random
 import shading { Vec2, abs, vec2 }
 import ./field
 import ./fixtures { lone_ridge }
@@ -163,31 +164,57 @@ test "a beetle feels just those neighbors that are above ground, where they last
 // What a beetle holds.
 data Store { water: body.Water, food: body.Food = 0 }
 
-// What each beetle holds just after midnight, in the order of their births.
-fn after_midnight(at_dusk: [Store]) -> List<Store> {
-  var world = World.on(fixtures.plain(), Wind(0), 0, 1), beetles = List<Beetle>()
-  for id, store in at_dusk {
-    var fed = Body(field.center, store.water)
-    fed.forage()
-    fed.start_feeding()
-    for _ in 0..store.food { _ = fed.swallow() }
-    fed.bury()
-    beetles.push(Beetle(id, fed, edit world.habitat.dice))
+// Beetles that hold these stores, in the order of their births.
+fn colony_of(stores: [Store]) -> List<Beetle> {
+  var dice = Dice(1), beetles = List<Beetle>()
+  for id, store in stores {
+    var eater = Body(dice.anywhere(), store.water)
+    eater.forage()
+    eater.start_feeding()
+    for _ in 0..store.food { _ = eater.swallow() }
+    eater.bury()
+    beetles.push(Beetle(id, eater, edit dice))
   }
 
-  air = Air(missing: at_dusk.sum(store => store.water))
+  beetles
+}
+
+// The colony just after midnight, in the order of its births.
+fn through_midnight(beetles: [Beetle]) -> List<Beetle> {
+  empty = World.on(fixtures.plain(), Wind(0), 0, 1)
+  air = Air(missing: beetles.sum(beetle => beetle.body.water))
   last_step = day.length * day.steps_per_second - 1
-  world = World {
-    habitat: Habitat { ..world.habitat, air, steps: last_step },
+  var world = World {
+    habitat: Habitat { ..empty.habitat, air, steps: last_step },
     beetles,
-    next_id: at_dusk.size,
+    next_id: beetles.size,
   }
 
   world.step()
-  world.beetles
-    .sorted_by(beetle => beetle.id)
-    .map(beetle => Store { water: beetle.body.water, food: beetle.body.food })
+  world.beetles.sorted_by(beetle => beetle.id)
 }
+
+// What each beetle holds just after midnight, by its id. The very same beetles have to come of
+// listing the colony in reverse, or shuffled.
+fn ids_after_midnight(at_dusk: [Store]) -> List<(Int, Store)> {
+  var beetles = colony_of(at_dusk), shuffler = random.new(1)
+  after = through_midnight(beetles)
+  is_same_reversed = through_midnight(beetles.reversed()) == after
+  shuffler.shuffle(edit beetles)
+  is_same_shuffled = through_midnight(beetles) == after
+  expect is_same_reversed and is_same_shuffled
+  after.map(beetle => (beetle.id, Store { water: beetle.body.water, food: beetle.body.food }))
+}
+
+fn after_midnight(at_dusk: [Store]) -> List<Store> {
+  ids_after_midnight(at_dusk).map(((_, store)) => store)
+}
+
+fn fed(count: Size, water: body.Water) -> List<Store> {
+  List.filled(count, Store { water, food: 24 })
+}
+
+fn unfed(count: Size, water: body.Water) -> List<Store> { List.filled(count, Store { water }) }
 
 test "only a beetle that has both drunk and eaten well has young, who get a third of its water" {
   expect after_midnight([Store { water: 54_000, food: 24 }])
@@ -209,4 +236,25 @@ test "births stop when the colony reaches 600" {
   thriving = Store { water: 54_000, food: 24 }
   expect after_midnight(List.filled(299, thriving)).size == 598
   expect after_midnight(List.filled(400, thriving)).size == 600
+}
+
+test "the dead make room for young in a full colony" {
+  expect after_midnight(fed(20, 54_000) + unfed(560, 9000) + unfed(20, 4500))
+    == unfed(20, 21_000) + unfed(560, 3000) + unfed(20, 18_000)
+}
+
+test "the young don't count toward the 80 that are kept alive" {
+  expect after_midnight(fed(20, 54_000) + unfed(40, 9000) + unfed(20, 4500))
+    == unfed(20, 21_000) + unfed(40, 3000) + unfed(20, 0) + unfed(20, 18_000)
+}
+
+test "the last room goes to the young of the wettest parent, and of the elder in a tie" {
+  expect after_midnight(unfed(596, 9000) + fed(1, 50_000) + fed(2, 60_000))
+    == unfed(596, 3000) + unfed(1, 30_334) + unfed(1, 23_667) + unfed(1, 37_000) + unfed(1, 20_000)
+}
+
+test "the dry beetle that's spared is the wettest, and the elder in a tie" {
+  after = ids_after_midnight(unfed(79, 9000) + unfed(1, 1000) + unfed(2, 4000))
+  expect after.size == 80 and after[79] == (80, Store { water: 0 })
+  expect after[..79] == List.filled_by(79, id => (id, Store { water: 3000 }))
 }
