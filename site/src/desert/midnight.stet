@@ -2,21 +2,57 @@
 // out apart from the code's, so that one slip can't change both.
 import ./beetle { Beetle }
 
-// Ids count up, so the young are those whose id is `first_young` or more.
+// Ids count up, so the young are those whose id is `first_young` or more. No rule here looks at a
+// beetle's place in either list.
 pub spec fn is_fair(was: [Beetle], now: [Beetle], first_young: Int) -> Bool {
   young = now.count(beetle => beetle.id >= first_young)
-  parents = was.count(did_well)
   min(was.size, 80) <= now.size <= max(was.size, 600)
-    // Each beetle that did well has one young, if there's room.
-    and young <= parents
-    and (young == parents or was.size + parents > 600)
-    // Nobody comes from nowhere, and nobody dies with water left.
-    and (every beetle in now { comes_from(was, beetle, first_young) })
-    and (every elder in was {
-      left_by_morning(elder.body.water) == 0 or is_among(elder, now)
-    })
+    and (every beetle in now { comes_from(was, now, beetle, first_young) })
+    and has_fair_deaths(was, now, now.size - young)
+    and has_fair_births(was, now, young)
+}
+
+pub spec fn has_fair_deaths(was: [Beetle], now: [Beetle], survivors: Int) -> Bool {
+  survivors >= min(was.size, 80)
+    // Nobody dies with water left.
+    and (every elder in was { left_by_morning(elder.body.water) == 0 or is_among(elder, now) })
     // One that has run dry is spared only to keep the colony from dying out.
-    and (now.size - young <= 80 or now.all(beetle => beetle.body.water > 0))
+    and (survivors <= 80 or now.all(beetle => beetle.body.water > 0))
+    // Nobody is spared in place of one that comes before it.
+    and (every first in was {
+      every second in was {
+        if comes_before(first, second) and is_among(second, now) { is_among(first, now) }
+      }
+    })
+}
+
+pub spec fn has_fair_births(was: [Beetle], now: [Beetle], young: Int) -> Bool {
+  young <= was.count(did_well)
+    // A beetle that did well goes without young only if the colony is left full.
+    and (young == was.count(did_well) or now.size >= 600)
+    and (young == 0 or now.size <= 600)
+    // Just as many beetles give up water as there are young.
+    and young == was.count(elder => has_paid(elder, now))
+    // Nobody has young in place of one that did well and comes before it.
+    and (every first in was {
+      every second in was {
+        if did_well(first) and comes_before(first, second) and has_paid(second, now) {
+          has_paid(first, now)
+        }
+      }
+    })
+}
+
+// The one that held more water comes first, and in a tie, the one that was born first.
+pub spec fn comes_before(first: Beetle, second: Beetle) -> Bool {
+  first.body.water > second.body.water
+    or (first.body.water == second.body.water and first.id < second.id)
+}
+
+// Whether an elder gave up a third of its water before the night took its share.
+pub spec fn has_paid(elder: Beetle, colony: [Beetle]) -> Bool {
+  left = left_by_morning(elder.body.water - elder.body.water / 3)
+  did_well(elder) and (any beetle in colony { beetle.id == elder.id and beetle.body.water == left })
 }
 
 pub spec fn did_well(elder: Beetle) -> Bool { elder.body.water > 48_000 and elder.body.food == 24 }
@@ -27,9 +63,14 @@ pub spec fn is_among(elder: Beetle, colony: [Beetle]) -> Bool {
   colony.count(beetle => beetle.id == elder.id) > 0
 }
 
-pub spec fn comes_from(elders: [Beetle], beetle: Beetle, first_young: Int) -> Bool {
-  any elder in elders {
-    if beetle.id >= first_young { is_born_of(elder, beetle) } else { has_slept(elder, beetle) }
+// Nobody comes from nowhere, and a young beetle's parent is one that has paid for it.
+pub spec fn comes_from(was: [Beetle], now: [Beetle], beetle: Beetle, first_young: Int) -> Bool {
+  any elder in was {
+    if beetle.id >= first_young {
+      is_born_of(elder, beetle) and has_paid(elder, now)
+    } else {
+      has_slept(elder, beetle)
+    }
   }
 }
 

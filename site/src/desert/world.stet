@@ -144,7 +144,7 @@ fn World.pass_midnight(edit self) {
     invariant @next_id - first_young == elders[index..].count(midnight.did_well)
       or elders.size + elders[index..].count(midnight.did_well) > most_beetles
     invariant every k in index..@beetles.size {
-      midnight.comes_from(elders, @beetles[k], first_young)
+      midnight.comes_from(elders, @beetles, @beetles[k], first_young)
     }
 
     invariant every k in index..elders.size {

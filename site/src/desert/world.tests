@@ -258,3 +258,40 @@ test "the dry beetle that's spared is the wettest, and the elder in a tie" {
   expect after.size == 80 and after[79] == (80, Store { water: 0 })
   expect after[..79] == List.filled_by(79, id => (id, Store { water: 3000 }))
 }
+
+// Midnight worked out for each beetle alone, by counting those that come before it.
+fn modeled_midnight(at_dusk: [Store]) -> List<(Int, Store)> {
+  var elders = List<(Int, Store)>(), young = List<(Int, Store)>()
+  survivors = max(at_dusk.count(store => store.water > 4500), min(at_dusk.size, 80))
+  for id, store in at_dusk {
+    ahead = at_dusk[..id].filter(other => other.water >= store.water)
+      + at_dusk[id..].filter(other => other.water > store.water)
+    if store.water <= 4500 and ahead.size >= 80 { continue }
+    var water = store.water
+    births_ahead = ahead.count(other => other.water > 48_000 and other.food == 24)
+    if water > 48_000 and store.food == 24 and survivors + births_ahead < 600 {
+      young.push((at_dusk.size + births_ahead, Store { water: water / 3 }))
+      water -= water / 3
+    }
+
+    elders.push((id, Store { water: max(water - water / 3 - 3000, 0) }))
+  }
+
+  elders + young.sorted_by(((id, _)) => id)
+}
+
+test "near either limit, midnight agrees with a plain model, in any order" (seed: u32) {
+  set_time_limit(5m)
+
+  // There are few amounts, so that ties are common, and they lie on both sides of each threshold.
+  amounts: List<body.Water> = [0, 4000, 4500, 4501, 48_000, 48_001, 60_000, 72_000]
+  var dice = Dice(seed)
+  size = if dice.chance(0.5) { 70 + dice.below(80) } else { 560 + dice.below(41) }
+  dry_share = dice.between(0, 0.5)
+  at_dusk = List.filled_by(size, _ => {
+    water = amounts[if dice.chance(dry_share) { dice.below(3) } else { 3 + dice.below(5) }]
+    Store { water, food: 23 + dice.below(2) }
+  })
+
+  expect ids_after_midnight(at_dusk) == modeled_midnight(at_dusk)
+}
