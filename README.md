@@ -23,7 +23,8 @@ Water is counted in whole drops. These are proved of `World.step`, which is how 
 - **Every drop that a beetle collects is removed from the passing fog.** As the beetles take their turns, each parcel of fog loses exactly what those under it gain. They always hold exactly the drops that have arrived and are now neither fog nor vapor.
 - **A beetle moves to another stance only if the gain it expects exceeds the water spent walking.** It sets out only when its forecast gain exceeds its forecast cost, by no more than it has room for, and the water that it really spends on the trip stays below that gain, even if you raise a ridge in its way. That's checked at every stride, and the trip is cut short if need be. It can't come to a stance except by such a trip, and nothing shifts it while it stands. It can't leave one in any other way until it's full or gives up on the thinning fog, and it never sets out for one that a straight walk wouldn't reach before then.
 - **It can't drink and feed at the same time.** It gains water only on its head and food only while feeding, and never both in one step.
-- **At midnight,** only a beetle that's full of food and holds over 48,000 drops has young, which get a third of its water. There are as many young as such beetles, unless that could take the colony above 600. The night takes a third of each old beetle's water and 3,000 drops more, and none dies with any left. One that runs dry dies, unless no more than 80 of the old beetles are left. Deaths never take it below 80, nor births above 600.
+- **At midnight, first the dry beetles die.** The night takes a third of each old beetle's water and 3,000 drops more, and those that it leaves with none die, until only 80 old beetles are left. If some must be spared, they're those that held the most water before the night took any.
+- **Then each beetle that did well has one young,** until the colony is 600. Doing well is being full of food and holding over 48,000 drops. Such a beetle goes without young only if midnight leaves the colony at 600, and then those that held the most water have theirs. A young beetle gets a third of its parent's water before the night takes its share, and only a real parent gives any up. In both ties, the one born first wins, so who dies and who has young never depends on how the beetles are listed.
 
 One more is proved of `Beetle.act`, a single beetle's turn. The gain that it expects is what it would catch by going less what it would catch by staying, until it's full, its patience runs out or it gives up, and it only sets out for a place that it finds free, and whose walk it foresees costing less than that gain.
 

@@ -127,8 +127,12 @@ pub fn Body.bury(edit self) { @activity = :buried }
 // Living through a day and a night uses up all of a beetle's food, and much of its water.
 pub fn Body.pass_the_night(edit self, edit air: Air) {
   @food = 0
-  @lose_water(@water / 3 + nightly_loss, edit air)
+  @lose_water(@cost_of_the_night(), edit air)
 }
+
+pub fn Body.would_run_dry(self) -> Bool { @water <= @cost_of_the_night() }
+
+fn Body.cost_of_the_night(self) -> Size { @water / 3 + nightly_loss }
 
 // A young beetle's water all comes from its parent.
 pub fn Body.bear_young(edit self) -> Body {

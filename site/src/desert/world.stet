@@ -9,6 +9,7 @@ import ./dunes { Dunes, Stroke }
 import ./habitat { Habitat }
 import ./meadow { Meadow }
 import ./midnight
+import ./ranking
 import ./tracks { Tracks }
 import ./turn
 import ./wind { Wind }
@@ -129,30 +130,49 @@ fn World.pass_midnight(edit self) {
     beetle.id < old @next_id or midnight.left_by_morning(beetle.body.water) > 0
   }
 
+  // At either limit, those that hold the most water come first, and then those born first.
+  @beetles.sort_by(beetle => (-beetle.body.water, beetle.id))
+  spec ranked = @beetles
+  prove ranking.is_ranked(ranked)
+  @lose_the_dry()
+  spec survivors = @beetles.size
+  @breed_and_sleep()
+  proof ranking.is_fair_when_ranked(ranked, survivors, @beetles, old @next_id)
+  proof ranking.order_is_ignored(ranked, old @beetles, @beetles, old @next_id)
+
+  // No two dawns have quite the same wind.
+  @habitat.wind.wanted_angle += @habitat.dice.between(-0.2, 0.2)
+}
+
+fn World.lose_the_dry(edit self) {
+  claim ranking.are_survivors(old @beetles, @beetles.size)
+  claim identical(@beetles, (old @beetles)[..@beetles.size])
+
+  spec ranked = @beetles
+  while @beetles.size > fewest_beetles and @beetles[@beetles.size - 1].body.would_run_dry() {
+    invariant @beetles.sum(beetle => beetle.body.water) == @habitat.air.missing()
+    invariant min(ranked.size, fewest_beetles) <= @beetles.size <= ranked.size
+    invariant identical(@beetles, ranked[..@beetles.size])
+    invariant every k in @beetles.size..ranked.size {
+      midnight.left_by_morning(ranked[k].body.water) == 0
+    }
+
+    dead = @beetles.remove(@beetles.size - 1)
+    @habitat.air.absorb(dead.body.water)
+  }
+}
+
+fn World.breed_and_sleep(edit self) {
+  claim ranking.have_bred_in_order(old @beetles, @beetles, old @next_id, old @beetles.size)
+
   spec elders = @beetles
   spec first_young = @next_id
-  for index in reverse 0..@beetles.size {
-    // Those before `index` are still as they were, and the rest keep `midnight.is_fair` so far.
+  for index in 0..@beetles.size {
     invariant @beetles.sum(beetle => beetle.body.water) == @habitat.air.missing()
-    invariant min(elders.size, fewest_beetles) <= @beetles.size <= max(elders.size, most_beetles)
-    invariant index <= @beetles.size and every k in 0..index { identical(@beetles[k], elders[k]) }
     invariant @beetles.all_distinct(beetle => beetle.id)
-    invariant every beetle in @beetles { beetle.id < @next_id }
-    invariant @beetles.count(beetle => beetle.id >= first_young) == @next_id - first_young
-    invariant @beetles.size <= elders.size + @next_id - first_young
-    invariant @next_id - first_young <= elders[index..].count(midnight.did_well)
-    invariant @next_id - first_young == elders[index..].count(midnight.did_well)
-      or elders.size + elders[index..].count(midnight.did_well) > most_beetles
-    invariant every k in index..@beetles.size {
-      midnight.comes_from(elders, @beetles, @beetles[k], first_young)
-    }
-
-    invariant every k in index..elders.size {
-      midnight.left_by_morning(elders[k].body.water) == 0 or midnight.is_among(elders[k], @beetles)
-    }
-
-    invariant @beetles.size - (@next_id - first_young) <= fewest_beetles
-      or every k in index..@beetles.size { @beetles[k].body.water > 0 }
+    invariant first_young <= @next_id and every beetle in @beetles { beetle.id < @next_id }
+    invariant ranking.have_bred_in_order(elders, @beetles, first_young, index)
+    invariant every k in index..elders.size { identical(@beetles[k], elders[k]) }
 
     elder = @beetles[index].body
     if elder.water > water_to_breed
@@ -164,13 +184,7 @@ fn World.pass_midnight(edit self) {
     }
 
     @beetles[index].pass_the_night(edit @habitat.air)
-    if @beetles[index].body.water == 0 and @beetles.size > fewest_beetles {
-      _ = @beetles.swap_remove(index)
-    }
   }
-
-  // No two dawns have quite the same wind.
-  @habitat.wind.wanted_angle += @habitat.dice.between(-0.2, 0.2)
 }
 
 pub fn World.run_for(edit self, seconds: Int) {
