@@ -1,6 +1,7 @@
 import shading { vec2 }
 import ./dunes { Stroke }
 import ./fixtures { eastward, lone_ridge, plain }
+import ./wind { Wind }
 import ./world { World }
 
 test "when a ridge rises, the grass on it withers and the seeds roll off" {
@@ -40,4 +41,48 @@ test "grass and seeds come to a hollow that's scooped through a crest, and not t
 
   desert.run_for(290 - day.length)
   expect desert.time() == day.sunrise and desert.habitat.meadow.seeds_near(middle, 8) >= 10
+}
+
+// Makes a few short strokes close together, each poured over several frames as the page does.
+// Returns the places that a scoop made low enough for grass, and that no ridge has covered since.
+fn sculpt_at_random(edit desert: World, edit viewer: Dice) -> List<Vec2> {
+  places = List.filled_by(116 * 71, k => vec2(F32(k % 116), F32(k / 116)) + 2.25)
+  middle = viewer.anywhere()
+  var opened = List<Vec2>()
+  for number in 0..1 + viewer.below(5) {
+    from = viewer.near(middle, 14)
+    stroke = Stroke { from, to: viewer.near(from, 10), raises: number > 0 and viewer.chance(0.4) }
+    opened += places.filter(at => desert.habitat.dunes.height_at(at) >= 1.1)
+    for _ in 0..6 { desert.sculpt(stroke, 0.1) }
+    opened.retain(at => desert.habitat.dunes.height_at(at) < 1.1)
+    desert.run_for(viewer.below(3))
+  }
+
+  opened
+}
+
+test "grass comes to all the low ground that scoops make, and there's no more in all" (seed: u32) {
+  set_time_limit(12m)
+  var desert = World.on(Dunes(seed), Wind(0), 0, seed), viewer = Dice(seed +% 1)
+  opened = sculpt_at_random(edit desert, edit viewer)
+  desert.run_for(15)
+  expect opened.first_where(at => desert.habitat.meadow.grass_near(at, 6) == 0) is none
+  expect desert.habitat.meadow.tufts.size == 56 and desert.habitat.meadow.seeds.size == 1500
+}
+
+test "within a day, seeds are shed by all the low ground that scoops make" {
+  set_time_limit(12m)
+  seed: u32 = each(1, 2, 3, 4, 5, 6)
+  var desert = World(seed), viewer = Dice(seed +% 1)
+  desert.run_for(viewer.below(day.length))
+  var waiting = sculpt_at_random(edit desert, edit viewer)
+  for _ in 0..day.length * day.steps_per_second {
+    before = copy desert.habitat.meadow.seeds
+    desert.step()
+    for slot, shed in desert.habitat.meadow.seeds {
+      if shed.bites > before[slot].bites { waiting.retain(at => (at - shed.at).length() >= 6) }
+    }
+  }
+
+  expect waiting.first() is none
 }
