@@ -15,7 +15,9 @@ pub spec fn is_fair(was: [Beetle], now: [Beetle], first_young: Int) -> Bool {
 pub spec fn has_fair_deaths(was: [Beetle], now: [Beetle], survivors: Int) -> Bool {
   survivors >= min(was.size, 80)
     // Nobody dies with water left.
-    and (every elder in was { left_by_morning(elder.body.water) == 0 or is_among(elder, now) })
+    and (every elder in was {
+      left_by_morning(elder.body.water) == 0 or is_among(elder, now)
+    })
     // One that has run dry is spared only to keep the colony from dying out.
     and (survivors <= 80 or now.all(beetle => beetle.body.water > 0))
     // Nobody is spared in place of one that comes before it.

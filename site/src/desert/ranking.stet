@@ -1,7 +1,9 @@
 // Why `World.pass_midnight` keeps the rules in midnight.stet. It ranks the colony, takes its deaths
 // from the bottom, and then gives out births from the top. Nothing here is ever run.
 import ./beetle { Beetle }
-import ./midnight { comes_before, did_well, has_paid, has_slept, is_among, is_born_of, left_by_morning }
+import ./midnight {
+  comes_before, did_well, has_paid, has_slept, is_among, is_born_of, left_by_morning,
+}
 
 // ## What each stage does
 
@@ -20,11 +22,20 @@ pub spec fn are_survivors(ranked: [Beetle], count: Int) -> Bool {
 
 // The first `done` elders have had their young while there was room, and slept. The young follow
 // the elders.
-pub spec fn have_bred_in_order(elders: [Beetle], now: [Beetle], first_young: Int, done: Int) -> Bool {
+pub spec fn have_bred_in_order(
+  elders: [Beetle],
+  now: [Beetle],
+  first_young: Int,
+  done: Int,
+) -> Bool {
   0 <= done <= elders.size
     and now.size == elders.size + births_before(elders, done)
-    and (every k in 0..done { has_slept(elders[k], now[k]) and now[k].body.water == water_left(elders, k) })
-    and (every j in elders.size..now.size { now[j].id >= first_young and has_a_parent(elders, now[j]) })
+    and (every k in 0..done {
+      has_slept(elders[k], now[k]) and now[k].body.water == water_left(elders, k)
+    })
+    and (every j in elders.size..now.size {
+      now[j].id >= first_young and has_a_parent(elders, now[j])
+    })
 }
 
 spec fn births_before(elders: [Beetle], rank: Int) -> Int {
@@ -32,7 +43,9 @@ spec fn births_before(elders: [Beetle], rank: Int) -> Int {
 }
 
 spec fn is_parent(elders: [Beetle], rank: Int) -> Bool {
-  0 <= rank < elders.size and did_well(elders[rank]) and elders.size + elders[..rank].count(did_well) < 600
+  0 <= rank < elders.size
+    and did_well(elders[rank])
+    and elders.size + elders[..rank].count(did_well) < 600
 }
 
 spec fn water_left(elders: [Beetle], rank: Int) -> Int {
@@ -46,7 +59,12 @@ spec fn has_a_parent(elders: [Beetle], young: Beetle) -> Bool {
 
 // ## Why that's fair
 
-pub proof fn is_fair_when_ranked(ranked: [Beetle], survivors: Int, now: [Beetle], first_young: Int) {
+pub proof fn is_fair_when_ranked(
+  ranked: [Beetle],
+  survivors: Int,
+  now: [Beetle],
+  first_young: Int,
+) {
   require is_ranked(ranked) and ranked.all_distinct(beetle => beetle.id)
   require every beetle in ranked { beetle.id < first_young }
   require are_survivors(ranked, survivors)
@@ -63,10 +81,18 @@ pub proof fn is_fair_when_ranked(ranked: [Beetle], survivors: Int, now: [Beetle]
   prove every k in 0..ranked.size { has_paid(ranked[k], now) == is_parent(elders, k) }
   prove ranked[survivors..].count(did_well) == 0
   prove ranked.count(did_well) == elders.count(did_well)
-  prove every n in 0..=survivors { elders[..n].count(elder => has_paid(elder, now)) == births_before(elders, n) }
+  prove every n in 0..=survivors {
+    elders[..n].count(elder => has_paid(elder, now)) == births_before(elders, n)
+  }
+
   prove ranked[survivors..].count(elder => has_paid(elder, now)) == 0
   prove ranked.count(elder => has_paid(elder, now)) == now.size - survivors
-  prove every later in 0..survivors { every earlier in 0..later { elders[..earlier].count(did_well) <= elders[..later].count(did_well) } }
+  prove every later in 0..survivors {
+    every earlier in 0..later {
+      elders[..earlier].count(did_well) <= elders[..later].count(did_well)
+    }
+  }
+
   prove midnight.has_fair_births(ranked, now, now.size - survivors)
   prove every beetle in now { midnight.comes_from(ranked, now, beetle, first_young) }
 }
