@@ -4,7 +4,7 @@ A dune field from above, in a browser that has WebGPU. Before each dawn, fog rol
 
     stet run    # serves it at http://127.0.0.1:8080
 
-- **Ridge** and **Scoop** sculpt the sand as you drag.
+- **Ridge** and **Scoop** sculpt the sand as you drag. Grass takes root in a scooped hollow, and sheds seeds there.
 - **Wind**, or the dial, turns the wind. Crests that lie across it catch the most fog. It also veers a little each midnight.
 - **Watch** follows a beetle, and shows the stances that it weighs. Scroll or pinch to zoom.
 - You can also pause, hurry, or start again on new dunes, in full view.
@@ -14,6 +14,8 @@ A dune field from above, in a browser that has WebGPU. Before each dawn, fog rol
 
 - **A trip that stops paying halts where it is,** before the walk costs its whole gain or more water than the beetle has. That ends about 1 trip in 200, and a few each morning stop beside another beetle.
 - **Only thirst kills.** A beetle that finds no seeds just has no young.
+- **At most 28 of the field's 56 tufts move to scooped ground, and the newest scoops get them.** Ground that a scoop makes low enough gets a tuft within 6 units (about six beetles' lengths), which is grown in 12 seconds. So there's enough for about ten short strokes, or two from the top of the field to the bottom. The tufts come from wherever the natural grass is thickest, and once 28 have, from the ground that was scooped longest ago. None roots within 2 units of the field's edge, where no beetle goes.
+- **The field holds 1,500 seeds at most,** so a new hollow fills only as the beetles eat seeds elsewhere.
 - **A reload or New discards sculpted dunes,** without asking.
 
 ## Its rules

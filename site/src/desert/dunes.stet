@@ -8,6 +8,8 @@ pub const columns = field.width * cells_per_unit
 pub const rows = field.height * cells_per_unit
 pub const tallest = 8.0
 
+const highest_grass = 1.1
+
 // `edits` counts the changes, so that a picture can tell when it's out of date.
 pub type Dunes { pub readonly heights: List<F32>, pub readonly edits: Int = 0 }
   where heights.size == columns * rows
@@ -47,6 +49,8 @@ pub fn Dunes.height_at(self, at: Vec2) -> F32 {
   mix(upper, lower, place.y - F32(row))
 }
 
+pub fn Dunes.suits_grass_at(self, at: Vec2) -> Bool { @height_at(at) < highest_grass }
+
 // Points uphill, and is as long as the sand is steep.
 pub fn Dunes.slope_at(self, at: Vec2) -> Vec2 {
   (east, south) = (vec2(0.5, 0), vec2(0, 0.5))
@@ -84,19 +88,25 @@ pub data Stroke { from: Vec2, to: Vec2, raises: Bool }
 
 const brush_radius = 11.0
 
-// Moves the sand part of the way toward the stroke's shape.
-pub fn Dunes.sculpt(edit self, stroke: Stroke, seconds: F32) {
+// Moves the sand part of the way toward the stroke's shape. Returns the middle of each cell that
+// this has made low enough for grass.
+pub fn Dunes.sculpt(edit self, stroke: Stroke, seconds: F32) -> List<Vec2> {
   first = (stroke.from.min(stroke.to) - brush_radius) * cells_per_unit
   last = (stroke.from.max(stroke.to) + brush_radius) * cells_per_unit
   share = 1 - exp(seconds * -7)
+  var opened = List<Vec2>()
   for row in first.y.to_int_clamped(0, rows)..last.y.to_int_clamped(0, rows) {
     for column in first.x.to_int_clamped(0, columns)..last.x.to_int_clamped(0, columns) {
       edit height = @heights[row * columns + column]
-      height = mix(height, stroke.shaped_height(center_of(column, row), height), share)
+      at = center_of(column, row)
+      moved = mix(height, stroke.shaped_height(at, height), share)
+      if moved < highest_grass <= height { opened.push(at) }
+      height = moved
     }
   }
 
   @edits += 1
+  opened
 }
 
 // A ridge has a crest along the stroke, higher than any natural one. A hollow is a round trough.

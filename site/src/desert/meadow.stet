@@ -9,16 +9,32 @@ pub const bites_per_seed = 8
 
 const tuft_count = 56
 const seed_count = 1500
-const highest_grass = 1.1
 const steepest_rest = 0.3
 
-// `vigor` runs from 0 to 1.
-pub data Tuft { at: Vec2, vigor: F32 }
+// The other half of the grass stays in the natural hollows.
+const most_beds = tuft_count / 2
+
+// This is less than the width of the smallest scoop, so that each hollow gets a bed of its own.
+const bed_radius = 6.0
+
+// `vigor` runs from 0 to 1. A tuft that's `moving_to` a place withers first, and then sprouts
+// there.
+pub data Tuft { at: Vec2, vigor: F32, moving_to: Vec2? = none }
+
+// Some scooped `ground`, and the tuft that has been given to it, to grow at `root`.
+data Bed { root: Vec2, tuft: Int, ground: List<Vec2> }
 
 // A seed with no bites left is gone, and its slot waits for a new one.
 pub data Seed { at: Vec2, velocity: Vec2 = Vec2.zero(), bites: u8 = 0 }
 
-pub type Meadow { pub readonly tufts: List<Tuft>, pub readonly seeds: List<Seed> }
+// The oldest beds come first.
+pub type Meadow {
+  pub readonly tufts: List<Tuft>,
+  pub readonly seeds: List<Seed>,
+  beds: List<Bed> = [],
+}
+  // However the sand is sculpted, the field gets no more grass, and no more room for seeds.
+  claim @tufts.size == 56 and @seeds.size == 1500
 
 pub fn Meadow.new(dunes: Dunes, edit dice: Dice) -> Meadow {
   tufts = List.filled_by(tuft_count, _ => Tuft { at: low_place(dunes, edit dice), vigor: 1 })
@@ -47,9 +63,9 @@ pub fn Meadow.step(edit self, dunes: Dunes, downwind: Vec2, edit dice: Dice) {
 
 // A tuft that's smothered by a dune withers, and another sprouts in a hollow.
 fn Tuft.grow(edit self, dunes: Dunes, edit dice: Dice) {
-  growth: F32 = if dunes.height_at(@at) < highest_grass { 0.1 } else { -0.7 }
+  growth: F32 = if @moving_to is none and dunes.suits_grass_at(@at) { 0.1 } else { -0.7 }
   @vigor = saturate(@vigor + growth * step_seconds)
-  if @vigor == 0 { @at = low_place(dunes, edit dice) }
+  if @vigor == 0 { @at = @moving_to.take() else low_place(dunes, edit dice) }
 }
 
 fn Tuft.shed(self, downwind: Vec2, edit dice: Dice) -> Seed {
@@ -72,3 +88,37 @@ pub fn Meadow.notice_seed(self, from: Vec2, edit dice: Dice) -> Int? {
 }
 
 pub fn Meadow.take_bite(edit self, slot: Int) { @seeds[slot].bites -= 1 }
+
+// ## Scooped ground
+
+// Finds grass for the low ground that a stroke has `opened`, and for what's left of any bed whose
+// root it has buried.
+pub fn Meadow.replant(edit self, opened: [Vec2], dunes: Dunes) {
+  stranded = @beds.filter(bed => not dunes.suits_grass_at(bed.root)).flat_map(bed => bed.ground)
+  @beds.retain(bed => dunes.suits_grass_at(bed.root))
+
+  bare = (stranded + opened).filter(at => dunes.suits_grass_at(at) and field.confine(at) == at)
+  for place in bare.sorted_by(at => dunes.height_at(at)) {
+    if @beds.find_last_where(bed => (bed.root - place).length() < bed_radius) is some(near) {
+      if not @beds[near].ground.has(place) { @beds[near].ground.push(place) }
+    } else {
+      @start_bed(place)
+    }
+  }
+}
+
+fn Meadow.start_bed(edit self, root: Vec2) {
+  tuft = if @beds.size < most_beds { @least_missed_tuft() } else { @beds.remove(0).tuft }
+  @tufts[tuft].moving_to = root
+  @beds.push(Bed { root, tuft, ground: [root] })
+}
+
+// Of the tufts that have no bed, the one that's nearest to another. That thins the thickest grass,
+// and leaves a small hollow what little it has.
+fn Meadow.least_missed_tuft(self) -> Int {
+  wild = List.filled_by(tuft_count, k => k).filter(k => @beds.all(bed => bed.tuft != k))
+  wild.min_by(k => {
+    wild.filter(other => other != k).map(other => (@tufts[other].at - @tufts[k].at).length()).min()
+      else panic("half of the tufts have no bed")
+  }) else panic("half of the tufts have no bed")
+}

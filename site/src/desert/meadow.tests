@@ -86,3 +86,42 @@ test "within a day, seeds are shed by all the low ground that scoops make" {
 
   expect waiting.first() is none
 }
+
+test "scooped ground gets 28 tufts at most, and the newest hollows take them from the oldest" {
+  // The 30 hollows are in the north, and the field's own grass is all south of them.
+  var dice = Dice(1)
+  sloping = Dunes.shaped(at => (field.height - at.y) / 40)
+  var meadow = Meadow(sloping, edit dice)
+  hollows = List.filled_by(30, k => vec2(F32(k % 15), F32(k / 15)) * 8 + 3)
+  flat = plain()
+  for hollow in hollows {
+    meadow.replant([hollow], flat)
+    for _ in 0..day.steps_per_second { meadow.step(flat, eastward, edit dice) }
+  }
+
+  for _ in 0..12 * day.steps_per_second { meadow.step(flat, eastward, edit dice) }
+  expect hollows.map(hollow => meadow.grass_near(hollow, 1)) == [0, 0] + List.filled(28, 1)
+  expect meadow.tufts.count(tuft => tuft.vigor == 1 and tuft.at.y > 30) == 28
+}
+
+test "the natural hollows go on feeding the colony when scoops have taken all the grass they can" {
+  set_time_limit(12m)
+  var desert = World(each(1, 2, 3))
+  natural = desert.habitat.meadow.tufts
+    .map(tuft => tuft.at)
+    .filter(at => desert.habitat.dunes.suits_grass_at(at))
+  for y in [3, 9, 15, 21] {
+    desert.sculpt(Stroke { from: vec2(0, F32(y)), to: vec2(120, F32(y)), raises: false }, 0.6)
+  }
+
+  expect desert.habitat.meadow.beds.size == 28
+  desert.run_for(day.length * 2 + 80)
+  expect natural.all(at => desert.habitat.meadow.grass_near(at, 15) > 0)
+
+  // With no scoops, about five beetles are feeding for each tuft at this hour.
+  feeders = desert.beetles.filter(beetle => beetle.body.activity is :feeding)
+  expect feeders.count(beetle => beetle.body.at.y > 30)
+    > desert.habitat.meadow.tufts.count(tuft => tuft.at.y > 30) * 3
+  desert.run_for(day.length - 81)
+  expect desert.beetles.count(beetle => beetle.body.food >= 16) > 300
+}

@@ -52,7 +52,8 @@ pub fn World.on(take dunes: Dunes, wind: Wind, beetle_count: u16, seed: u32) -> 
 pub fn World.time(self) -> F32 { @habitat.time() }
 
 pub fn World.sculpt(edit self, stroke: Stroke, seconds: F32) {
-  @habitat.dunes.sculpt(stroke, seconds)
+  opened = @habitat.dunes.sculpt(stroke, seconds)
+  @habitat.meadow.replant(opened, @habitat.dunes)
 }
 
 pub fn World.turn_wind(edit self, angle: F32) { @habitat.wind.wanted_angle = angle }
