@@ -3,18 +3,9 @@ import shading { Vec2, vec2 }
 import test_tabs { css, open_tab, wait }
 import ./desert/beetle { Beetle }
 import ./desert/world { World }
-import ./viewer { brightness, color_at, drag, look, open }
+import ./viewer { brightness, color_at, drag, is_in_plain_view, look, open, twin_after }
 
 with test_tabs
-
-// The page's world, this many seconds after it opens.
-fn twin_after(seconds: Int) -> World {
-  var twin = session.opening_world(1)
-  twin.run_for(seconds)
-  twin
-}
-
-fn is_in_plain_view(at: Vec2) -> Bool { 5 < at.x < 115 and 22 < at.y < 56 }
 
 // A few beetles that have been drinking well.
 fn on_the_crests(twin: World) -> List<Beetle> {

@@ -2,6 +2,8 @@
 import shading { Camera2d, Vec2, vec2 }
 import test_tabs { BrowserTab, TestColor, css, open_blank_tab, wait }
 import ./camera
+import ./desert/world { World }
+import ./session
 
 pub const window = vec2(960, 600)
 
@@ -17,6 +19,24 @@ pub fn open(is_paused: Bool = false) -> BrowserTab {
   wait(250ms)
   tab
 }
+
+// Opens the page, lets it run for a while, and pauses it.
+pub fn pause_after(seconds: Int) -> BrowserTab {
+  tab = open(is_paused: true)
+  tab.click("Pause")
+  wait(1s * seconds)
+  tab.click("Pause")
+  tab
+}
+
+// The page's world, this many seconds after it opens.
+pub fn twin_after(seconds: Int) -> World {
+  var twin = session.opening_world(1)
+  twin.run_for(seconds)
+  twin
+}
+
+pub fn is_in_plain_view(at: Vec2) -> Bool { 5 < at.x < 115 and 22 < at.y < 56 }
 
 // Draws the last frame of this time.
 pub fn look(tab: BrowserTab, after: Duration = 250ms) {
