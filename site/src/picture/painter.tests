@@ -1,7 +1,12 @@
 // Reads the page's pixels, where a twin of its world says to look.
-import shading { vec2 }
-import test_tabs
-import ../viewer { brightness, look, open }
+import shading { Vec2, vec2 }
+import test_tabs { BrowserTab }
+import ../desert/crowd { Crowd }
+import ../viewer {
+  brightness, color_at, is_in_plain_view, look, on_screen, open, pause_after, twin_after,
+  whole_field, window,
+}
+import ./relief { Ground }
 
 with test_tabs
 
@@ -12,4 +17,63 @@ test "the busiest hollow isn't burnt black at the end of the day" {
   expect tab.is_visible("22:20 · Clear night")
   trampled = List.filled_by(12, k => vec2(88.5, 39.5).mix(vec2(86.5, 47), F32(k) / 11))
   expect brightness(tab, trampled) > brightness(tab, trampled.map(at => at + vec2(6, 0))) * 2 / 3
+}
+
+// How bright the page shows a place, as a percentage of how bright untrodden sand would be there.
+fn percent_of_bare(tab: BrowserTab, twin: World, at: Vec2) -> Int {
+  dunes = twin.habitat.dunes
+  (moment, height) = (Scene.of(twin.habitat, whole_field, 600, 0), dunes.height_at(at))
+  var skyline: F32 = -1
+  for halves in 1..=40 {
+    distance = F32(halves) / 2
+    skyline =
+      max(skyline, (dunes.height_at(at + moment.light.bearing * distance) - height) / distance)
+  }
+
+  ground = Ground { height, slope: dunes.slope_at(at), skyline, shelter: 0 }
+  bare = develop(sand.color_at(at, ground, moment), on_screen(at) / window).to_srgb()
+  (F32(color_at(tab, at).g) / 255 / bare.g * 100).to_int_clamped()
+}
+
+// Whether only sand and tracks can be seen at a place.
+fn is_uncovered(twin: World, at: Vec2) -> Bool {
+  is_in_plain_view(at)
+    and twin.beetles.all(beetle => beetle.pose.depth == 1 or (beetle.body.at - at).length() > 1.3)
+    and twin.habitat.meadow.tufts.all(tuft => (tuft.at - at).length() > 3)
+    and twin.habitat.meadow.seeds.all(seed => seed.bites == 0 or (seed.at - at).length() > 0.5)
+}
+
+// A footprint, with the number of stitches that are within a unit of it, and its age in steps.
+data Print { at: Vec2, neighbors: Int, age: Int }
+
+fn prints_in(twin: World) -> List<Print> {
+  var stitches = Crowd()
+  for id, stitch in twin.tracks.stitches { stitches.add(id, stitch.at) }
+  twin.tracks.stitches.filter_map(stitch => {
+    at = stitch.at + vec2(-0.125, 0.24).rotate(stitch.facing)
+    if not is_uncovered(twin, at) { return none }
+    var neighbors = 0
+    stitches.each_near(at, 1, _ => { neighbors += 1 })
+    some(Print { at, neighbors, age: twin.habitat.steps - stitch.step })
+  })
+}
+
+test "the most trampled ground stays nearly as bright as bare sand, and a lone track is clear" {
+  set_time_limit(12m)
+  seconds = each(62, 88)
+  (tab, twin) = (pause_after(seconds), twin_after(seconds))
+  look(tab)
+  prints = prints_in(twin)
+  trampled = prints
+    .sorted_by(print => -print.neighbors)[..30]
+    .map(print => percent_of_bare(tab, twin, print.at))
+  lone = prints
+    .filter(print => print.neighbors <= 5)
+    .sorted_by(print => print.age)[..20]
+    .map(print => percent_of_bare(tab, twin, print.at))
+
+  // No pixel is darker than the middle of one fresh print, which has about half the sand's
+  // brightness.
+  expect trampled.sum() / 30 >= 80 and trampled.all(percent => percent >= 45)
+  expect lone.sum() / 20 <= 77
 }
