@@ -39,10 +39,14 @@ pub fn Painter.draw(
   var frame = Frame.new(canvas)
   scene = Scene.of(world.habitat, view, frame.height, lag)
   land = Relief.new(edit frame, @shape, scene.light.bearing, scene.downwind)
+  dents = @footprints.depths(edit frame, view, world.tracks, world.habitat.steps, scene)
   picture = frame.render_to_texture(frame.width, frame.height, transparent, (edit pass) => {
     pass.camera = view
-    pass.fill(pixel => sand.color_at(pixel.position_2d(), land.at(pixel.position_2d()), scene))
-    @footprints.draw(edit pass, world.tracks, world.habitat.steps, scene)
+    pass.fill(pixel => {
+      sand.color_at(pixel.position_2d(), land.at(pixel.position_2d()), scene)
+        * footprints.tint(pixel.sample(dents, pixel.uv).r)
+    })
+
     plants.draw_seeds(edit pass, world.habitat.meadow.seeds, land, scene)
     plants.draw_grass(edit pass, world.habitat.meadow.tufts, land, scene)
     draw_fog(edit pass, @sheet, land, scene)
