@@ -6,7 +6,7 @@ A dune field from above, in a browser that has WebGPU. Before each dawn, fog rol
 
 - **Ridge** and **Scoop** sculpt the sand as you drag. Grass takes root in a scooped hollow, and sheds seeds there.
 - **Wind**, or the dial, turns the wind. Crests that lie across it catch the most fog. It also veers a little each midnight.
-- **Watch** follows a beetle, and shows the stances that it weighs. Scroll or pinch to zoom.
+- **Watch** follows a beetle, and shows the stances that it weighs. Its card has a key to the rings, and on a phone moves to the bottom when the beetle is near the top. Scroll or pinch to zoom.
 - You can also pause, hurry, or start again on new dunes, in full view.
 - With a keyboard, Tab to the sand. Arrows move a cursor, and drag the tool while Shift is held. Enter taps, and +, − and 0 zoom. Arrows turn the dial too.
 

@@ -31,3 +31,12 @@ h1 { font: italic 1.25rem/1.4 Georgia, serif; }
 .card { display: grid; gap: 0.25rem; font-size: 0.8rem; }
 .card label { display: grid; grid-template-columns: 3rem 1fr; align-items: center; color: var(--faint); }
 .card meter { width: 100%; }
+.key { margin: 0; padding: 0; list-style: none; font-size: 0.72rem; color: var(--faint); }
+.key li { display: flex; align-items: center; gap: 0.4rem; }
+.key svg { flex: none; width: 12px; fill: none; stroke-width: 2.5; }
+
+/* On a phone, the card makes way for a beetle that's held near the top. */
+@media (max-width: 40rem) and (orientation: portrait) {
+  .card.low { position: fixed; inset: auto 0.75rem 5rem; }
+  main:has(.card.low) .hint { display: none; }
+}

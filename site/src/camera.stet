@@ -24,6 +24,11 @@ pub fn view_in(window: Vec2) -> Camera2d {
   Camera2d { top_left: (@center - size / 2).min(corner + visible - size).max(corner), size }
 }
 
+// Whether the field's north edge will keep a place above the middle of an upright window.
+pub fn stops_short_of(place: Vec2) -> Bool {
+  place.y < field.center.y - (visible.y - visible.y / @wanted_zoom) / 2
+}
+
 // Zooms by a factor, and moves so that a place on the field is at this fraction of the window.
 pub fn pin(place: Vec2, fraction: Vec2, factor: F32, window: Vec2) {
   @zoom = clamp(@zoom * factor, 1, closest_zoom)

@@ -79,7 +79,8 @@ test "a walker is ringed in the key's gold, and its goal in the key's green" {
   look(tab, after: 4s)
   expect tab.texts(css(".card .key li")) == key
 
-  (view, at) = (close_on(walker), walker.body.at)
+  // The picture is a step behind the world.
+  (view, at) = (close_on(walker), walker.body.at - walker.pose.stride)
   expect has_ring(tab, view, at, 1.2, color_in_key(tab, "Gold"))
   expect has_ring(tab, view, trip.goal, 0.5, color_in_key(tab, "Green"))
   expect not has_ring(tab, view, at + (at - trip.goal), 0.5, color_in_key(tab, "Green"))

@@ -4,6 +4,7 @@ import ./camera
 import ./desert/beetle { Beetle }
 import ./desert/body
 import ./desert/stances
+import ./picture/thoughts { Ring }
 import ./session
 
 const pick_radius = 4.0
@@ -25,11 +26,19 @@ pub fn stop() { @watched_id = none }
 pub view Card() {
   beetle = @watched else return
 
-  <section class="panel card">
+  <section class="panel card" class.low={camera.stops_short_of(beetle.body.at)}>
     <p><strong>{doing(beetle)}</strong></p>
     <p>{thought(beetle)}</p>
     <label>"Water" <meter value={F64(beetle.body.water) / body.most_water}></meter></label>
     <label>"Food" <meter value={F64(beetle.body.food) / body.most_food}></meter></label>
+    <ul class="key" aria-label="What the rings mean">
+      for ring in Ring.all {
+        <li>
+          <svg viewBox="-6 -6 12 12" aria-hidden="true"><circle r="4.5" stroke={ring.shown}/></svg>
+          {ring.meaning}
+        </li>
+      }
+    </ul>
   </section>
 }
 

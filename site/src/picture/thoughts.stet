@@ -6,22 +6,25 @@ import ../desert/beetle { Beetle }
 import ../shapes { to_segment }
 import ./scene { Scene }
 
-const gold = rgb(3, 1.6, 0.3)
-const chosen = rgb(0.3, 2.5, 0.8)
-const refused = rgb(1.8, 0.35, 0.25)
+// A ring gives off `light`, which comes out on the screen as `shown`.
+pub table Ring | meaning: Str | light: Rgb | shown: Literal {
+  watched | "Gold: this beetle" | rgb(3, 1.6, 0.3) | "#fef79e"
+  chosen | "Green: where it's going" | rgb(0.3, 2.5, 0.8) | "#9efddb"
+  refused | "Red: a stance it passed up" | rgb(1.8, 0.35, 0.25) | "#f9a892"
+}
 
 data Mark { from: Vec2, to: Vec2, radius: F32, color: Rgb }
 
 pub fn draw(edit pass: RenderPass, beetle: Beetle, scene: Scene) {
   from = beetle.body.at - beetle.pose.stride * scene.lag
-  var marks: List<Mark> = [Mark { from, to: from, radius: 1.2, color: gold }]
+  var marks: List<Mark> = [Mark { from, to: from, radius: 1.2, color: Ring.watched.light }]
   if beetle.body.activity is :climbing(trip) {
-    marks.push(Mark { from, to: trip.goal, radius: 0.5, color: chosen })
+    marks.push(Mark { from, to: trip.goal, radius: 0.5, color: Ring.chosen.light })
   }
 
   if beetle.body.activity is :drinking {
     for offer in beetle.offers.filter(offer => (offer.goal - from).length() > 1.2) {
-      marks.push(Mark { from, to: offer.goal, radius: 0.3, color: refused })
+      marks.push(Mark { from, to: offer.goal, radius: 0.3, color: Ring.refused.light })
     }
   }
 
