@@ -143,3 +143,28 @@ test "on a phone, the card fits and leaves its beetle in sight, from north to so
     }
   }
 }
+
+fn heading(tab: BrowserTab) -> Text { tab.texts(css(".card p"))[0] }
+
+test "the card begins with what its beetle is doing" {
+  set_time_limit(12m)
+  tab = pause_after(40)
+  var twin = twin_after(40)
+
+  // No frame passes between the taps, so the whole field stays in view.
+  watch(tab, find(twin, beetle => beetle.body.activity is :drinking))
+  expect heading(tab).starts_with("Drinking ")
+  watch(tab, find(twin, beetle => beetle.body.activity is :foraging))
+  expect heading(tab) == "Looking for a seed"
+  feeder = find(twin, beetle => beetle.body.activity is :feeding)
+  watch(tab, feeder)
+  expect heading(tab) == "Eating a seed"
+
+  tab.click("Pause")
+  while twin.beetles.any(beetle => beetle.id == feeder.id and beetle.pose.depth < 1) {
+    twin.run_for(1)
+    wait(1s)
+  }
+
+  expect heading(tab) == "Resting under the sand"
+}
