@@ -77,3 +77,46 @@ test "the most trampled ground stays nearly as bright as bare sand, and a lone t
   expect trampled.sum() / 30 >= 80 and trampled.all(percent => percent >= 45)
   expect lone.sum() / 20 <= 77
 }
+
+// Where a beetle's western ray would be, a unit out from its drop and well clear of its body.
+fn on_ray(beetle: Beetle) -> Vec2 {
+  beetle.body.at + beetle.pose.facing() * (0.58 * beetle.pose.headstand) - vec2(1, 0)
+}
+
+// How much brighter the rays are than the ground on each side, for the six of these beetles whose
+// turn it most is to flash, wet or not.
+fn ray_contrast(tab: BrowserTab, twin: World, beetles: [Beetle]) -> Int {
+  moment = Scene.of(twin.habitat, whole_field, 600, 1)
+  rays = beetles
+    .filter(beetle => is_in_plain_view(beetle.body.at))
+    .sorted_by(beetle => -Figure.of(beetle, 1).glint_at(vec2(0.3, 0.5), 1, moment).g)[..6]
+    .map(on_ray)
+  beside = rays.flat_map(at => [at - vec2(0, 0.35), at + vec2(0, 0.35)])
+  brightness(tab, rays) - brightness(tab, beside)
+}
+
+test "at 05:30, some of the drinking beetles flash with rays that reach beyond their bodies" {
+  set_time_limit(12m)
+  (tab, twin) = (pause_after(20), twin_after(20))
+  look(tab)
+  expect tab.is_visible("05:30 · First light")
+  wet = twin.beetles.filter(beetle => beetle.body.activity is :drinking and beetle.pose.dew > 0.8)
+  expect ray_contrast(tab, twin, wet) > 10
+}
+
+test "at noon, no beetle flashes" {
+  set_time_limit(12m)
+  tab = open()
+  look(tab, after: 68250ms)
+  expect tab.is_visible("12:00 · Dry heat")
+  var twin = twin_after(68)
+  for _ in 0..15 { twin.step() }
+
+  // Neighbors and seeds would be taken for rays, so the picture is read only where there are none.
+  alone = twin.beetles.filter(beetle => is_uncovered(twin, beetle.body.at - vec2(1.35, 0)))
+  expect ray_contrast(tab, twin, alone) <= 10
+  moment = Scene.of(twin.habitat, whole_field, 600, 1)
+  expect twin.beetles.all(
+    beetle => Figure.of(beetle, 1).glint_at(vec2(0.5, 0.5), 1, moment).a < 0.001
+  )
+}
