@@ -14,7 +14,7 @@ A dune field from above, in a browser that has WebGPU. Before each dawn, fog rol
 
 - **A trip that stops paying halts where it is,** before the walk costs its whole gain or more water than the beetle has. That ends about 1 trip in 200, and a few each morning stop beside another beetle.
 - **Only thirst kills.** A beetle that finds no seeds just has no young.
-- **At most 28 of the field's 56 tufts move to scooped ground, and the newest scoops get them.** Ground that a scoop makes low enough gets a tuft within 6 units (about six beetles' lengths), which is grown in 12 seconds. So there's enough for about ten short strokes, or two from the top of the field to the bottom. The tufts come from wherever the natural grass is thickest, and once 28 have, from the ground that was scooped longest ago. None roots within 2 units of the field's edge, where no beetle goes.
+- **At most 28 of the field's 56 tufts move to scooped ground, and the newest scoops get them.** Ground that a scoop makes low enough gets a tuft within 6 units (about six beetles' lengths), which is grown in 12 seconds. So there's enough for about ten short strokes. The tufts come from wherever the natural grass is thickest, and once 28 have, from the ground that was scooped longest ago. None roots within 2 units of the field's edge, where no beetle goes.
 - **The field holds 1,500 seeds at most,** so a new hollow fills only as the beetles eat seeds elsewhere.
 - **A reload or New discards sculpted dunes,** without asking.
 
@@ -37,11 +37,12 @@ The proofs take these answers as they come, and they're only tested:
 - Which parcel is passing over a place, and that the weather leaves a dry streak downwind.
 - The flow that a beetle foresees at a place, how the fog will thin, the cost that it foresees for a walk, and whether a place is free. Its forecasts are compared with the truth only for a lone beetle. In the deepest lee, rounding to whole drops can leave it with none of the few that it expected.
 - The length and price of a stride. It's only proved that no move is free.
+- That an id tells which beetle was born first, and that no two young share a parent. It's proved that as many beetles pay as there are young.
 - That the world tells each beetle the truth about its neighbors, and that `run_for`, with which the page opens, does nothing but step.
 
-Beetles that never stirred would keep the brief's three rules, so tests show that they do drink, move and feed, and that rows form and break up. Also only tested are the jostling (no beetle sets out for a place that another holds or is heading for, and walkers swerve), the seeds, tracks and sculpting. So is that a beetle takes the best of the stances that it weighs, and really arrives.
+Beetles that never stirred would keep the brief's three rules, so tests show that they do drink, move and feed, and that rows form and break up. Also only tested are the jostling (no beetle sets out for a place that another holds or is heading for, and walkers swerve), the seeds, tracks and sculpting, and that grass comes to scooped ground. It's only proved that the field always has 56 tufts and room for 1,500 seeds. Tests alone show that a beetle takes the best of the stances that it weighs, and really arrives.
 
-watching.tests checks what Watch tells of a standing beetle. app.tests and hand.tests try the picture and the controls in a tab with a software GPU, including pan, pinch, the wheel, and the tools while zoomed in, and keys.tests does each tool's work from the keyboard. Nothing tests the glints, the small shadows, the card's heading for a beetle that isn't walking, or the wheel away from the middle of the window. It hasn't been run on a real GPU.
+watching.tests checks what Watch tells of a standing beetle, and card.tests its headings, its rings and their key, and its fit on a phone. app.tests and hand.tests try the picture and the controls in a tab with a software GPU, including pan, pinch, the wheel, and the tools while zoomed in. painter.tests reads back the glints and the trampled sand, and keys.tests does each tool's work from the keyboard. Nothing tests the small shadows, Watch's dotted lines, or the wheel away from the middle of the window. It hasn't been run on a real GPU.
 
 That a beetle's patience isn't negative is checked at run time, as it's born.
 
