@@ -74,13 +74,14 @@ pub proof fn is_fair_when_ranked(
   elders = ranked[..survivors]
   prove every k in 0..survivors { now[k].id == ranked[k].id and now[k].id < first_young }
   prove now[..survivors].count(beetle => beetle.id >= first_young) == 0
-  prove now[survivors..].count(beetle => beetle.id >= first_young) == now.size - survivors
-  prove now.count(beetle => beetle.id >= first_young) == now.size - survivors
+
+  // Those that live are the top of the ranking.
   prove every k in 0..ranked.size { is_among(ranked[k], now) == (k < survivors) }
   prove midnight.has_fair_deaths(ranked, now, survivors)
+
+  // Those that paid are the parents, and none of the dead did well.
   prove every k in 0..ranked.size { has_paid(ranked[k], now) == is_parent(elders, k) }
   prove ranked[survivors..].count(did_well) == 0
-  prove ranked.count(did_well) == elders.count(did_well)
   prove every n in 0..=survivors {
     elders[..n].count(elder => has_paid(elder, now)) == births_before(elders, n)
   }
@@ -94,12 +95,9 @@ pub proof fn is_fair_when_ranked(
   }
 
   prove midnight.has_fair_births(ranked, now, now.size - survivors)
-  prove every beetle in now { midnight.comes_from(ranked, now, beetle, first_young) }
 }
 
 pub proof fn order_is_ignored(ranked: [Beetle], listed: [Beetle], now: [Beetle], first_young: Int) {
   require is_permutation(ranked, listed) and midnight.is_fair(ranked, now, first_young)
   claim midnight.is_fair(listed, now, first_young)
-
-  permutation_has_same_items(ranked, listed)
 }

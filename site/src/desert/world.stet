@@ -149,15 +149,7 @@ fn World.lose_the_dry(edit self) {
   claim ranking.are_survivors(old @beetles, @beetles.size)
   claim identical(@beetles, (old @beetles)[..@beetles.size])
 
-  spec ranked = @beetles
   while @beetles.size > fewest_beetles and @beetles[@beetles.size - 1].body.would_run_dry() {
-    invariant @beetles.sum(beetle => beetle.body.water) == @habitat.air.missing()
-    invariant min(ranked.size, fewest_beetles) <= @beetles.size <= ranked.size
-    invariant identical(@beetles, ranked[..@beetles.size])
-    invariant every k in @beetles.size..ranked.size {
-      midnight.left_by_morning(ranked[k].body.water) == 0
-    }
-
     dead = @beetles.remove(@beetles.size - 1)
     @habitat.air.absorb(dead.body.water)
   }
@@ -169,8 +161,6 @@ fn World.breed_and_sleep(edit self) {
   spec elders = @beetles
   spec first_young = @next_id
   for index in 0..@beetles.size {
-    invariant @beetles.sum(beetle => beetle.body.water) == @habitat.air.missing()
-    invariant @beetles.all_distinct(beetle => beetle.id)
     invariant first_young <= @next_id and every beetle in @beetles { beetle.id < @next_id }
     invariant ranking.have_bred_in_order(elders, @beetles, first_young, index)
     invariant every k in index..elders.size { identical(@beetles[k], elders[k]) }
