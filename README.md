@@ -5,18 +5,33 @@ A dune field from above, in a browser that has WebGPU. Before each dawn, fog rol
     stet run    # serves it at http://127.0.0.1:8080
 
 - **Ridge** and **Scoop** sculpt the sand as you drag. Grass takes root in a scooped hollow, and sheds seeds there.
-- **Wind**, or the dial, turns the wind. Crests that lie across it catch the most fog. It also veers a little each midnight.
-- **Watch** follows a beetle, and shows the stances that it weighs. Its card has a key to the rings, and on a phone moves to the bottom when the beetle is near the top. Scroll or pinch to zoom.
-- You can also pause, hurry, or start again on new dunes, in full view.
+- **Wind**, or the dial, turns the wind. Crests that lie across it catch the most fog. Each midnight it also veers a little, from wherever it points, by an amount that nothing you do can change.
+- **Watch** follows a beetle, and shows the stances that it weighs. While it drinks, its own dry streak is marked, just where fog is really missing. Its card has a key to the rings, and on a phone moves to the bottom when the beetle is near the top.
+- **Journal** opens and closes a panel that says whether your changes helped. The world and the tools go on working.
+- Scroll or pinch to zoom, out as far as the whole field in any window.
+- You can also pause, hurry, or start again on new dunes, in the opening view and with an empty journal.
 - With a keyboard, Tab to the sand. Arrows move a cursor, and drag the tool while Shift is held. Enter taps, and +, − and 0 zoom. Arrows turn the dial too.
+
+## The journal
+
+A day ends with its midnight's deaths and births, and Day 1 includes the 18 seconds before the page opens. Each finished day has an entry, which never changes.
+
+- **Water,** in exact drops: held at the start, caught, spent walking to stances and to seeds, taken by the night, and held at the end. What the dead held counts as taken by the night. What a parent gives its young is neither caught nor lost.
+- **Beetles:** at the start, born, died and at the end. The hungry had the water for young at midnight, but not the food.
+- **Left alone** is exactly what would have happened on these dunes if you had never sculpted or turned the wind. It's never drawn on the field. The entry has its catch and its final colony.
+- **The verdict** compares your catch with left alone's, as a share of left alone's, rounded to a whole percent with halves up. If left alone caught nothing, there's none.
+
+The journal also shows today's catch and walking so far, and charts your catch and colony against left alone. While it's closed, one line gives the last day's verdict, births and deaths. Pausing, hurrying, watching and a slow machine change no entry.
 
 ## Its limits
 
+- **Chance moves a day's catch by about 5%,** so a difference of under 5%, before rounding, is "about the same as left alone".
+- **The journal keeps the last 30 days.**
 - **A trip that stops paying halts where it is,** before the walk costs its whole gain or more water than the beetle has. That ends about 1 trip in 200, and a few each morning stop beside another beetle.
 - **Only thirst kills.** A beetle that finds no seeds just has no young.
 - **At most 28 of the field's 56 tufts move to scooped ground, and the newest scoops get them.** Ground that a scoop makes low enough gets a tuft within 6 units (about six beetles' lengths), which is grown in 12 seconds. So there's enough for about ten short strokes. The tufts come from wherever the natural grass is thickest, and once 28 have, from the ground that was scooped longest ago. None roots within 2 units of the field's edge, where no beetle goes.
 - **The field holds 1,500 seeds at most,** so a new hollow fills only as the beetles eat seeds elsewhere.
-- **A reload or New discards sculpted dunes,** without asking.
+- **A reload or New discards sculpted dunes and the journal,** without asking.
 
 ## Its rules
 
