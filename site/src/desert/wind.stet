@@ -7,6 +7,7 @@ import math { pi, tau }
 import shading { Vec2, clamp, direction, modulo, noise, round, smoothstep, vec2 }
 import ./air { Air, ParcelId }
 import ./day
+import ./dice { Dice }
 import ./field
 
 pub const speed = 5.0
@@ -36,6 +37,13 @@ pub fn Wind.new(angle: F32) -> Wind {
 
 // The shortest turn from one angle to another.
 pub fn turn_between(from: F32, to: F32) -> F32 { modulo(to - from + pi, tau) - pi }
+
+// How far the wind veers at the midnight that falls on a step. It has dice of its own, since all
+// that a viewer does changes how often the beetles roll theirs.
+pub fn veer(seed: u32, step: Int) -> F32 {
+  var dice = Dice(seed +% u32.wrap(step))
+  dice.between(-0.2, 0.2)
+}
 
 // The compass point that a wind comes from.
 pub fn quarter(angle: F32) -> Text {

@@ -23,6 +23,7 @@ pub type World {
   pub readonly habitat: Habitat,
   pub readonly beetles: List<Beetle>,
   pub readonly tracks: Tracks = Tracks(),
+  pub readonly seed: u32,
   next_id: Int,
 }
   // The beetles hold exactly the drops that are missing from the air.
@@ -46,7 +47,8 @@ pub fn World.on(take dunes: Dunes, wind: Wind, beetle_count: u16, seed: u32) -> 
 
   air = Air(missing: Int(beetle_count) * starting_water)
   meadow = Meadow(dunes, edit dice)
-  World { habitat: Habitat { dunes, wind, air, meadow, dice }, beetles, next_id: beetle_count }
+  habitat = Habitat { dunes, wind, air, meadow, dice }
+  World { habitat, beetles, seed, next_id: beetle_count }
 }
 
 pub fn World.time(self) -> F32 { @habitat.time() }
@@ -142,7 +144,7 @@ fn World.pass_midnight(edit self) {
   proof ranking.order_is_ignored(ranked, old @beetles, @beetles, old @next_id)
 
   // No two dawns have quite the same wind.
-  @habitat.wind.wanted_angle += @habitat.dice.between(-0.2, 0.2)
+  @habitat.wind.wanted_angle += wind.veer(@seed, @habitat.steps)
 }
 
 fn World.lose_the_dry(edit self) {

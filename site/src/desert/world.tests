@@ -65,6 +65,26 @@ test "a colony dwindles on a plain, but doesn't die out" {
   expect world.beetles.size == 80
 }
 
+test "the wind veers a little each midnight, whatever has been done to the dunes or to it" {
+  set_time_limit(5m)
+  var untouched = World.on(lone_ridge(), Wind(0), 20, each(1, 2))
+  var dabbed = copy untouched, turned = copy untouched, veers = List<F32>()
+  dabbed.sculpt(Stroke { from: vec2(30, 37), to: vec2(30, 37), raises: true }, 0.1)
+  turned.turn_wind(2)
+  for _ in 0..4 {
+    before = untouched.habitat.wind.wanted_angle
+    untouched.run_for(day.length)
+    dabbed.run_for(day.length)
+    turned.run_for(day.length)
+    angle = untouched.habitat.wind.wanted_angle
+    expect dabbed.habitat.wind.wanted_angle == angle
+    expect turned.habitat.wind.wanted_angle.is_near(angle + 2, 1e-5)
+    expect 0 < abs(angle - before) <= 0.2
+      and not veers.any(veer => veer.is_near(angle - before, 1e-4))
+    veers.push(angle - before)
+  }
+}
+
 // The proofs are about `step`, and the page opens with `run_for`.
 test "running for a while is the same as taking each step" {
   var run = World.on(lone_ridge(), Wind(0), 60, 1), stepped = World.on(lone_ridge(), Wind(0), 60, 1)
@@ -187,6 +207,7 @@ fn through_midnight(beetles: [Beetle]) -> List<Beetle> {
   var world = World {
     habitat: Habitat { ..empty.habitat, air, steps: last_step },
     beetles,
+    seed: 1,
     next_id: beetles.size,
   }
 
