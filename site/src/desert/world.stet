@@ -7,6 +7,7 @@ import ./day
 import ./dice { Dice }
 import ./dunes { Dunes, Stroke }
 import ./habitat { Habitat }
+import ./ledger { Ledger }
 import ./meadow { Meadow }
 import ./midnight
 import ./ranking
@@ -23,6 +24,7 @@ pub type World {
   pub readonly habitat: Habitat,
   pub readonly beetles: List<Beetle>,
   pub readonly tracks: Tracks = Tracks(),
+  pub readonly ledger: Ledger,
   pub readonly seed: u32,
   next_id: Int,
 }
@@ -48,7 +50,8 @@ pub fn World.on(take dunes: Dunes, wind: Wind, beetle_count: u16, seed: u32) -> 
   air = Air(missing: Int(beetle_count) * starting_water)
   meadow = Meadow(dunes, edit dice)
   habitat = Habitat { dunes, wind, air, meadow, dice }
-  World { habitat, beetles, seed, next_id: beetle_count }
+  ledger = Ledger(Int(beetle_count) * starting_water, beetle_count)
+  World { habitat, beetles, ledger, seed, next_id: beetle_count }
 }
 
 pub fn World.time(self) -> F32 { @habitat.time() }
@@ -82,7 +85,9 @@ pub fn World.step(edit self) {
         == drunk_from(parcel, ready, @beetles, index)
     }
 
+    before = @beetles[index].body
     @beetles[index].act(edit @habitat)
+    @ledger.count_turn(before, @beetles[index].body)
   }
 
   for beetle in @beetles { @tracks.follow(beetle.body.at, beetle.pose, @habitat.steps) }
@@ -133,6 +138,10 @@ fn World.pass_midnight(edit self) {
     beetle.id < old @next_id or midnight.left_by_morning(beetle.body.water) > 0
   }
 
+  hungry = @beetles.count(
+    beetle => beetle.body.water > water_to_breed and beetle.body.food < body.most_food
+  )
+
   // At either limit, those that hold the most water come first, and then those born first.
   @beetles.sort_by(beetle => (-beetle.body.water, beetle.id))
   spec ranked = @beetles
@@ -142,6 +151,7 @@ fn World.pass_midnight(edit self) {
   @breed_and_sleep()
   proof ranking.is_fair_when_ranked(ranked, survivors, @beetles, old @next_id)
   proof ranking.order_is_ignored(ranked, old @beetles, @beetles, old @next_id)
+  @ledger.close_day(hungry)
 
   // No two dawns have quite the same wind.
   @habitat.wind.wanted_angle += wind.veer(@seed, @habitat.steps)
@@ -154,6 +164,8 @@ fn World.lose_the_dry(edit self) {
   while @beetles.size > fewest_beetles and @beetles[@beetles.size - 1].body.would_run_dry() {
     dead = @beetles.remove(@beetles.size - 1)
     @habitat.air.absorb(dead.body.water)
+    @ledger.count_night(dead.body.water)
+    @ledger.count_death()
   }
 }
 
@@ -174,9 +186,12 @@ fn World.breed_and_sleep(edit self) {
       young = @beetles[index].bear_young(@next_id, edit @habitat.dice)
       @beetles.push(young)
       @next_id += 1
+      @ledger.count_birth()
     }
 
+    at_dusk = @beetles[index].body.water
     @beetles[index].pass_the_night(edit @habitat.air)
+    @ledger.count_night(at_dusk - @beetles[index].body.water)
   }
 }
 

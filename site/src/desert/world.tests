@@ -2,6 +2,7 @@ import random
 import shading { Vec2, abs, vec2 }
 import ./field
 import ./fixtures { lone_ridge }
+import ./ledger { Account }
 
 fn drinkers(world: World) -> List<Beetle> {
   world.beetles.filter(beetle => beetle.body.activity is :drinking)
@@ -199,20 +200,26 @@ fn colony_of(stores: [Store]) -> List<Beetle> {
   beetles
 }
 
-// The colony just after midnight, in the order of its births.
-fn through_midnight(beetles: [Beetle]) -> List<Beetle> {
+// A world that had these beetles just before midnight, just after it.
+fn past_midnight(beetles: [Beetle]) -> World {
   empty = World.on(fixtures.plain(), Wind(0), 0, 1)
-  air = Air(missing: beetles.sum(beetle => beetle.body.water))
+  water = beetles.sum(beetle => beetle.body.water)
   last_step = day.length * day.steps_per_second - 1
   var world = World {
-    habitat: Habitat { ..empty.habitat, air, steps: last_step },
+    habitat: Habitat { ..empty.habitat, air: Air(missing: water), steps: last_step },
     beetles,
+    ledger: Ledger(water, beetles.size),
     seed: 1,
     next_id: beetles.size,
   }
 
   world.step()
-  world.beetles.sorted_by(beetle => beetle.id)
+  world
+}
+
+// The colony just after midnight, in the order of its births.
+fn through_midnight(beetles: [Beetle]) -> List<Beetle> {
+  past_midnight(beetles).beetles.sorted_by(beetle => beetle.id)
 }
 
 // What each beetle holds just after midnight, by its id. The very same beetles have to come of
@@ -315,4 +322,101 @@ test "near either limit, midnight agrees with a plain model, in any order" (seed
   })
 
   expect ids_after_midnight(at_dusk) == modeled_midnight(at_dusk)
+}
+
+// ## The ledger
+
+test "the first day on the first dunes is counted to the drop, and the second begins from it" {
+  set_time_limit(5m)
+  var world = World(1)
+  world.run_for(day.length)
+  expect world.ledger.days == [
+    Account {
+      day: 1,
+      water_at_start: 3_600_000,
+      caught: 14_213_603,
+      to_stances: 1_203_843,
+      to_seeds: 2_919_287,
+      to_night: 5_140_436,
+      beetles_at_start: 400,
+      born: 86,
+      died: 34,
+      hungry: 13,
+    },
+  ]
+  expect world.ledger.today == Account { day: 2, water_at_start: 8_550_037, beetles_at_start: 452 }
+}
+
+test "the night takes what the dead held, and nothing of what the young are given" {
+  peckish = List.filled(10, Store { water: 54_000, food: 23 })
+  colony = colony_of(fed(20, 54_000) + peckish + unfed(550, 9000) + unfed(20, 4500))
+  account = past_midnight(colony).ledger.days[0]
+  expect (account.born, account.died, account.hungry) == (20, 20, 10)
+  expect account.to_night == 3_900_000
+  expect (account.water_left(), account.beetles_left()) == (2_760_000, 600)
+}
+
+test "a beetle isn't hungry if it lacked the water for young, or only the room" {
+  colony = colony_of(fed(598, 54_000) + unfed(1, 48_000) + unfed(1, 48_001))
+  account = past_midnight(colony).ledger.days[0]
+  expect (account.born, account.died, account.hungry) == (0, 0, 1)
+}
+
+fn water_in(beetles: [Beetle]) -> Int { beetles.sum(beetle => beetle.body.water) }
+
+// Steps through a day, and works out its account from what's seen of the beetles. None of them
+// stirs in midnight's own step.
+fn observe_day(edit world: World, number: Int, edit viewer: Dice) -> Account {
+  var seen = Account {
+    day: number,
+    water_at_start: water_in(world.beetles),
+    beetles_at_start: world.beetles.size,
+  }
+
+  for _ in 1..day.length * day.steps_per_second {
+    if viewer.chance(0.001) {
+      world.sculpt(
+        Stroke { from: viewer.anywhere(), to: viewer.anywhere(), raises: viewer.chance(0.5) },
+        0.6,
+      )
+      world.turn_wind(viewer.between(-3, 3))
+    }
+
+    before = world.beetles.map(beetle => beetle.body)
+    world.step()
+    for index, was in before {
+      change = world.beetles[index].body.water - was.water
+      match was.activity {
+        :drinking => seen.caught += change
+        :climbing(_) => seen.to_stances -= change
+        :foraging => seen.to_seeds -= change
+        else => {}
+      }
+    }
+  }
+
+  elders = copy world.beetles
+  world.step()
+  Account {
+    ..seen,
+    to_night: water_in(elders) - water_in(world.beetles),
+    born: world.beetles.count(beetle => elders.all(elder => elder.id != beetle.id)),
+    died: elders.count(elder => world.beetles.all(beetle => beetle.id != elder.id)),
+    hungry: elders.count(elder => elder.body.water > 48_000 and elder.body.food != 24),
+  }
+}
+
+test "the ledger agrees with an onlooker, while a viewer sculpts and turns the wind" {
+  set_time_limit(5m)
+  seed: u32 = each(2, 3)
+  var world = World.on(Dunes(seed), Wind(0.2), 200, seed), viewer = Dice(seed +% 1)
+  seen = List.filled_by(3, k => observe_day(edit world, k + 1, edit viewer))
+  expect world.ledger.days == seen
+  expect seen.any(account => account.born > 0) and seen.any(account => account.died > 0)
+}
+
+test "the ledger keeps the last 30 days" {
+  var books = Ledger(0, 0)
+  for _ in 0..32 { books.close_day(0) }
+  expect books.days.map(account => account.day) == List.filled_by(30, k => k + 3)
 }
