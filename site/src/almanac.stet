@@ -3,15 +3,15 @@ import ./desert/day
 import ./session
 
 pub view Almanac() {
-  live time = session.desert.time()
-  live drinking = session.desert.beetles.count(beetle => beetle.body.activity is :drinking)
-  live feeding = session.desert.beetles.count(beetle => beetle.body.activity is :feeding)
+  live time = session.trial.mine.time()
+  live drinking = session.trial.mine.beetles.count(beetle => beetle.body.activity is :drinking)
+  live feeding = session.trial.mine.beetles.count(beetle => beetle.body.activity is :feeding)
 
   <header class="panel">
     <h1>"Drinking the Fog"</h1>
     <p class="weather">"{day.clock(@time)} · {weather(@time)}"</p>
     <p class="census">
-      "{session.desert.beetles.size} beetles: {@drinking} drinking, {@feeding} feeding"
+      "{session.trial.mine.beetles.size} beetles: {@drinking} drinking, {@feeding} feeding"
     </p>
   </header>
 }

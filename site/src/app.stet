@@ -46,7 +46,7 @@ task play {
 
     graphics.resize_to_display(canvas)
     view = camera.view_in(vec2(F32(canvas.width), F32(canvas.height)))
-    painter.draw(canvas, session.desert, view, session.lag(), watching.watched)
+    painter.draw(canvas, session.trial.mine, view, session.lag(), watching.watched)
   }
 }
 

@@ -39,7 +39,7 @@ fn start_afresh() {
 
 view WindDial() {
   var is_held = false
-  live angle = session.desert.habitat.wind.wanted_angle
+  live angle = session.trial.mine.habitat.wind.wanted_angle
 
   <div class="dial panel">
     <svg
@@ -83,6 +83,6 @@ fn nudge_wind(event: KeyEvent) {
     else => return
   }
 
-  session.turn_wind(session.desert.habitat.wind.wanted_angle + degrees.to_radians())
+  session.turn_wind(session.trial.mine.habitat.wind.wanted_angle + degrees.to_radians())
   event.prevent_default()
 }

@@ -2,6 +2,7 @@
 // it outlasts the loss of one.
 import ./desert/day
 import ./desert/dunes { Stroke }
+import ./desert/trial { Trial }
 import ./desert/world { World }
 
 // The page opens as the fog arrives and the rows are forming.
@@ -14,7 +15,7 @@ pub table Pace | speed: F32 {
 }
 
 pub var seed: u32 = 1
-pub var desert = opening_world(1)
+pub var trial = Trial(opening_world(1))
 pub var pace = Pace.steady
 
 var unspent: F32 = 0
@@ -29,7 +30,7 @@ pub fn advance(seconds: F32) {
   // A slow machine lets the world fall behind, or each frame would take longer than the last.
   @unspent += min(seconds * @pace.speed, 0.25)
   while @unspent >= day.step_seconds {
-    @desert.step()
+    @trial.step()
     @unspent -= day.step_seconds
   }
 }
@@ -37,9 +38,9 @@ pub fn advance(seconds: F32) {
 // How much of the last step is still to be shown, from 0 to 1.
 pub fn lag() -> F32 { 1 - @unspent / day.step_seconds }
 
-pub fn sculpt(stroke: Stroke, seconds: F32) { @desert.sculpt(stroke, seconds) }
+pub fn sculpt(stroke: Stroke, seconds: F32) { @trial.sculpt(stroke, seconds) }
 
-pub fn turn_wind(angle: F32) { @desert.turn_wind(angle) }
+pub fn turn_wind(angle: F32) { @trial.turn_wind(angle) }
 
 pub fn toggle_pace(chosen: Pace) {
   @pace = if @pace == chosen { :steady } else { chosen }
@@ -47,5 +48,5 @@ pub fn toggle_pace(chosen: Pace) {
 
 pub fn start_afresh() {
   @seed = @seed +% 1 +% u32(Random.below(1_000_000))
-  @desert = opening_world(@seed)
+  @trial = Trial(opening_world(@seed))
 }

@@ -11,11 +11,11 @@ const pick_radius = 4.0
 
 var watched_id: Int? = none
 
-pub live watched = session.desert.beetles.first_where(beetle => beetle.id == @watched_id)
+pub live watched = session.trial.mine.beetles.first_where(beetle => beetle.id == @watched_id)
 
 // Watches the beetle that's nearest to a place. If none is near, the whole field is shown again.
 pub fn pick(at: Vec2) {
-  @watched_id = session.desert.beetles
+  @watched_id = session.trial.mine.beetles
     .filter(beetle => beetle.pose.depth < 1 and (beetle.body.at - at).length() < pick_radius)
     .min_by(beetle => (beetle.body.at - at).length())?.id
   if @watched_id is none { camera.pull_back() } else { camera.close_in() }
