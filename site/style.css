@@ -3,17 +3,17 @@ html, body { margin: 0; height: 100%; overflow: hidden; }
 body { font: 14px/1.4 system-ui, sans-serif; color: var(--ink); background: #23234a; }
 canvas { position: fixed; inset: 0; width: 100%; height: 100%; touch-action: none; cursor: crosshair; }
 canvas:focus-visible { outline: 2px solid var(--accent); outline-offset: -2px; }
-h1, h2, p { margin: 0; }
+h1, h2, h3, p, dl, dd { margin: 0; }
 
 .panel { box-sizing: border-box; padding: 0.6rem 0.9rem; border-radius: 14px; background: rgb(24 19 48 / 0.74); user-select: none; }
 .notice { position: fixed; top: 45%; width: 100%; text-align: center; font-size: 1.2rem; }
 
 footer { position: fixed; inset: auto 0.5rem 0.75rem; display: grid; justify-items: center; gap: 0.35rem; pointer-events: none; }
-.hint { padding: 0.15rem 0.75rem; border-radius: 1rem; background: rgb(24 19 48 / 0.6); font-size: 0.8rem; text-align: center; }
+.hint, .last-day { padding: 0.15rem 0.75rem; border-radius: 1rem; background: rgb(24 19 48 / 0.6); font-size: 0.8rem; text-align: center; }
 .cursor { position: fixed; width: 18px; height: 18px; translate: -50% -50%; border: 2px solid var(--ink); border-radius: 50%; box-shadow: 0 0 0 2px #2b1c30; pointer-events: none; }
 main:not(:has(canvas:focus-visible)) :is(.cursor, .keys) { display: none; }
 .toolbar { display: flex; padding: 0.3rem; pointer-events: auto; }
-button { display: grid; justify-items: center; gap: 0.1rem; width: min(4rem, 12.8vw); padding: 0.4rem 0; border: 0; border-radius: 10px; font: inherit; font-size: 0.72rem; color: inherit; background: none; cursor: pointer; }
+button { display: grid; justify-items: center; gap: 0.1rem; width: min(4rem, 11.2vw); padding: 0.4rem 0; border: 0; border-radius: 10px; font: inherit; font-size: 0.72rem; color: inherit; background: none; cursor: pointer; }
 button svg { width: 20px; height: 20px; }
 button:hover { background: rgb(255 255 255 / 0.12); }
 button[aria-pressed="true"] { color: #2b1c30; background: var(--accent); }
@@ -35,8 +35,23 @@ h1 { font: italic 1.25rem/1.4 Georgia, serif; }
 .key li { display: flex; align-items: center; gap: 0.4rem; }
 .key svg { flex: none; width: 12px; fill: none; stroke-width: 2.5; }
 
+.last-day { padding-inline: 0.5rem; font-size: min(0.8rem, 2.8vw); }
+
+/* The journal follows its button for the keyboard's sake, but is shown above it. */
+.journal { position: fixed; right: 0.75rem; top: 7.75rem; display: grid; gap: 0.4rem; width: min(23.5rem, 100vw - 1.5rem); max-height: calc(100% - 13rem); overflow-y: auto; padding: 0.5rem 0.7rem; background: rgb(24 19 48 / 0.92); font-size: 0.72rem; font-variant-numeric: tabular-nums; pointer-events: auto; }
+.journal :is(h2, h3) { font-size: inherit; color: var(--accent); }
+.journal dt { color: var(--faint); }
+.today dl { display: flex; justify-content: space-between; gap: 0.5rem; }
+.choice { display: flex; align-items: center; gap: 0.5rem; padding-top: 0.4rem; border-top: 1px solid rgb(255 255 255 / 0.2); }
+.choice select { padding: 0.25rem; font: inherit; }
+.verdict { font-weight: bold; }
+.entry { display: grid; grid-template-columns: auto auto; gap: 0.25rem 0.75rem; }
+.entry dl div { display: flex; justify-content: space-between; gap: 0.4rem; }
+
 /* On a phone, the card makes way for a beetle that's held near the top. */
 @media (max-width: 40rem) and (orientation: portrait) {
-  .card.low { position: fixed; inset: auto 0.75rem 5rem; }
-  main:has(.card.low) .hint { display: none; }
+  main:not(:has(.journal)) .card.low { position: fixed; inset: auto 0.75rem 5rem; }
+  main:has(.card.low, .journal) .hint { display: none; }
+  .journal { position: static; order: -1; width: 100%; max-height: calc(100dvh - 19rem); }
+  main:has(.card) .journal { max-height: calc(100dvh - 24rem); }
 }

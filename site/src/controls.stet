@@ -2,6 +2,7 @@
 import icons { Icon }
 import ./desert/wind
 import ./hand { Tool }
+import ./journal
 import ./keys
 import ./session
 
@@ -9,6 +10,7 @@ const degrees_per_press = 15
 
 pub view Controls() {
   <footer>
+    <journal.LastDay/>
     <p class="hint keys">{keys.help}</p>
     <p class="hint">{hand.tool.hint}</p>
     <div class="toolbar panel">
@@ -27,7 +29,9 @@ pub view Controls() {
       <button aria-label="New dunes" on.click={start_afresh()}>
         <Icon name={icons.refresh_cw}/>"New"
       </button>
+      <journal.Button/>
     </div>
+    <journal.Panel/>
   </footer>
   <WindDial/>
 }

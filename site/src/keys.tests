@@ -2,21 +2,12 @@
 import shading { vec2 }
 import test_tabs { BrowserTab, css }
 import ./hand { Tool }
-import ./viewer { brightness, look, open }
+import ./viewer { brightness, look, open, tab_to }
 
 with test_tabs
 
 fn press(tab: BrowserTab, key: Str, times: Int = 1) {
   for _ in 0..times { tab.press(key) }
-}
-
-// Presses Tab until the target has the focus.
-fn tab_to(tab: BrowserTab, target: Str) {
-  for _ in 0..20 {
-    if not tab.is_focused(target) { tab.press("tab") }
-  }
-
-  expect tab.is_focused(target)
 }
 
 test "the keyboard turns the dial" {

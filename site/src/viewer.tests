@@ -74,3 +74,12 @@ fn point_at(tab: BrowserTab, at: Vec2, view: Camera2d) {
   pixel = on_screen(at, view)
   tab.point_at(css("canvas"), F64(pixel.x), F64(pixel.y))
 }
+
+// Presses Tab until the target has the focus.
+pub fn tab_to(tab: BrowserTab, target: Str) {
+  for _ in 0..20 {
+    if not tab.is_focused(target) { tab.press("tab") }
+  }
+
+  expect tab.is_focused(target)
+}

@@ -1,0 +1,133 @@
+// The journal, as the page shows it.
+import math
+import test_tabs { BrowserTab, css, wait }
+import ./viewer { drag, open, pause_after, tab_to, twin_after }
+
+with test_tabs
+
+// Hurries through this many of the world's seconds, and pauses. The page has to be paused.
+fn hurry(tab: BrowserTab, seconds: Int) {
+  tab.set_frame_rate(16)
+  tab.click("Hurry")
+  wait(250ms * seconds)
+  tab.click("Pause")
+}
+
+fn figures(tab: BrowserTab, part: Str) -> List<Text> {
+  (labels, counts) = (tab.texts(css("{part} dt")), tab.texts(css("{part} dd")))
+  List.filled_by(labels.size, k => "{labels[k]}: {counts[k]}")
+}
+
+const no_entry = "No day has finished yet. The first entry comes at midnight."
+
+const first_day: List<Text> = [
+  "Held at the start: 3,600,000",
+  "Caught: 14,213,603",
+  "Walking to stances: 1,203,843",
+  "Walking to seeds: 2,919,287",
+  "Taken by the night: 5,140,436",
+  "Held at the end: 8,550,037",
+  "At the start: 400",
+  "Born: 86",
+  "Died: 34",
+  "At the end: 452",
+  "Too hungry for young: 13",
+  "Left alone, caught: 14,213,603",
+  "Left alone, at the end: 452",
+]
+
+test "the journal opens and closes, and follows today's catch and walking" {
+  set_time_limit(12m)
+  tab = open(is_paused: true)
+  expect not tab.is_visible(css(".journal")) and not tab.is_visible(css(".last-day"))
+  tab.click("Journal")
+  tab.click("Pause")
+  wait(30s)
+  today = twin_after(30).ledger.today
+  expect tab.is_visible("Day 1 so far, in drops") and tab.is_visible(no_entry)
+  expect today.to_seeds > 0
+    and figures(tab, ".today") == [
+      "Caught: {today.caught.with_commas()}",
+      "Walking to stances: {today.to_stances.with_commas()}",
+      "Walking to seeds: {today.to_seeds.with_commas()}",
+    ]
+  tab.click("Journal")
+  expect not tab.is_visible(css(".journal"))
+}
+
+test "an untouched first day has its entry, after pausing, hurrying and watching" {
+  set_time_limit(12m)
+  tab = pause_after(7)
+  drinker = twin_after(7).beetles.first_where(
+    beetle => beetle.body.activity is :drinking and viewer.is_in_plain_view(beetle.body.at)
+  ) else panic("none drinks")
+  tab.click("Watch")
+  drag(tab, drinker.body.at, drinker.body.at)
+  expect tab.is_visible(css(".card"))
+  hurry(tab, 106)
+  expect tab.texts(css(".last-day")) == ["Day 1: about the same as left alone · 86 born, 34 died"]
+
+  tab.click("Journal")
+  expect figures(tab, ".entry") == first_day and not tab.is_visible(css(".last-day"))
+  expect tab.is_visible("Caught about the same as left alone")
+
+  // The journal turns to each new day, unless an earlier one has been chosen.
+  hurry(tab, 130)
+  expect tab.value("Day to read") == "2" and tab.is_visible("Day 3 so far, in drops")
+  expect figures(tab, ".entry")[0] == "Held at the start: 8,550,037"
+  expect figures(tab, ".entry")[6] == "At the start: 452"
+  tab.type("Day to read", "Day 1")
+  hurry(tab, 130)
+  expect figures(tab, ".entry") == first_day
+}
+
+test "with the journal open, the dial turns the wind north, and the verdict is against it" {
+  set_time_limit(12m)
+  tab = open(is_paused: true)
+  tab.click("Journal")
+  tab.point_at(css(".dial svg"), 0.0, 35.0)
+  tab.pointer_down()
+  tab.pointer_up()
+  hurry(tab, 113)
+
+  var twin = twin_after(0)
+  twin.turn_wind(math.pi / 2)
+  twin.run_for(113)
+  mine = twin.ledger.days[0]
+  percent = ((1.0 - F64(mine.caught) / 14_213_603.0) * 100.0).round().to_int_clamped()
+  shown = figures(tab, ".entry")
+  expect shown[1] == "Caught: {mine.caught.with_commas()}" and shown[11..] == first_day[11..]
+  expect shown[9] == "At the end: {twin.beetles.size}"
+  expect 40 <= percent <= 55 and tab.is_visible("Caught {percent}% less than left alone")
+  tab.click("Journal")
+  expect tab.is_visible(
+    "Day 1: {percent}% less than left alone · {mine.born} born, {mine.died} died"
+  )
+}
+
+test "the journal keeps 30 days for the keyboard to read, and New empties it" {
+  set_time_limit(30m)
+  tab = open(is_paused: true)
+  for _ in 0..32 { hurry(tab, 130) }
+  tab_to(tab, "Journal")
+  tab.press("enter")
+  expect tab.texts(css(".journal option")) == List.filled_by(30, k => "Day {k + 3}")
+  tab_to(tab, "Day to read")
+  for _ in 0..29 { tab.press("up") }
+  third = twin_after(3 * 130).ledger.days[2]
+  expect tab.value("Day to read") == "3"
+  expect figures(tab, ".entry")[1] == "Caught: {third.caught.with_commas()}"
+
+  // Left alone has to be started afresh too, so it's first made to differ.
+  tab.press_in(css(".dial svg"), "left")
+  tab.click("New dunes")
+  expect tab.is_visible(no_entry) and tab.is_visible("Day 1 so far, in drops")
+  tab.click("Journal")
+  expect not tab.is_visible(css(".last-day"))
+
+  tab.click("Journal")
+  hurry(tab, 113)
+  expect tab.texts(css(".journal option")) == ["Day 1"]
+  counts = tab.texts(css(".entry dd"))
+  expect counts[11..] == [counts[1], counts[9]] and counts[1] != "14,213,603"
+}
