@@ -3,7 +3,7 @@ html, body { margin: 0; height: 100%; overflow: hidden; }
 body { font: 14px/1.4 system-ui, sans-serif; color: var(--ink); background: #23234a; }
 canvas { position: fixed; inset: 0; width: 100%; height: 100%; touch-action: none; cursor: crosshair; }
 canvas:focus-visible { outline: 2px solid var(--accent); outline-offset: -2px; }
-h1, h2, h3, p, dl, dd { margin: 0; }
+h1, h2, h3, p, dl, dd, figure { margin: 0; }
 
 .panel { box-sizing: border-box; padding: 0.6rem 0.9rem; border-radius: 14px; background: rgb(24 19 48 / 0.74); user-select: none; }
 .notice { position: fixed; top: 45%; width: 100%; text-align: center; font-size: 1.2rem; }
@@ -13,7 +13,7 @@ footer { position: fixed; inset: auto 0.5rem 0.75rem; display: grid; justify-ite
 .cursor { position: fixed; width: 18px; height: 18px; translate: -50% -50%; border: 2px solid var(--ink); border-radius: 50%; box-shadow: 0 0 0 2px #2b1c30; pointer-events: none; }
 main:not(:has(canvas:focus-visible)) :is(.cursor, .keys) { display: none; }
 .toolbar { display: flex; padding: 0.3rem; pointer-events: auto; }
-button { display: grid; justify-items: center; gap: 0.1rem; width: min(4rem, 11.2vw); padding: 0.4rem 0; border: 0; border-radius: 10px; font: inherit; font-size: 0.72rem; color: inherit; background: none; cursor: pointer; }
+button { display: grid; justify-items: center; gap: 0.1rem; width: min(4rem, 11.2vw); padding: 0.4rem 0; border: 0; border-radius: 10px; font: inherit; font-size: min(0.72rem, 2.7vw); color: inherit; background: none; cursor: pointer; }
 button svg { width: 20px; height: 20px; }
 button:hover { background: rgb(255 255 255 / 0.12); }
 button[aria-pressed="true"] { color: #2b1c30; background: var(--accent); }
@@ -38,10 +38,20 @@ h1 { font: italic 1.25rem/1.4 Georgia, serif; }
 .last-day { padding-inline: 0.5rem; font-size: min(0.8rem, 2.8vw); }
 
 /* The journal follows its button for the keyboard's sake, but is shown above it. */
-.journal { position: fixed; right: 0.75rem; top: 7.75rem; display: grid; gap: 0.4rem; width: min(23.5rem, 100vw - 1.5rem); max-height: calc(100% - 13rem); overflow-y: auto; padding: 0.5rem 0.7rem; background: rgb(24 19 48 / 0.92); font-size: 0.72rem; font-variant-numeric: tabular-nums; pointer-events: auto; }
+.journal { position: fixed; right: 0.75rem; top: 7.75rem; display: grid; gap: 0.4rem; width: min(23.5rem, 100vw - 1.5rem); max-height: calc(100% - 14.5rem); overflow-y: auto; padding: 0.5rem 0.7rem; background: rgb(24 19 48 / 0.92); font-size: 0.72rem; font-variant-numeric: tabular-nums; pointer-events: auto; }
 .journal :is(h2, h3) { font-size: inherit; color: var(--accent); }
 .journal dt { color: var(--faint); }
 .today dl { display: flex; justify-content: space-between; gap: 0.5rem; }
+.charts { display: grid; grid-template-columns: 1fr 1fr; gap: 0 0.5rem; }
+.chart svg { display: block; width: 100%; }
+.chart text { fill: var(--faint); font-size: 9.5px; }
+.axis { stroke: rgb(255 255 255 / 0.2); }
+.mine { fill: var(--accent); stroke: var(--accent); stroke-width: 2.5; stroke-linejoin: round; }
+.alone { fill: none; stroke: #5fb4ff; stroke-width: 1.3; }
+.mine polyline { fill: none; }
+.mine circle { stroke: none; }
+.legend { grid-column: span 2; display: flex; justify-content: center; align-items: center; gap: 0.4rem; }
+.legend svg { width: 30px; margin-left: 0.5rem; }
 .choice { display: flex; align-items: center; gap: 0.5rem; padding-top: 0.4rem; border-top: 1px solid rgb(255 255 255 / 0.2); }
 .choice select { padding: 0.25rem; font: inherit; }
 .verdict { font-weight: bold; }

@@ -1,5 +1,6 @@
 // The journal, which says whether the viewer's changes helped.
 import icons { Icon }
+import ./chart { Chart, Reading }
 import ./desert/ledger { Account }
 import ./desert/trial { Entry }
 import ./desert/verdict { judge }
@@ -33,6 +34,7 @@ pub view Panel() {
     if @entries.is_empty() {
       <p>"No day has finished yet. The first entry comes at midnight."</p>
     } else {
+      <Charts/>
       <Pages/>
     }
   </section>
@@ -47,6 +49,22 @@ view Today(account: Account) {
       <Figure label="Walking to seeds" count={account.to_seeds}/>
     </dl>
   </div>
+}
+
+view Charts() {
+  <div class="charts">
+    <Chart title="Catch" readings={readings_of(account => account.caught)}/>
+    <Chart title="Colony" readings={readings_of(account => account.beetles_left())}/>
+    <chart.Legend/>
+  </div>
+}
+
+fn readings_of(measure: fn(Account) -> Int) -> List<Reading> {
+  @entries.map(entry => Reading {
+    day: entry.mine.day,
+    mine: measure(entry.mine),
+    alone: measure(entry.alone),
+  })
 }
 
 // It turns to each new entry, unless an earlier one has been chosen. When that one is too old to be

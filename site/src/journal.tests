@@ -105,6 +105,47 @@ test "with the journal open, the dial turns the wind north, and the verdict is a
   )
 }
 
+// What a line of a chart says of each day, as a share of the chart's scale.
+fn shares(tab: BrowserTab, chart: Int, line: Str) -> List<F64> {
+  points = tab.attribute(css(".chart:nth-child({chart}) .{line} polyline"), "points")
+    else panic("there's no such line")
+  points.words()
+    .list()
+    .map(point => (47.0 - (point.cut(',').1?.to_float() else panic("no y"))) / 41.0)
+}
+
+fn is_plot_of(shown: [F64], counts: [Int], scale: Int) -> Bool {
+  shown.size == counts.size
+    and (every k in 0..counts.size { shown[k].is_near(F64(counts[k]) / F64(scale), 0.002) })
+}
+
+test "the charts draw my catch and colony in solid lines, and left alone's in dashed ones" {
+  set_time_limit(12m)
+  tab = open(is_paused: true)
+  for _ in 0..6 { tab.press_in(css(".dial svg"), "right") }
+  hurry(tab, 243)
+  tab.click("Journal")
+
+  var twin = twin_after(0)
+  for _ in 0..6 {
+    twin.turn_wind(twin.habitat.wind.wanted_angle + F32(15).to_radians())
+  }
+
+  twin.run_for(243)
+  (mine, alone) = (twin.ledger.days, twin_after(243).ledger.days)
+  expect tab.texts(css(".chart h3")) == ["Catch", "Colony"]
+  expect tab.texts(css(".chart text"))
+    == ["15M", "0", "Day 1", "Day 2", "530", "0", "Day 1", "Day 2"]
+  expect is_plot_of(shares(tab, 1, "mine"), mine.map(day => day.caught), 15_000_000)
+  expect is_plot_of(shares(tab, 1, "alone"), alone.map(day => day.caught), 15_000_000)
+  expect is_plot_of(shares(tab, 2, "mine"), mine.map(day => day.beetles_left()), 530)
+  expect is_plot_of(shares(tab, 2, "alone"), alone.map(day => day.beetles_left()), 530)
+
+  // Each kind of line is in both charts and in the legend.
+  expect tab.count(css(".mine polyline[stroke-dasharray='none']")) == 3
+  expect tab.count(css(".alone polyline[stroke-dasharray='4 3']")) == 3
+}
+
 test "the journal keeps 30 days for the keyboard to read, and New empties it" {
   set_time_limit(30m)
   tab = open(is_paused: true)
