@@ -40,13 +40,12 @@ task play {
     // A hidden tab gets no frames, so the gap is limited.
     seconds = F32(min(now - last_frame, 250.0) / 1000.0)
     last_frame = now
-    hand.pour_sand(seconds)
     session.advance(seconds)
     camera.glide(watching.watched?.body.at, seconds)
 
     graphics.resize_to_display(canvas)
     view = camera.view_in(vec2(F32(canvas.width), F32(canvas.height)))
-    painter.draw(canvas, session.trial.mine, view, session.lag(), watching.watched)
+    painter.draw(canvas, session.trial.mine, view, seconds, session.lag(), watching.watched)
   }
 }
 

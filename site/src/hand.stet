@@ -14,20 +14,13 @@ pub table Tool | label: Str | icon: icons.Drawing | hint: Str {
   watch        | "Watch"    | icons.eye           | "Tap a beetle to see what it weighs, or bare sand to pull back. Drag to pan, and scroll or pinch to zoom."
 }
 
-// Sand goes on pouring for this long after the pointer has passed, so a quick stroke leaves as full
-// a ridge as a slow one.
-const pour_seconds = 0.6
-
 // The pointer has to go this far, in the field's units, before it has made a stroke.
 const shortest_stroke = 1.5
-
-data Pour { stroke: Stroke, seconds_left: F32 = pour_seconds }
 
 pub var tool = Tool.ridge
 
 // Where the stroke that's being made began.
 var anchor: Vec2? = none
-var pours: List<Pour> = []
 
 var pointers = Pointers.new()
 
@@ -35,7 +28,7 @@ pub fn choose(chosen: Tool) { @tool = chosen }
 
 // Drops all that the viewer was doing to the world, which would mean nothing in another.
 pub fn let_go() {
-  (@anchor, @pours, @pointers) = (none, [], Pointers.new())
+  (@anchor, @pointers) = (none, Pointers.new())
   watching.stop()
   camera.reset()
 }
@@ -77,13 +70,13 @@ pub fn move(event: PointerEvent) {
   to = place_of(event)
   if (to - from).length() < shortest_stroke { return }
   if @tool == :wind { return blow_along(from, to) }
-  start_pour(from, to)
+  pour(from, to)
   @anchor = to
 }
 
 pub fn lift(event: PointerEvent) {
   if @pointers.lift(event) and @tool == :watch { watching.pick(place_of(event)) }
-  if @anchor.take() is some(from) { start_pour(from, place_of(event)) }
+  if @anchor.take() is some(from) { pour(from, place_of(event)) }
 }
 
 pub fn cancel(event: PointerEvent) {
@@ -95,13 +88,13 @@ pub fn cancel(event: PointerEvent) {
 
 pub fn tap_at(pixel: Vec2, window: Vec2) {
   place = place_under(pixel, window)
-  if @tool == :watch { watching.pick(place) } else { start_pour(place, place) }
+  if @tool == :watch { watching.pick(place) } else { pour(place, place) }
 }
 
 pub fn drag_between(from_pixel: Vec2, to_pixel: Vec2, window: Vec2) {
   (from, to) = (place_under(from_pixel, window), place_under(to_pixel, window))
   match @tool {
-    :ridge | :scoop => start_pour(from, to)
+    :ridge | :scoop => pour(from, to)
     :wind => blow_along(from, to)
     :watch => {
       camera.pin(from, to_pixel / window, 1, window)
@@ -118,17 +111,6 @@ pub fn zoom_about(pixel: Vec2, factor: F64, window: Vec2) {
 
 fn blow_along(from: Vec2, to: Vec2) { session.turn_wind((to - from).y.atan2((to - from).x)) }
 
-fn start_pour(from: Vec2, to: Vec2) {
-  if @tool is :ridge | :scoop {
-    @pours.push(Pour { stroke: Stroke { from, to, raises: @tool == :ridge } })
-  }
-}
-
-pub fn pour_sand(seconds: F32) {
-  for edit pour in @pours {
-    session.sculpt(pour.stroke, seconds)
-    pour.seconds_left -= seconds
-  }
-
-  @pours.retain(pour => pour.seconds_left > 0)
+fn pour(from: Vec2, to: Vec2) {
+  if @tool is :ridge | :scoop { session.sculpt(Stroke { from, to, raises: @tool == :ridge }) }
 }

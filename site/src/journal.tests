@@ -1,5 +1,6 @@
 // The journal, as the page shows it.
 import math
+import shading { vec2 }
 import test_tabs { BrowserTab, css, wait }
 import ./viewer { drag, open, pause_after, tab_to, twin_after }
 
@@ -103,6 +104,31 @@ test "with the journal open, the dial turns the wind north, and the verdict is a
   expect tab.is_visible(
     "Day 1: {percent}% less than left alone · {mine.born} born, {mine.died} died"
   )
+}
+
+// Day 1's entry, when a ridge is drawn as the page opens, and `then` has its way for a while.
+fn entry_after_ridge(then: fn(BrowserTab)) -> List<Text> {
+  tab = open(is_paused: true)
+  drag(tab, vec2(65, 14), vec2(64, 56))
+  then(tab)
+  hurry(tab, 113)
+  tab.click("Journal")
+  shown = figures(tab, ".entry")
+  tab.close()
+  shown
+}
+
+test "a stroke has the same effect on a slow machine, paused, or hurried as the sand pours" {
+  set_time_limit(12m)
+  paused_and_slow = entry_after_ridge(_ => wait(1s))
+  paused_and_quick = entry_after_ridge(tab => {
+    tab.set_frame_rate(60)
+    wait(1s)
+  })
+
+  hurried = entry_after_ridge(_ => {})
+  expect paused_and_slow == paused_and_quick and paused_and_slow == hurried
+  expect hurried[1] != first_day[1] and hurried[11..] == first_day[11..]
 }
 
 // What a line of a chart says of each day, as a share of the chart's scale.

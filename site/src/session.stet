@@ -38,7 +38,7 @@ pub fn advance(seconds: F32) {
 // How much of the last step is still to be shown, from 0 to 1.
 pub fn lag() -> F32 { 1 - @unspent / day.step_seconds }
 
-pub fn sculpt(stroke: Stroke, seconds: F32) { @trial.sculpt(stroke, seconds) }
+pub fn sculpt(stroke: Stroke) { @trial.sculpt(stroke) }
 
 pub fn turn_wind(angle: F32) { @trial.turn_wind(angle) }
 

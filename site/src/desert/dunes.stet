@@ -88,6 +88,9 @@ pub data Stroke { from: Vec2, to: Vec2, raises: Bool }
 
 const brush_radius = 11.0
 
+// Each stroke gets this much pouring, so a quick one leaves as full a ridge as a slow one.
+pub const pour_seconds = 0.6
+
 // Moves the sand part of the way toward the stroke's shape. Returns the middle of each cell that
 // this has made low enough for grass.
 pub fn Dunes.sculpt(edit self, stroke: Stroke, seconds: F32) -> List<Vec2> {

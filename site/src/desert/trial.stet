@@ -20,9 +20,9 @@ pub fn Trial.step(edit self) {
   if edit @alone is some(world) { world.step() }
 }
 
-pub fn Trial.sculpt(edit self, stroke: Stroke, seconds: F32) {
+pub fn Trial.sculpt(edit self, stroke: Stroke) {
   @part_ways()
-  @mine.sculpt(stroke, seconds)
+  @mine.sculpt(stroke, dunes.pour_seconds)
 }
 
 pub fn Trial.turn_wind(edit self, angle: F32) {

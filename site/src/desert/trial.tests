@@ -15,7 +15,7 @@ fn Trial.run_to_midnight(edit self) {
   while @mine.time() > 0 { @step() }
 }
 
-fn Trial.raise(edit self, from: Vec2, to: Vec2) { @sculpt(Stroke { from, to, raises: true }, 0.6) }
+fn Trial.raise(edit self, from: Vec2, to: Vec2) { @sculpt(Stroke { from, to, raises: true }) }
 
 fn aim_of(desert: World) -> F32 { desert.habitat.wind.wanted_angle }
 

@@ -9,6 +9,7 @@ import ./figure { Figure }
 import ./footprints { Footprints }
 import ./mist
 import ./plants
+import ./pouring { Pouring }
 import ./relief { Relief }
 import ./sand
 import ./scene { Scene }
@@ -19,23 +20,25 @@ pub type Painter {
   shape: Texture,
   sheet: Texture,
   footprints: Footprints = Footprints(),
-  surveyed_edits: Int? = none,
+  sand: Pouring = Pouring(),
 }
 
 pub fn Painter.new() -> Painter {
   Painter { shape: relief.blank_shape(), sheet: mist.blank_sheet() }
 }
 
-// `lag` is how much of the world's last step is still to be shown, from 0 to 1.
+// `seconds` have passed since the last frame. `lag` is how much of the world's last step is still
+// to be shown, from 0 to 1.
 pub fn Painter.draw(
   edit self,
   canvas: HTMLCanvasElement,
   world: World,
   view: Camera2d,
+  seconds: F32,
   lag: F32,
   watched: Beetle?,
 ) {
-  @catch_up(world)
+  @catch_up(world, seconds)
   var frame = Frame.new(canvas)
   scene = Scene.of(world.habitat, view, frame.height, lag)
   land = Relief.new(edit frame, @shape, scene.light.bearing, scene.downwind)
@@ -60,9 +63,8 @@ pub fn Painter.draw(
 }
 
 // Sends the GPU whatever has changed.
-fn Painter.catch_up(edit self, world: World) {
-  if @surveyed_edits != world.habitat.dunes.edits { relief.survey(world.habitat.dunes, @shape) }
-  @surveyed_edits = world.habitat.dunes.edits
+fn Painter.catch_up(edit self, world: World, seconds: F32) {
+  if @sand.follow(world.habitat.dunes, seconds) { relief.survey(@sand.heights, @shape) }
   @footprints.catch_up(world.tracks)
   mist.survey(world.habitat.air, @sheet)
 }

@@ -2,7 +2,7 @@
 import gpu
 import graphics { Frame, Grid, Texture }
 import shading { Rgba, Vec2, Vec3, floor, rgb, rgba, transparent, vec2, vec3 }
-import ../desert/dunes { Dunes }
+import ../desert/dunes
 import ../desert/field
 import ./light { Light }
 
@@ -31,8 +31,8 @@ pub fn blank_shape() -> Texture {
 }
 
 // Fills `shape` with the sand's heights and slopes.
-pub fn survey(sand: Dunes, shape: Texture) {
-  heights = gpu.Buffer.of(sand.heights)
+pub fn survey(sand: [F32], shape: Texture) {
+  heights = gpu.Buffer.of(sand)
   shape.fill((column, row) => {
     at = (vec2(F32(column), F32(row)) + 0.5) / texels_per_unit
     smooth_surface(heights.items(), at * dunes.cells_per_unit - 0.5)
