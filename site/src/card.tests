@@ -39,7 +39,7 @@ test "the card says what the rings mean" {
 
 // The view once the camera has closed in on a beetle. It stops at the edge of the field.
 fn close_on(beetle: Beetle, window: Vec2 = viewer.window) -> Camera2d {
-  size = camera.widest_view(window).size / 3.5
+  size = camera.opening_view(window).size / 3.5
   top_left = (beetle.body.at - size / 2).min(field.size - 0.75 - size).max(vec2(0.75, 0.75))
   Camera2d { top_left, size }
 }

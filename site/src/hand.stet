@@ -103,8 +103,8 @@ pub fn drag_between(from_pixel: Vec2, to_pixel: Vec2, window: Vec2) {
   }
 }
 
-pub fn zoom_about(pixel: Vec2, factor: F64, window: Vec2) {
-  camera.pin(place_under(pixel, window), pixel / window, F32(factor), window)
+pub fn zoom_about(pixel: Vec2, factor: F32, window: Vec2) {
+  camera.pin(place_under(pixel, window), pixel / window, factor, window)
 }
 
 // ## What the tools do

@@ -4,7 +4,9 @@ import shading { Camera2d, Vec2, vec2 }
 import test_tabs { BrowserTab, TestColor, css, wait }
 import ./desert/beetle { Beetle }
 import ./desert/body
-import ./viewer { brightness, color_at, drag, look, on_screen, open, whole_field, window }
+import ./viewer {
+  brightness, color_at, drag, farthest_view, look, on_screen, open, whole_field, window,
+}
 
 with test_tabs
 
@@ -78,7 +80,7 @@ test "the wheel zooms in to seven times and out to the whole field" {
   expect shows(tab, zoomed(1.75, about: middle, from: zoomed(4)))
 
   spin_wheel(tab, 300.0)
-  expect shows(tab, pulled_back)
+  expect shows(tab, farthest_view(window))
 }
 
 test "a pinch zooms by as much as the fingers spread, about the place between them" {
@@ -90,7 +92,7 @@ test "a pinch zooms by as much as the fingers spread, about the place between th
   expect shows(tab, zoomed(3)) and not shows(tab, whole_field)
 }
 
-test "the keys zoom in about their cursor, and out to the whole field" {
+test "the keys zoom in about their cursor, out to the whole field, and back to the opening view" {
   set_time_limit(12m)
   tab = open(is_paused: true)
   tab.click("Watch")
@@ -106,6 +108,11 @@ test "the keys zoom in about their cursor, and out to the whole field" {
 
   tab.press_in(css("canvas"), "0")
   expect shows(tab, whole_field)
+
+  for _ in 0..5 { tab.press("-") }
+  expect shows(tab, farthest_view(window))
+  tab.press_in(css("canvas"), "0")
+  expect shows(tab, pulled_back)
 }
 
 test "a drag with Watch pans, as far as the edge of the field" {
@@ -139,7 +146,7 @@ test "zooming keeps a beetle watched, and panning lets it go" {
   expect not is_watching(tab, beetle)
 }
 
-test "a tap on bare sand lets the beetle go, and pulls back to the whole field" {
+test "a tap on bare sand lets the beetle go, and pulls back to the opening zoom" {
   set_time_limit(12m)
   tab = open(is_paused: true)
   tab.click("Watch")
@@ -173,7 +180,7 @@ test "a ridge that's drawn while zoomed in rises under the pointer, and a pinch 
   expect brightness(tab, lee, close) < lee_before - 15
 
   tab.set_gpu_drawing(false)
-  spin_wheel(tab, 300.0)
+  tab.press_in(css("canvas"), "0")
   look(tab)
   expect brightness(tab, lee, pulled_back) < lee_before - 15
   expect untouched.map(at => color_at(tab, at, pulled_back)) == colors_before
@@ -208,7 +215,7 @@ test "a ridge that was still rising on the old dunes doesn't rise on the new" {
 }
 
 // The world is paused, so anything that moves in the picture is left over from before.
-test "new dunes are untouched and in full view, whatever a tool was doing to the old" {
+test "new dunes are untouched and in the opening view, whatever a tool was doing to the old" {
   set_time_limit(12m)
   tab = open(is_paused: true)
   tab.click(Tool.all[each(0..Tool.all.size)].label)
@@ -223,7 +230,7 @@ test "new dunes are untouched and in full view, whatever a tool was doing to the
 
   at_first = glance(tab, 500ms)
   expect not tab.is_visible(css(".card")) and tab.is_visible("Wind from W")
-  spin_wheel(tab, 300.0)
+  tab.press_in(css("canvas"), "0")
   expect glance(tab, 1s) == at_first
 }
 

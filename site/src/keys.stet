@@ -1,6 +1,7 @@
 // A cursor that the keyboard moves over the sand, and that does what the pointer would.
 import shading { Vec2, vec2 }
 import extra/gestures
+import ./camera
 import ./hand
 
 const pixels_per_press = 20
@@ -23,7 +24,8 @@ pub fn hear(event: KeyEvent) {
     hand.tap_at(pixel, window)
   } else {
     motion = gestures.key(event, F64(width), F64(height)) else return
-    hand.zoom_about(pixel, motion.scale, window)
+    factor = if event.key == "0" { 1 / camera.zoom_in(window) } else { F32(motion.scale) }
+    hand.zoom_about(pixel, factor, window)
   }
 
   event.prevent_default()

@@ -2,6 +2,7 @@
 import shading { Camera2d, Vec2, vec2 }
 import test_tabs { BrowserTab, TestColor, css, open_blank_tab, wait }
 import ./camera
+import ./desert/field
 import ./desert/world { World }
 import ./session
 
@@ -46,7 +47,13 @@ pub fn look(tab: BrowserTab, after: Duration = 250ms) {
   wait(250ms)
 }
 
-pub const whole_field = camera.widest_view(window)
+pub const whole_field = camera.opening_view(window)
+
+// The whole field, with a border of at least 2 units.
+pub fn farthest_view(shape: Vec2) -> Camera2d {
+  size = shape * max(124 / shape.x, 79 / shape.y)
+  Camera2d { top_left: field.center - size / 2, size }
+}
 
 // A test can't ask the page what its camera shows, so it passes the `view` that it expects.
 pub fn on_screen(at: Vec2, view: Camera2d = whole_field) -> Vec2 {

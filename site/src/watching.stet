@@ -13,7 +13,7 @@ var watched_id: Int? = none
 
 pub live watched = session.trial.mine.beetles.first_where(beetle => beetle.id == @watched_id)
 
-// Watches the beetle that's nearest to a place. If none is near, the whole field is shown again.
+// Watches the beetle that's nearest to a place. If none is near, the camera pulls back.
 pub fn pick(at: Vec2) {
   @watched_id = session.trial.mine.beetles
     .filter(beetle => beetle.pose.depth < 1 and (beetle.body.at - at).length() < pick_radius)

@@ -2,8 +2,9 @@
 import browser
 import gpu
 import graphics { Frame, RenderPass, Texture }
-import shading { Camera2d, Rgb, Vec2, black, exp, transparent }
+import shading { Camera2d, Rgb, Vec2, black, exp, rgb, transparent }
 import ../desert/beetle { Beetle }
+import ../desert/field
 import ../desert/world { World }
 import ./figure { Figure }
 import ./footprints { Footprints }
@@ -14,6 +15,8 @@ import ./relief { Relief }
 import ./sand
 import ./scene { Scene }
 import ./thoughts
+
+const border = rgb(0.006, 0.006, 0.02)
 
 // It holds what's kept on the GPU between frames, all of which can be made again.
 pub type Painter {
@@ -69,11 +72,14 @@ fn Painter.catch_up(edit self, world: World, seconds: F32) {
   mist.survey(world.habitat.air, @sheet)
 }
 
+// Nothing is simulated beyond the field, so this also covers that with a border.
 fn draw_fog(edit pass: RenderPass, sheet: Texture, land: Relief, scene: Scene) {
-  pass.fill_with_alpha(
-    :premultiplied,
-    pixel => mist.color_at(pixel.position_2d(), land.at(pixel.position_2d()), sheet, scene),
-  )
+  pass.fill_with_alpha(:premultiplied, pixel => {
+    at = pixel.position_2d()
+    beyond = (at - field.center).abs() - field.center
+    fog = mist.color_at(at, land.at(at), sheet, scene)
+    border.opaque().mix(fog, scene.coverage(max(beyond.x, beyond.y)))
+  })
 }
 
 fn draw_beetles(edit pass: RenderPass, beetles: [Beetle], land: Relief, scene: Scene) {
