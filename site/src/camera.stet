@@ -1,5 +1,5 @@
 // The part of the field that the window shows.
-import shading { Camera2d, Vec2, clamp, exp, mix }
+import shading { Camera2d, Vec2, clamp, exp, mix, vec2 }
 import ./desert/field
 
 // The sand has no true slope at the field's very edge, so that's kept out of sight until the view
@@ -40,6 +40,12 @@ pub fn view_in(window: Vec2) -> Camera2d {
 // Whether the field's north edge will keep a place above the middle of an upright window.
 pub fn stops_short_of(place: Vec2) -> Bool {
   place.y < field.center.y - (visible.y - visible.y / max(@wanted_zoom, 1)) / 2
+}
+
+// Whether an upright window now has a place in its lowest third.
+pub fn shows_low(place: Vec2) -> Bool {
+  view = view_in(vec2(1, 3))
+  place.y > view.top_left.y + view.size.y * 2 / 3
 }
 
 // Zooms by a factor, and moves so that a place on the field is at this fraction of the window.

@@ -5,7 +5,7 @@ import ./camera
 import ./desert/beetle { Beetle }
 import ./desert/field
 import ./desert/world { World }
-import ./viewer { drag, look, on_screen, open, pause_after, twin_after }
+import ./viewer { drag, hurry, look, on_screen, open, pause_after, twin_after }
 
 with test_tabs
 
@@ -107,6 +107,14 @@ test "a drinker is ringed in the key's gold, and each stance that it passed up i
   }
 }
 
+// Where a window has a beetle, once the camera has closed in on it.
+fn box_around(beetle: Beetle, window: Vec2) -> BoundingBox {
+  view = close_on(beetle, window)
+  (corner, size) =
+    ((beetle.body.at - 1 - view.top_left) / view.size * window, window / view.size * 2)
+  BoundingBox { x: F64(corner.x), y: F64(corner.y), width: F64(size.x), height: F64(size.y) }
+}
+
 test "on a phone, the card fits and leaves its beetle in sight, from north to south" {
   set_time_limit(12m)
   (tab, twin) = (pause_after(7), twin_after(7))
@@ -123,17 +131,7 @@ test "on a phone, the card fits and leaves its beetle in sight, from north to so
     for height in [664, 844] {
       tab.resize(390, height)
       wait(2s)
-      phone = vec2(390, F32(height))
-      view = close_on(beetle, phone)
-      (corner, size) =
-        ((beetle.body.at - 1 - view.top_left) / view.size * phone, phone / view.size * 2)
-      around = BoundingBox {
-        x: F64(corner.x),
-        y: F64(corner.y),
-        width: F64(size.x),
-        height: F64(size.y),
-      }
-
+      around = box_around(beetle, vec2(390, F32(height)))
       card = tab.bounding_box(css(".card"))
       expect not card.overlaps(around)
       expect 0.0 <= card.x and card.x + card.width <= 390.0 and card.y + card.height <= F64(height)
@@ -141,6 +139,55 @@ test "on a phone, the card fits and leaves its beetle in sight, from north to so
         .any(box => box.overlaps(card))
       expect tab.texts(css(".card .key li")) == key and not tab.overflows_horizontally(css(".card"))
     }
+  }
+}
+
+// Whether these are all inside a phone's window, and none is over another.
+fn fit_a_phone(boxes: [BoundingBox]) -> Bool {
+  boxes.all(box => {
+    0.0 <= box.x <= 390.0 - box.width
+      and 0.0 <= box.y <= 664.0 - box.height
+      and boxes.count(other => other.overlaps(box)) == 1
+  })
+}
+
+test "on a phone, the journal fits, and while it's closed its line keeps off a watched beetle" {
+  set_time_limit(12m)
+  (tab, twin) = (open(is_paused: true), twin_after(140))
+  hurry(tab, 140)
+  tab.set_frame_rate(4)
+  tab.resize(390, 664)
+  panels = css("header, .dial, .toolbar, .hint, .card, .last-day, .journal")
+  expect tab.bounding_box(css(".last-day")).height < 25.0
+    and fit_a_phone(tab.bounding_boxes(panels))
+
+  // The toolbar was this large before it had the journal's button.
+  toolbar = tab.bounding_box(css(".toolbar"))
+  expect toolbar.width < 368.0 and toolbar.height < 60.1
+
+  tab.click("Journal")
+  expect fit_a_phone(tab.bounding_boxes(panels)) and not tab.overflows_horizontally(css(".journal"))
+  last_row = tab.bounding_box(css(".entry > dl:last-child"))
+  expect last_row.y + last_row.height < toolbar.y
+  tab.click("Journal")
+
+  for north in [2, 8, 12, 36, 62, 65, 67, 69, 71] {
+    beetle = find(twin, other => other.body.at.x < 25 and 0 <= other.body.at.y - F32(north) <= 2)
+    tab.resize(960, 600)
+    tab.press_in(css("canvas"), "0")
+    for _ in 0..2 { tab.press("-") }
+    tab.click("Watch")
+    drag(tab, beetle.body.at, beetle.body.at, viewer.farthest_view(viewer.window))
+    tab.resize(390, 664)
+    wait(3s)
+    around = box_around(beetle, vec2(390, 664))
+    boxes = tab.bounding_boxes(css(".card, .last-day"))
+    expect boxes.size == 2 and not boxes.any(box => box.overlaps(around))
+    expect fit_a_phone(tab.bounding_boxes(panels))
+
+    tab.click("Journal")
+    expect tab.is_visible(css(".card")) and fit_a_phone(tab.bounding_boxes(panels))
+    tab.click("Journal")
   }
 }
 

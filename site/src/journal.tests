@@ -2,17 +2,9 @@
 import math
 import shading { vec2 }
 import test_tabs { BrowserTab, css, wait }
-import ./viewer { drag, open, pause_after, tab_to, twin_after }
+import ./viewer { drag, hurry, open, pause_after, tab_to, twin_after }
 
 with test_tabs
-
-// Hurries through this many of the world's seconds, and pauses. The page has to be paused.
-fn hurry(tab: BrowserTab, seconds: Int) {
-  tab.set_frame_rate(16)
-  tab.click("Hurry")
-  wait(250ms * seconds)
-  tab.click("Pause")
-}
 
 fn figures(tab: BrowserTab, part: Str) -> List<Text> {
   (labels, counts) = (tab.texts(css("{part} dt")), tab.texts(css("{part} dd")))

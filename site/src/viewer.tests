@@ -30,6 +30,14 @@ pub fn pause_after(seconds: Int) -> BrowserTab {
   tab
 }
 
+// Hurries through this many of the world's seconds, and pauses. The page has to be paused.
+pub fn hurry(tab: BrowserTab, seconds: Int) {
+  tab.set_frame_rate(16)
+  tab.click("Hurry")
+  wait(250ms * seconds)
+  tab.click("Pause")
+}
+
 // The page's world, this many seconds after it opens.
 pub fn twin_after(seconds: Int) -> World {
   var twin = session.opening_world(1)
