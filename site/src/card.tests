@@ -10,7 +10,7 @@ import ./viewer { drag, hurry, look, on_screen, open, pause_after, twin_after }
 with test_tabs
 
 const key: List<Text> = [
-  "Gold: this beetle",
+  "Gold: this beetle and its streak",
   "Green: where it's going",
   "Red: a stance it passed up",
 ]
@@ -189,6 +189,60 @@ test "on a phone, the journal fits, and while it's closed its line keeps off a w
     expect tab.is_visible(css(".card")) and fit_a_phone(tab.bounding_boxes(panels))
     tab.click("Journal")
   }
+}
+
+// How much redder the page is downwind of a beetle than to the redder side of that, at each unit
+// from 1.5 to 4.5.
+fn streak_contrasts(tab: BrowserTab, beetle: Beetle, twin: World) -> List<Int> {
+  (view, downwind) = (close_on(beetle, vec2(390, 664)), twin.habitat.wind.downwind)
+  List.filled_by(4, k => {
+    reds = [0, -0.8, 0.8].map(aside => {
+      at = beetle.body.at + vec2(F32(k) + 1.5, F32(aside)).rotate(downwind)
+      pixel = (at - view.top_left) / view.size * vec2(390, 664)
+      tab.color_at(css("canvas"), F64(pixel.x), F64(pixel.y)).r
+    })
+
+    reds[0] - max(reds[1], reds[2])
+  })
+}
+
+// Whether no other beetle would be taken for its streak, or would hide it.
+fn has_open_lee(beetle: Beetle, twin: World) -> Bool {
+  middle = beetle.body.at + twin.habitat.wind.downwind * 3.5
+  viewer.is_in_plain_view(beetle.body.at)
+    and twin.beetles.all(other => other.pose.depth == 1 or (other.body.at - middle).length() > 2.9)
+}
+
+test "on a phone, a watched drinker's streak is plain over the lee, and at noon there's none" {
+  set_time_limit(12m)
+  (seconds, clock) = each((20, "05:30 · First light"), (69, "12:05 · Dry heat"))
+  (tab, twin) = (pause_after(seconds), twin_after(seconds))
+  expect tab.is_visible(clock)
+  beetle =
+    find(twin, other => has_open_lee(other, twin) and (seconds == 69 or other.pose.dew > 0.8))
+  watch(tab, beetle)
+  tab.resize(390, 664)
+  look(tab, after: 4s)
+  expect tab.is_visible(css(".card"))
+  contrasts = streak_contrasts(tab, beetle, twin)
+  expect contrasts.all(contrast => if seconds == 20 { contrast > 60 } else { contrast < 15 })
+}
+
+test "a beetle that has only just arrived has no streak beyond the fog that it has drunk" {
+  set_time_limit(12m)
+  (tab, twin) = (open(is_paused: true), twin_after(0))
+  beetle = find(
+    twin,
+    other => other.body.activity is :drinking
+      and other.pose.headstand < 0.5
+      and other.pose.flow > 0
+      and has_open_lee(other, twin),
+  )
+  watch(tab, beetle)
+  tab.resize(390, 664)
+  look(tab, after: 4s)
+  expect heading(tab).starts_with("Drinking ")
+  expect streak_contrasts(tab, beetle, twin).all(contrast => contrast < 15)
 }
 
 fn heading(tab: BrowserTab) -> Text { tab.texts(css(".card p"))[0] }

@@ -27,7 +27,9 @@ pub view LastDay() {
   Entry { mine, alone } = @entries.last() else return
   opinion = judge(mine.caught, alone.caught).map(found => "{found.words()} · ") else ""
 
-  <p class="last-day" class.high={@is_in_the_way}>"Day {mine.day}: {opinion}{mine.born} born, {mine.died} died"</p>
+  <p class="last-day" class.high={@is_in_the_way}>
+    "Day {mine.day}: {opinion}{mine.born} born, {mine.died} died"
+  </p>
 }
 
 pub view Panel() {

@@ -10,18 +10,20 @@ pub type ParcelId = Int where 0 <= it < parcel_count
 pub type Thickness = Int where 0 <= it <= thickest
 
 // `arrived` counts every drop that the sea has sent. `vapor` counts every drop that has since
-// evaporated or blown away, whether from the fog or from a beetle.
+// evaporated or blown away, whether from the fog or from a beetle. `undrunk` is the fog as it would
+// be with no beetles in it.
 pub type Air {
   pub readonly fog: List<Thickness>,
+  pub readonly undrunk: List<Thickness>,
   pub readonly arrived: Int,
   pub readonly vapor: Int = 0,
-} where fog.size == parcel_count
+} where fog.size == parcel_count and undrunk.size == parcel_count
 
 // Clear air, from which beetles have already taken `missing` drops.
 pub fn Air.new(missing: Size = 0) -> Air {
   claim result.missing() == missing
 
-  Air { fog: List.filled(parcel_count, 0), arrived: missing }
+  Air { fog: List.filled(parcel_count, 0), undrunk: List.filled(parcel_count, 0), arrived: missing }
 }
 
 // The drops that came from the sea and are now neither fog nor vapor. Beetles must hold them.
@@ -36,6 +38,13 @@ pub fn Air.weather(edit self, parcel: ParcelId, thickness: Thickness) {
   if change > 0 { @arrived += change } else { @vapor -= change }
   @fog[parcel] = thickness
 }
+
+pub fn Air.weather_undrunk(edit self, parcel: ParcelId, thickness: Thickness) {
+  @undrunk[parcel] = thickness
+}
+
+// How many more drops a parcel would have if no beetle had drunk from it.
+pub fn Air.lack_in(self, parcel: ParcelId) -> Int { @undrunk[parcel] - @fog[parcel] }
 
 // Removes as many of the wanted drops as a parcel has, and returns how many that was.
 pub fn Air.collect(edit self, parcel: ParcelId, wanted: Size) -> Size {

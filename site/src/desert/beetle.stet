@@ -10,6 +10,7 @@ import ./field
 import ./habitat { Habitat }
 import ./pose { Pose }
 import ./stances { Outlook }
+import ./streak { Streak }
 import ./turn
 
 const stride_length = stances.walking_speed * step_seconds
@@ -36,6 +37,7 @@ pub type Beetle {
   seconds_to_next_thought: F32,
   pub readonly offers: List<Offer> = [],
   seed: Int? = none,
+  pub readonly streak: Streak = Streak(),
 }
 
 pub fn Beetle.new(id: Int, take body: Body, edit dice: Dice) -> Beetle {
@@ -168,10 +170,11 @@ fn Beetle.choose_seed(edit self, edit habitat: Habitat) {
 
 // ## Doing
 
-// What it weighed before it set out is no guide from here.
+// What it weighed before it set out is no guide from here, and its streak starts afresh.
 fn Beetle.end_trip(edit self) {
   @body.stand()
   @offers.clear()
+  @streak = Streak()
 }
 
 fn Beetle.approach_seed(edit self, edit habitat: Habitat) {
@@ -203,7 +206,9 @@ fn Beetle.drink(edit self, edit habitat: Habitat) {
   parcel = habitat.wind.parcel_at(@body.at)
   exposure = habitat.dunes.exposure_at(@body.at, habitat.wind.downwind)
   caught = stances.catch_from(habitat.air.fog[parcel], exposure)
+  had = @body.water
   @body.drink(edit habitat.air, parcel, caught.round().to_int_clamped(0, body.most_water))
+  @streak.add(parcel, @body.at - habitat.wind.drift, @body.water - had)
 }
 
 // Takes a stride. Returns false if the beetle has arrived, or can go no farther.

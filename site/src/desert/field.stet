@@ -8,5 +8,11 @@ pub const center = size / 2
 
 pub fn has(at: Vec2) -> Bool { 0 <= at.x <= width and 0 <= at.y <= height }
 
+// How far a place is past the nearest edge, which is negative inside the field.
+pub fn beyond(at: Vec2) -> F32 {
+  past = (at - center).abs() - center
+  max(past.x, past.y)
+}
+
 // The nearest place where a whole beetle fits inside the field.
 pub fn confine(at: Vec2) -> Vec2 { at.max(vec2(2, 2)).min(size - 2) }

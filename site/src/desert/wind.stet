@@ -75,9 +75,14 @@ fn wrap(at: Vec2) -> Vec2 { vec2(modulo(at.x, sheet_size.x), modulo(at.y, sheet_
 fn Wind.renew(self, edit sheet: Air, column: Int, row: Int, time: F32) {
   parcel = row * air.columns + column
   at = sheet_corner + wrap(vec2(F32(column), F32(row)) + 0.5 + @drift - sheet_corner)
-  (now, bank) = (F32(sheet.fog[parcel]), round(@bank_at(at, time) * air.thickest))
+  bank = round(@bank_at(at, time) * air.thickest)
   share: F32 = if not field.has(at) { 1 } else if time > day.fog_thins { 0.2 } else { mending }
-  sheet.weather(parcel, (now + (bank - now) * share).to_int_clamped(0, air.thickest))
+  sheet.weather(parcel, mend(sheet.fog[parcel], bank, share))
+  sheet.weather_undrunk(parcel, mend(sheet.undrunk[parcel], bank, share))
+}
+
+fn mend(now: air.Thickness, bank: F32, share: F32) -> air.Thickness {
+  (F32(now) + (bank - F32(now)) * share).to_int_clamped(0, air.thickest)
 }
 
 // How thick the fog would be with no beetles in it, from 0 to 1. Its billows travel with the wind.

@@ -6,6 +6,7 @@ import shading { Camera2d, Rgb, Vec2, black, exp, rgb, transparent }
 import ../desert/beetle { Beetle }
 import ../desert/field
 import ../desert/world { World }
+import ./dry_streak
 import ./figure { Figure }
 import ./footprints { Footprints }
 import ./mist
@@ -56,6 +57,7 @@ pub fn Painter.draw(
     plants.draw_seeds(edit pass, world.habitat.meadow.seeds, land, scene)
     plants.draw_grass(edit pass, world.habitat.meadow.tufts, land, scene)
     draw_fog(edit pass, @sheet, land, scene)
+    if watched is some(beetle) { dry_streak.draw(edit pass, beetle, world.habitat.air, scene) }
     draw_beetles(edit pass, world.beetles, land, scene)
     if watched is some(beetle) { thoughts.draw(edit pass, beetle, scene) }
   })
@@ -76,9 +78,8 @@ fn Painter.catch_up(edit self, world: World, seconds: F32) {
 fn draw_fog(edit pass: RenderPass, sheet: Texture, land: Relief, scene: Scene) {
   pass.fill_with_alpha(:premultiplied, pixel => {
     at = pixel.position_2d()
-    beyond = (at - field.center).abs() - field.center
     fog = mist.color_at(at, land.at(at), sheet, scene)
-    border.opaque().mix(fog, scene.coverage(max(beyond.x, beyond.y)))
+    border.opaque().mix(fog, scene.coverage(field.beyond(at)))
   })
 }
 

@@ -7,10 +7,10 @@ import ../shapes { to_segment }
 import ./scene { Scene }
 
 // A ring gives off `light`, which comes out on the screen as `shown`.
-pub table Ring | meaning: Str                 | light: Rgb           | shown: Literal {
-  watched      | "Gold: this beetle"          | rgb(3, 1.6, 0.3)     | "#fef79e"
-  chosen       | "Green: where it's going"    | rgb(0.3, 2.5, 0.8)   | "#9efddb"
-  refused      | "Red: a stance it passed up" | rgb(1.8, 0.35, 0.25) | "#f9a892"
+pub table Ring | meaning: Str                       | light: Rgb           | shown: Literal {
+  watched      | "Gold: this beetle and its streak" | rgb(3, 1.6, 0.3)     | "#fef79e"
+  chosen       | "Green: where it's going"          | rgb(0.3, 2.5, 0.8)   | "#9efddb"
+  refused      | "Red: a stance it passed up"       | rgb(1.8, 0.35, 0.25) | "#f9a892"
 }
 
 data Mark { from: Vec2, to: Vec2, radius: F32, color: Rgb }
