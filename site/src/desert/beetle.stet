@@ -63,6 +63,9 @@ pub fn Beetle.act(edit self, edit habitat: Habitat) {
       == turn.drunk_from(parcel, habitat.wind, old @body, @body)
   }
 
+  // It spends water only by walking.
+  claim @body.water >= had or old @body.activity is :climbing(_) | :foraging
+
   claim turn.is_fair(old self, self, habitat.time())
   claim turn.chooses_soundly(old self, self, old habitat)
 

@@ -1,4 +1,5 @@
 // The colony's accounts, day by day. Water is counted in whole drops.
+import ./audit
 import ./body { Body }
 
 const days_kept = 30
@@ -18,8 +19,9 @@ pub data Account {
   hungry: Int = 0,
 }
 
-// An account balances by these sums, and `World` claims that they're what the colony really has.
 pub fn Account.water_left(self) -> Int {
+  claim audit.balances(self, result, @beetles_left())
+
   @water_at_start + @caught - @to_stances - @to_seeds - @to_night
 }
 
@@ -27,6 +29,11 @@ pub fn Account.beetles_left(self) -> Int { @beetles_at_start + @born - @died }
 
 // The oldest of the finished `days` comes first.
 pub type Ledger { pub readonly today: Account, pub readonly days: List<Account> = [] }
+  // It has the last 30 days, and each begins where the one before it ended.
+  claim @days.size == min(@today.day - 1, 30)
+  claim every k in 0..@days.size { @days[k].day == @today.day - @days.size + k }
+  claim every k in 1..@days.size { audit.follows(@days[k - 1], @days[k]) }
+  claim @days.is_empty() or audit.follows(@days[@days.size - 1], @today)
 
 pub fn Ledger.new(water: Int, beetles: Int) -> Ledger {
   Ledger { today: Account { day: 1, water_at_start: water, beetles_at_start: beetles } }
@@ -49,6 +56,8 @@ pub fn Ledger.count_death(edit self) { @today.died += 1 }
 pub fn Ledger.count_birth(edit self) { @today.born += 1 }
 
 pub fn Ledger.close_day(edit self, hungry: Int) {
+  claim @days == (old @days)[max(old @days.size - 29, 0)..] + [Account { ..old @today, hungry }]
+
   finished = Account { ..@today, hungry }
   if @days.size == days_kept { _ = @days.remove(0) }
   @days.push(finished)

@@ -70,6 +70,8 @@ pub proof fn is_fair_when_ranked(
   require are_survivors(ranked, survivors)
   require have_bred_in_order(ranked[..survivors], now, first_young, survivors)
   claim midnight.is_fair(ranked, now, first_young)
+  claim now.count(beetle => beetle.id >= first_young) == now.size - survivors
+  claim ranked.count(elder => not is_among(elder, now)) == ranked.size - survivors
 
   elders = ranked[..survivors]
   prove every k in 0..survivors { now[k].id == ranked[k].id and now[k].id < first_young }
@@ -77,6 +79,8 @@ pub proof fn is_fair_when_ranked(
 
   // Those that live are the top of the ranking.
   prove every k in 0..ranked.size { is_among(ranked[k], now) == (k < survivors) }
+  prove ranked[..survivors].count(elder => not is_among(elder, now)) == 0
+  prove ranked[survivors..].count(elder => not is_among(elder, now)) == ranked.size - survivors
   prove midnight.has_fair_deaths(ranked, now, survivors)
 
   // Those that paid are the parents, and none of the dead did well.
@@ -100,4 +104,6 @@ pub proof fn is_fair_when_ranked(
 pub proof fn order_is_ignored(ranked: [Beetle], listed: [Beetle], now: [Beetle], first_young: Int) {
   require is_permutation(ranked, listed) and midnight.is_fair(ranked, now, first_young)
   claim midnight.is_fair(listed, now, first_young)
+  claim listed.count(elder => not is_among(elder, now))
+    == ranked.count(elder => not is_among(elder, now))
 }

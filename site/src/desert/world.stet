@@ -1,5 +1,6 @@
 // The whole desert, moved on one step at a time. It knows nothing of the page or the GPU.
 import ./air { Air }
+import ./audit
 import ./beetle { Beetle }
 import ./body { Body }
 import ./crowd { Crowd }
@@ -30,11 +31,14 @@ pub type World {
 }
   // The beetles hold exactly the drops that are missing from the air.
   claim @beetles.sum(beetle => beetle.body.water) == @habitat.air.missing()
+  // Today's account balances against what the colony really has.
+  claim audit.balances(@ledger.today, audit.water_in(@beetles), @beetles.size)
   // No two share an id, by which a beetle tells itself from its neighbors.
   claim @beetles.all_distinct(beetle => beetle.id)
   claim every beetle in @beetles { beetle.id < @next_id }
   // Only time changes a beetle. Sculpting and turning the wind don't.
   claim every pub method except [step, run_for] { identical(@beetles, old @beetles) }
+  claim every pub method except [step, run_for] { identical(@ledger, old @ledger) }
 
 pub fn World.new(seed: u32) -> World { World.on(Dunes(seed), Wind(0.2), 400, seed) }
 
@@ -78,16 +82,31 @@ pub fn World.step(edit self) {
       == drunk_from(parcel, ready, @beetles, @beetles.size)
   }
 
+  // The ledger counts those turns, and what it calls caught is just what the fog lost.
+  claim audit.counts_turns(ready.ledger, @ledger, ready.beetles, @beetles, @beetles.size)
+  claim @ledger.today.caught - ready.ledger.today.caught
+    == ready.habitat.air.fog.sum() - @habitat.air.fog.sum()
+  claim @ledger.today.day == old @ledger.today.day + (if @time() == 0 { 1 } else { 0 })
+  claim @habitat.steps == old @habitat.steps + 1 and @seed == old @seed
+  claim identical(@habitat.wind, ready.habitat.wind)
+
   @tick()
   for index in 0..@beetles.size {
+    invariant every k in index..@beetles.size { identical(@beetles[k], ready.beetles[k]) }
+    invariant audit.counts_turns(ready.ledger, @ledger, ready.beetles, @beetles, index)
+    invariant @ledger.today.caught - ready.ledger.today.caught
+      == ready.habitat.air.fog.sum() - @habitat.air.fog.sum()
     invariant every parcel in 0..air.parcel_count {
       ready.habitat.air.fog[parcel] - @habitat.air.fog[parcel]
         == drunk_from(parcel, ready, @beetles, index)
     }
 
+    spec so_far = @beetles
     before = @beetles[index].body
     @beetles[index].act(edit @habitat)
     @ledger.count_turn(before, @beetles[index].body)
+    prove identical(so_far[index], ready.beetles[index])
+    proof audit.one_more_turn(ready.beetles, so_far, @beetles, index)
   }
 
   for beetle in @beetles { @tracks.follow(beetle.body.at, beetle.pose, @habitat.steps) }
@@ -115,6 +134,19 @@ fn World.tick(edit self) {
     identical(@beetles, old @beetles)
   }
 
+  claim if @time() == 0 {
+    audit.counts_midnight(old @ledger, @ledger, old @beetles, @beetles, old @next_id)
+  } else {
+    identical(@ledger, old @ledger)
+  }
+
+  // The wind veers only at midnight, by an amount that the seed and the date alone decide.
+  spec aim = old @habitat.wind.wanted_angle
+  claim identical(
+    @habitat.wind.wanted_angle,
+    if @time() == 0 { aim + wind.veer(@seed, @habitat.steps) } else { aim },
+  )
+
   @habitat.steps += 1
   if @time() == 0 { @pass_midnight() }
   @habitat.wind.blow(edit @habitat.air, @habitat.steps)
@@ -132,6 +164,7 @@ fn World.after_tick(self) -> World {
 // or shrinks to fit the fog that its dunes can catch.
 fn World.pass_midnight(edit self) {
   claim midnight.is_fair(old @beetles, @beetles, old @next_id)
+  claim audit.counts_midnight(old @ledger, @ledger, old @beetles, @beetles, old @next_id)
 
   // No beetle is born too parched to live through its first night.
   claim every beetle in @beetles {
@@ -151,6 +184,14 @@ fn World.pass_midnight(edit self) {
   @breed_and_sleep()
   proof ranking.is_fair_when_ranked(ranked, survivors, @beetles, old @next_id)
   proof ranking.order_is_ignored(ranked, old @beetles, @beetles, old @next_id)
+  prove audit.counts_only_the_night(old @ledger, @ledger)
+  prove @ledger.today.to_night - old @ledger.today.to_night
+    == audit.water_in(old @beetles) - audit.water_in(@beetles)
+  prove @ledger.today.born - old @ledger.today.born
+    == @beetles.count(beetle => beetle.id >= old @next_id)
+  prove @ledger.today.died - old @ledger.today.died
+    == (old @beetles).count(elder => not midnight.is_among(elder, @beetles))
+  prove hungry == (old @beetles).count(elder => elder.body.water > 48_000 and elder.body.food < 24)
   @ledger.close_day(hungry)
 
   // No two dawns have quite the same wind.
@@ -160,6 +201,8 @@ fn World.pass_midnight(edit self) {
 fn World.lose_the_dry(edit self) {
   claim ranking.are_survivors(old @beetles, @beetles.size)
   claim identical(@beetles, (old @beetles)[..@beetles.size])
+  claim audit.counts_only_the_night(old @ledger, @ledger)
+  claim @ledger.today.born == old @ledger.today.born
 
   while @beetles.size > fewest_beetles and @beetles[@beetles.size - 1].body.would_run_dry() {
     dead = @beetles.remove(@beetles.size - 1)
@@ -171,6 +214,8 @@ fn World.lose_the_dry(edit self) {
 
 fn World.breed_and_sleep(edit self) {
   claim ranking.have_bred_in_order(old @beetles, @beetles, old @next_id, old @beetles.size)
+  claim audit.counts_only_the_night(old @ledger, @ledger)
+  claim @ledger.today.died == old @ledger.today.died
 
   spec elders = @beetles
   spec first_young = @next_id
