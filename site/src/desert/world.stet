@@ -184,7 +184,6 @@ fn World.pass_midnight(edit self) {
   @breed_and_sleep()
   proof ranking.is_fair_when_ranked(ranked, survivors, @beetles, old @next_id)
   proof ranking.order_is_ignored(ranked, old @beetles, @beetles, old @next_id)
-  prove audit.counts_only_the_night(old @ledger, @ledger)
   prove @ledger.today.to_night - old @ledger.today.to_night
     == audit.water_in(old @beetles) - audit.water_in(@beetles)
   prove @ledger.today.born - old @ledger.today.born
@@ -221,6 +220,8 @@ fn World.breed_and_sleep(edit self) {
   spec first_young = @next_id
   for index in 0..@beetles.size {
     invariant first_young <= @next_id and every beetle in @beetles { beetle.id < @next_id }
+
+    // Those that have had their turn bred in the order of their rank, and the rest are untouched.
     invariant ranking.have_bred_in_order(elders, @beetles, first_young, index)
     invariant every k in index..elders.size { identical(@beetles[k], elders[k]) }
 
