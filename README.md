@@ -6,11 +6,11 @@ A dune field from above, in a browser that has WebGPU. Before each dawn, fog rol
 
 - **Ridge** and **Scoop** sculpt the sand as you drag. Grass takes root in a scooped hollow, and sheds seeds there.
 - **Wind**, or the dial, turns the wind. Crests that lie across it catch the most fog. Each midnight it also veers a little, from wherever it points, by an amount that nothing you do can change.
-- **Watch** follows a beetle, and shows the stances that it weighs. While it drinks, its own dry streak is marked, just where fog is really missing. Its card has a key to the rings, and on a phone moves to the bottom when the beetle is near the top.
+- **Watch** follows a beetle, and shows the stances that it weighs. While it drinks, its own dry streak is marked in gold, along the fog that it has drunk from and that's still short of water. Its card has a key to the rings, and on a phone moves to the bottom when the beetle is near the top.
 - **Journal** opens and closes a panel that says whether your changes helped. The world and the tools go on working.
 - Scroll or pinch to zoom, out as far as the whole field in any window.
 - You can also pause, hurry, or start again on new dunes, in the opening view and with an empty journal.
-- With a keyboard, Tab to the sand. Arrows move a cursor, and drag the tool while Shift is held. Enter taps, and +, − and 0 zoom. Arrows turn the dial too.
+- With a keyboard, Tab to the sand. Arrows move a cursor, and drag the tool while Shift is held. Enter taps, + and − zoom, and 0 goes back to the opening zoom. Arrows also turn the dial, and choose the journal's day.
 
 ## The journal
 
@@ -21,12 +21,16 @@ A day ends with its midnight's deaths and births, and Day 1 includes the 18 seco
 - **Left alone** is exactly what would have happened on these dunes if you had never sculpted or turned the wind. It's never drawn on the field. The entry has its catch and its final colony.
 - **The verdict** compares your catch with left alone's, as a share of left alone's, rounded to a whole percent with halves up. If left alone caught nothing, there's none.
 
-The journal also shows today's catch and walking so far, and charts your catch and colony against left alone. While it's closed, one line gives the last day's verdict, births and deaths. Pausing, hurrying, watching and a slow machine change no entry.
+The journal also shows today's catch and walking so far, and charts your catch and colony against left alone. While it's closed, one line gives the last day's verdict, births and deaths, and on a phone that moves up when a watched beetle is near the bottom. The journal turns to each new entry, unless you've chosen an earlier one.
+
+Pausing, hurrying, watching and a slow machine change no entry. For that reason the beetles feel each stroke at once, though you see its sand pour for 0.6 seconds.
 
 ## Its limits
 
-- **Chance moves a day's catch by about 5%,** so a difference of under 5%, before rounding, is "about the same as left alone".
-- **The journal keeps the last 30 days.**
+- **Chance moves a day's catch by about 5%,** so a difference of under 5%, before rounding, is "about the same as left alone". One day that's just past that may still be luck.
+- **The journal keeps the last 30 days.** On a phone it covers about half of the sand while it's open.
+- **From your first change on, two deserts are run,** so each step takes twice the work.
+- **A streak is marked for up to 11 units,** and a beetle that has just arrived has a shorter one. Fog comes in parcels a unit wide, so the band's edge can be a third of a unit outside the fog that was dried.
 - **A trip that stops paying halts where it is,** before the walk costs its whole gain or more water than the beetle has. That ends about 1 trip in 200, and a few each morning stop beside another beetle.
 - **Only thirst kills.** A beetle that finds no seeds just has no young.
 - **At most 28 of the field's 56 tufts move to scooped ground, and the newest scoops get them.** Ground that a scoop makes low enough gets a tuft within 6 units (about six beetles' lengths), which is grown in 12 seconds. So there's enough for about ten short strokes. The tufts come from wherever the natural grass is thickest, and once 28 have, from the ground that was scooped longest ago. None roots within 2 units of the field's edge, where no beetle goes.
@@ -43,6 +47,14 @@ Water is counted in whole drops. These are proved of `World.step`, which is how 
 - **At midnight, first the dry beetles die.** The night takes a third of each old beetle's water and 3,000 drops more, and those that it leaves with none die, until only 80 old beetles are left. If some must be spared, they're those that held the most water before the night took any.
 - **Then each beetle that did well has one young,** until the colony is 600. Doing well is being full of food and holding over 48,000 drops. Such a beetle goes without young only if midnight leaves the colony at 600, and then those that held the most water have theirs. A young beetle gets a third of its parent's water before the night takes its share, and only a real parent gives any up. In both ties, the one born first wins, so who dies and who has young never depends on how the beetles are listed.
 
+These are proved of the journal's figures. audit.stet, trial.stet and verdict.stet spell them out.
+
+- **Every entry counts what really happened.** Each drop that a beetle gains or spends is counted under what it was doing, and the catch is just what the fog lost to the beetles. Midnight adds the water that it really took, and the beetles that were really born, died or went hungry.
+- **Every entry balances, to the drop and to the beetle, and begins where the day before ended.** What it ends with is what the colony really had. The last 30 are kept, and none is ever changed.
+- **Nothing that you do changes left alone.** It starts as the same world as yours, takes a plain step whenever yours does, and is changed by nothing else. Time alone never makes the two differ. Each entry pairs the same day of both.
+- **The wind veers only at midnight,** by an amount that depends only on the dunes' seed and the date, which the two worlds share.
+- **The verdict** has the right direction, the 5% limit and the rounding given above.
+
 One more is proved of `Beetle.act`, a single beetle's turn. The gain that it expects is what it would catch by going less what it would catch by staying, until it's full, its patience runs out or it gives up, and it only sets out for a place that it finds free, and whose walk it foresees costing less than that gain.
 
 ### Where the proofs stop
@@ -54,10 +66,11 @@ The proofs take these answers as they come, and they're only tested:
 - The length and price of a stride. It's only proved that no move is free.
 - That an id tells which beetle was born first, and that no two young share a parent. It's proved that as many beetles pay as there are young.
 - That the world tells each beetle the truth about its neighbors, and that `run_for`, with which the page opens, does nothing but step.
+- That the page shows each figure under the right label, charts it, passes the right two catches to the verdict, and starts afresh on New.
 
-Beetles that never stirred would keep the brief's three rules, so tests show that they do drink, move and feed, and that rows form and break up. Also only tested are the jostling (no beetle sets out for a place that another holds or is heading for, and walkers swerve), the seeds, tracks and sculpting, and that grass comes to scooped ground. It's only proved that the field always has 56 tufts and room for 1,500 seeds. Tests alone show that a beetle takes the best of the stances that it weighs, and really arrives.
+Beetles that never stirred would keep the brief's three rules, so tests show that they do drink, move and feed, and that rows form and break up. Also only tested are the jostling (no beetle sets out for a place that another holds or is heading for, and walkers swerve), the seeds, tracks and sculpting, and that grass comes to scooped ground. It's only proved that the field always has 56 tufts and room for 1,500 seeds. Tests alone show that a beetle takes the best of the stances that it weighs, and really arrives, that the wind veers by more than nothing, and that the pace and the frame rate change no entry. streak.tests compares the marked streaks with the fog on a field that has no beetles.
 
-watching.tests checks what Watch tells of a standing beetle, and card.tests its headings, its rings and their key, and its fit on a phone. app.tests and hand.tests try the picture and the controls in a tab with a software GPU, including pan, pinch, the wheel, and the tools while zoomed in. painter.tests reads back the glints and the trampled sand, and keys.tests does each tool's work from the keyboard. Nothing tests the small shadows, Watch's dotted lines, or the wheel away from the middle of the window. It hasn't been run on a real GPU.
+watching.tests checks what Watch tells of a standing beetle, and card.tests its headings, its rings and their key, the streak, and how it and the journal fit a phone. journal.tests reads the journal and its charts over 32 days, and camera.tests zooms out in three shapes of window. app.tests and hand.tests try the picture and the controls in a tab with a software GPU, including pan, pinch, the wheel, and the tools while zoomed in. painter.tests reads back the glints and the trampled sand, and keys.tests does each tool's work from the keyboard. Nothing tests the page's words for a day with no verdict, the small shadows, Watch's dotted lines, or the wheel away from the middle of the window. It hasn't been run on a real GPU.
 
 That a beetle's patience isn't negative is checked at run time, as it's born.
 
@@ -65,6 +78,6 @@ The brief doesn't price the walk to the seeds. Here it costs water too, but isn'
 
 ## The code
 
-In site/src, desert/ is the simulation (start with world.stet), picture/ draws it (start with painter.stet), and the rest is the page.
+In site/src, desert/ is the simulation (start with world.stet, and then trial.stet), picture/ draws it (start with painter.stet), and the rest is the page.
 
-The page uses Stet's icons and extra/gestures. extra/zoomable would only stretch the canvas, so the page has a camera of its own. It leaves out the starter's look, which is for documents and forms, since its few panels float over the scene. It has no tooltips, as each button has a label and each tool a line of help. It leaves out widgets/shortcuts, which is for commands to the whole page, since its keys steer whichever control has the focus.
+The page uses Stet's icons and extra/gestures. extra/zoomable would only stretch the canvas, so the page has a camera of its own. It leaves out the starter's look, which is for documents and forms, since its few panels float over the scene. It has no tooltips, as each button has a label and each tool a line of help. The journal isn't a widgets/dialog, which is modal and would stop the tools. An entry is a few labeled figures and not rows of records, so it doesn't use extra/data_table, and a plain select chooses among 30 days better than widgets/tabs would. Stet has no part for charts. The page leaves out widgets/shortcuts, which is for commands to the whole page, since its keys steer whichever control has the focus.
