@@ -6,11 +6,21 @@ A dune field from above, in a browser that has WebGPU. Before each dawn, fog rol
 
 - **Ridge** and **Scoop** sculpt the sand as you drag. Grass takes root in a scooped hollow, and sheds seeds there.
 - **Wind**, or the dial, turns the wind. Crests that lie across it catch the most fog. Each midnight it also veers a little, from wherever it points, by an amount that nothing you do can change.
-- **Watch** follows a beetle, and shows the stances that it weighs. While it drinks, its own dry streak is marked in gold, along the fog that it has drunk from and that's still short of water. Its card has a key to the rings, and on a phone moves to the bottom when the beetle is near the top.
+- **Watch** follows a beetle, and shows the stances that it weighs. While it drinks, its own dry streak is tinted gold, along the fog that it has drunk from and that's still short of water. Its card has a key to the rings, and on a phone moves to the bottom when the beetle is near the top.
+- **Send,** on Watch's card, points out a spot for that beetle to walk to.
 - **Journal** opens and closes a panel that says whether your changes helped. The world and the tools go on working.
 - Scroll or pinch to zoom, out as far as the whole field in any window.
 - You can also pause, hurry, or start again on new dunes, in the opening view and with an empty journal.
 - With a keyboard, Tab to the sand. Arrows move a cursor, and drag the tool while Shift is held. Enter taps, + and − zoom, and 0 goes back to the opening zoom. Arrows also turn the dial, and choose the journal's day.
+
+## Sending a beetle
+
+Press Send, and your next tap on the sand, or Enter at the cursor, picks the spot and does nothing else. You can zoom first, and a drag still does what the tool does. Escape, Send again, or the end of the watching cancels. A tap beyond where beetles go means the nearest spot where they do. Once picked, a spot stands even if you stop watching, until you pick another.
+
+The beetle weighs the spot in the world's next step, whether it's drinking, walking, feeding or buried. **It goes only if the gain it expects exceeds the water spent walking.** That's the brief's rule, and it outranks your wish. The spot also has to be free, and the beetle has to hold the water for the walk. Once there, it chooses for itself again.
+
+- **A walker is judged on its whole walk.** The water that it has spent since it set out still counts, and the gain is over the stance that it left or the place that it has reached, whichever is better. So you can't lead it to a bad stance in stages.
+- **One that doesn't go carries on exactly as it would have.** Its card says why: the spot is taken, it's too late for today's fog, the beetle is full, the walk is longer than its patience, it would gain nothing or too little, or it's too dry. The card also says so if the trip halts short of your spot. That stays for 8 seconds at any pace, and doesn't fade while the world is paused.
 
 ## The journal
 
@@ -18,10 +28,10 @@ A day ends with its midnight's deaths and births, and Day 1 includes the 18 seco
 
 - **Water,** in exact drops: held at the start, caught, spent walking to stances and to seeds, taken by the night, and held at the end. What the dead held counts as taken by the night. What a parent gives its young is neither caught nor lost.
 - **Beetles:** at the start, born, died and at the end. The hungry had the water for young at midnight, but not the food.
-- **Left alone** is exactly what would have happened on these dunes if you had never sculpted or turned the wind. It's never drawn on the field. The entry has its catch and its final colony.
+- **Left alone** is exactly what would have happened on these dunes if you had never sculpted, turned the wind or sent a beetle. It's never drawn on the field. The entry has its catch and its final colony.
 - **The verdict** compares your catch with left alone's, as a share of left alone's, rounded to a whole percent with halves up. If left alone caught nothing, there's none.
 
-The journal also shows today's catch and walking so far, and charts your catch and colony against left alone. While it's closed, one line gives the last day's verdict, births and deaths, and on a phone that moves up when a watched beetle is near the bottom. The journal turns to each new entry, unless you've chosen an earlier one.
+The journal also shows today's catch and walking so far, and charts your catch and colony against left alone. Each chart's scale is fitted to its values and labeled at both ends, and spans at least a fifth of its top value. While it's closed, one line gives the last day's verdict, births and deaths, and on a phone that moves up when a watched beetle is near the bottom. The journal turns to each new entry, unless you've chosen an earlier one.
 
 Pausing, hurrying, watching and a slow machine change no entry. For that reason the beetles feel each stroke at once, though you see its sand pour for 0.6 seconds.
 
