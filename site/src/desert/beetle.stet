@@ -6,6 +6,8 @@ import ./body { Body, Offer }
 import ./crowd { Crowd }
 import ./day { step_seconds }
 import ./dice { Dice }
+import ./dunes { Dunes }
+import ./errand { Errand, Excuse }
 import ./field
 import ./habitat { Habitat }
 import ./pose { Pose }
@@ -16,6 +18,10 @@ import ./turn
 const stride_length = stances.walking_speed * step_seconds
 const noticeable_fog = 30
 const reach = 0.8
+
+// A trip that halts this near to the viewer's spot has brought the beetle to it.
+const near_enough = 0.5
+
 const bites_per_second = 0.65
 
 // A beetle that holds more than this doesn't get up for the fog.
@@ -38,6 +44,7 @@ pub type Beetle {
   pub readonly offers: List<Offer> = [],
   seed: Int? = none,
   pub readonly streak: Streak = Streak(),
+  pub readonly errand: Errand? = none,
 }
 
 pub fn Beetle.new(id: Int, take body: Body, edit dice: Dice) -> Beetle {
@@ -70,19 +77,22 @@ pub fn Beetle.act(edit self, edit habitat: Habitat) {
   claim turn.chooses_soundly(old self, self, old habitat)
 
   before = @body
-  match before.activity {
-    :climbing(trip) => if not @walk_toward(trip.goal, edit habitat) { @end_trip() }
+  has_set_out = @errand is some(:to_weigh(spot)) and @heed(spot, edit habitat)
+  if not has_set_out { @carry_on(edit habitat) }
+  @pose.follow(before, @body, habitat.wind.angle)
+}
+
+fn Beetle.carry_on(edit self, edit habitat: Habitat) {
+  was_climbing = @body.activity is :climbing(_)
+  match @body.activity {
+    :climbing(trip) => if not @walk_toward(trip.goal, edit habitat) { @end_trip(trip.goal) }
     :drinking => @drink(edit habitat)
     :foraging => @approach_seed(edit habitat)
     :feeding => @nibble(edit habitat)
     :buried => {}
   }
 
-  if before.activity is not :climbing(_) and @has_a_thought(edit habitat.dice) {
-    @think(edit habitat)
-  }
-
-  @pose.follow(before, @body, habitat.wind.angle)
+  if not was_climbing and @has_a_thought(edit habitat.dice) { @think(edit habitat) }
 }
 
 // The stance that the beetle holds, or is on its way to.
@@ -146,22 +156,28 @@ fn Beetle.weigh_stances(edit self, edit habitat: Habitat) {
   claim turn.sets_out_in_time(old self, self, habitat.time())
   claim turn.chooses_soundly(old self, self, old habitat)
 
-  outlook = Outlook {
-    id: @id,
-    at: @body.at,
-    now: habitat.time(),
-    until: min(habitat.time() + @patience, @gives_up_at()),
-    room: body.most_water - @body.water,
-    sand: habitat.dunes,
-    claims: habitat.claims,
-    downwind: habitat.wind.downwind,
-  }
-
-  flow_now: F32 = if @body.activity is :drinking { outlook.flow_at(@body.at) } else { 0 }
-  @offers = outlook.look_around(flow_now, edit habitat.dice)
+  outlook = @outlook(habitat.time(), habitat.dunes, habitat.claims, habitat.wind.downwind)
+  @offers = outlook.look_around(@flow_by_staying(outlook), edit habitat.dice)
   best = stances.best_of(@offers.filter(offer => @body.would_take(offer))) else return
   @body.consider(best)
   habitat.claims.add(@id, best.goal)
+}
+
+fn Beetle.outlook(self, now: F32, sand: Dunes, claims: Crowd, downwind: Vec2) -> Outlook {
+  Outlook {
+    id: @id,
+    at: @body.at,
+    now,
+    until: min(now + @patience, @gives_up_at()),
+    room: body.most_water - @body.water,
+    sand,
+    claims,
+    downwind,
+  }
+}
+
+fn Beetle.flow_by_staying(self, outlook: Outlook) -> F32 {
+  if @body.activity is :drinking { outlook.flow_at(@body.at) } else { 0 }
 }
 
 // A beetle that already has a seed in mind keeps to it for as long as it lasts.
@@ -171,10 +187,52 @@ fn Beetle.choose_seed(edit self, edit habitat: Habitat) {
   @body.forage()
 }
 
+// ## Being sent
+
+// It weighs the spot in its next turn, so a later one takes the place of an earlier.
+pub fn Beetle.send(edit self, to: Vec2) { @errand = :to_weigh(field.confine(to)) }
+
+pub spec fn told_of(beetle: Beetle, spot: Vec2) -> Beetle {
+  Beetle { ..beetle, errand: :to_weigh(field.confine(spot)) }
+}
+
+// Weighs the viewer's spot as it would one of its own, and returns whether it has set out. It rolls
+// no dice, so a refusal changes nothing that follows.
+fn Beetle.heed(edit self, spot: Vec2, edit habitat: Habitat) -> Bool {
+  if @body.activity is :climbing(_) { return false }
+  outlook = @outlook(habitat.time(), habitat.dunes, habitat.claims, habitat.wind.downwind)
+  offer = outlook.offer_for(spot, @flow_by_staying(outlook))
+  if @excuse_from(offer, outlook) is some(excuse) {
+    @errand = :refused(excuse)
+    return false
+  }
+
+  (@errand, @offers) = (:under_way, [offer])
+  @body.consider(offer)
+  habitat.claims.add(@id, spot)
+  true
+}
+
+fn Beetle.excuse_from(self, offer: Offer, outlook: Outlook) -> Excuse? {
+  if not outlook.is_free(offer.goal) { return :taken }
+  if @body.would_take(offer) { return none }
+
+  arrival = outlook.arrival_at(offer.goal)
+  if arrival >= @gives_up_at() { return :too_late }
+  if outlook.room == 0 { return :full }
+  if arrival >= outlook.until { return :too_far }
+  if offer.gain <= 0 { return :no_gain }
+  if offer.gain <= offer.cost { :too_dear(offer.gain, offer.cost) } else { :too_dry(offer.cost) }
+}
+
 // ## Doing
 
 // What it weighed before it set out is no guide from here, and its streak starts afresh.
-fn Beetle.end_trip(edit self) {
+fn Beetle.end_trip(edit self, goal: Vec2) {
+  if @errand is some(:under_way) {
+    @errand = if (goal - @body.at).length() < near_enough { none } else { :cut_short }
+  }
+
   @body.stand()
   @offers.clear()
   @streak = Streak()

@@ -253,3 +253,60 @@ test "a beetle leaves a seed to one that's already at it" {
   beetle.approach_seed(edit habitat)
   expect beetle.body.activity is :foraging and beetle.seed is none
 }
+
+// ## Being sent
+
+fn after_sending(take beetle: Beetle, spot: Vec2, take habitat: Habitat) -> Beetle {
+  beetle.send(spot)
+  beetle.act(edit habitat)
+  beetle
+}
+
+test "a sent beetle leaves its stance, its burrow, its search or its seed" {
+  var habitat = foggy_ridge()
+  var beetle = Beetle { ..standing(0, vec2(64, 30.5), edit habitat), seed: 3 }
+  doing = each(0..4)
+  if doing == 1 { beetle.body.bury() }
+  if doing >= 2 { beetle.body.forage() }
+  if doing == 3 { beetle.body.start_feeding() }
+  sent = after_sending(beetle, crest, habitat)
+  expect sent.body.activity is :climbing(trip) and trip.goal == crest
+  expect sent.errand is some(:under_way)
+}
+
+fn excuse_for(at: Vec2, spot: Vec2, water: body.Water = 5000, time: Int = 30) -> Excuse? {
+  var habitat = Habitat { ..foggy_ridge(), steps: time * day.steps_per_second }
+  _ = standing(1, vec2(60, 40), edit habitat)
+  sent = after_sending(standing(0, at, edit habitat, water: water), spot, habitat)
+  some(:refused(excuse)) = sent.errand else return none
+  expect sent.body.activity is :drinking and sent.body.at == at
+  excuse
+}
+
+test "a beetle that doesn't go has the right excuse" {
+  set_time_limit(2m)
+  lee = vec2(64, 30.5)
+  expect excuse_for(lee, vec2(60, 39)) is some(:taken) and excuse_for(lee, vec2(60, 38.8)) is none
+  expect excuse_for(lee, crest, time: 56) is some(:too_late)
+  expect excuse_for(lee, crest, time: 90) is some(:too_late)
+  expect excuse_for(lee, crest, water: body.most_water) is some(:full)
+  expect excuse_for(vec2(118, 2), crest) is some(:too_far)
+  expect excuse_for(crest, lee) is some(:no_gain) and excuse_for(crest, crest) is some(:no_gain)
+
+  // The walk is 4 units long and rises by 2.8125 to the crest's blunt top, so it costs 440 + 1,182.
+  expect excuse_for(lee, crest, time: 54) is some(:too_dear(1..=1622, 1622))
+  expect excuse_for(lee, crest, water: 1621) is some(:too_dry(1622))
+  expect excuse_for(lee, crest, water: 1622) is none
+}
+
+test "a sent beetle whose gain is slight halts short of the spot if the way gets harder" {
+  var habitat = Habitat { ..foggy_ridge(), steps: 53 * day.steps_per_second }
+  var beetle = standing(0, vec2(64, 30.5), edit habitat)
+  beetle.send(crest)
+  beetle.act(edit habitat)
+  is_harder = each(false, true)
+  if is_harder { habitat.dunes = Dunes.shaped(at => (70 - at.x) * 3) }
+  while beetle.body.activity is :climbing(_) { beetle.act(edit habitat) }
+  expect (beetle.body.at.x > 61) == is_harder
+  expect beetle.errand == (if is_harder { some(:cut_short) } else { none })
+}

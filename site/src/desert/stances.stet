@@ -82,11 +82,12 @@ pub fn Outlook.offer_for(self, goal: Vec2, flow_now: F32) -> Offer {
   claim result.gain - result.cost <= @room
 
   cost = @cost_to(goal)
-  arrival = @now + (goal - @at).length() / walking_speed
-  by_going = min(@catch_after(arrival, @flow_at(goal)), @room + cost)
+  by_going = min(@catch_after(@arrival_at(goal), @flow_at(goal)), @room + cost)
   by_staying = min(@catch_after(@now, flow_now), @room)
   Offer { goal, gain: by_going - by_staying, cost }
 }
+
+pub fn Outlook.arrival_at(self, goal: Vec2) -> F32 { @now + (goal - @at).length() / walking_speed }
 
 // The drops that a stance with this flow would bring, from `start` to the end of the plan.
 fn Outlook.catch_after(self, start: F32, flow: F32) -> Size {

@@ -1,4 +1,5 @@
 // The viewer's desert, beside the same one left alone. The two take each step together.
+import shading { Vec2 }
 import ./dunes { Stroke }
 import ./ledger { Account }
 import ./world { World }
@@ -51,6 +52,11 @@ pub fn Trial.sculpt(edit self, stroke: Stroke) {
 pub fn Trial.turn_wind(edit self, angle: F32) {
   @part_ways()
   @mine.turn_wind(angle)
+}
+
+pub fn Trial.send(edit self, id: Int, to: Vec2) {
+  @part_ways()
+  @mine.send(id, to)
 }
 
 fn Trial.part_ways(edit self) {

@@ -1,4 +1,5 @@
 // The whole desert, moved on one step at a time. It knows nothing of the page or the GPU.
+import shading { Vec2 }
 import ./air { Air }
 import ./audit
 import ./beetle { Beetle }
@@ -36,8 +37,8 @@ pub type World {
   // No two share an id, by which a beetle tells itself from its neighbors.
   claim @beetles.all_distinct(beetle => beetle.id)
   claim every beetle in @beetles { beetle.id < @next_id }
-  // Only time changes a beetle. Sculpting and turning the wind don't.
-  claim every pub method except [step, run_for] { identical(@beetles, old @beetles) }
+  // Only time and being sent change a beetle. Sculpting and turning the wind don't.
+  claim every pub method except [step, run_for, send] { identical(@beetles, old @beetles) }
   claim every pub method except [step, run_for] { identical(@ledger, old @ledger) }
 
 pub fn World.new(seed: u32) -> World { World.on(Dunes(seed), Wind(0.2), 400, seed) }
@@ -66,6 +67,17 @@ pub fn World.sculpt(edit self, stroke: Stroke, seconds: F32) {
 }
 
 pub fn World.turn_wind(edit self, angle: F32) { @habitat.wind.wanted_angle = angle }
+
+pub fn World.send(edit self, id: Int, to: Vec2) {
+  // That beetle is told of a spot, and nothing else changes until time passes.
+  claim identical(@habitat, old @habitat) and @beetles.size == old @beetles.size
+  claim every index, was in old @beetles {
+    identical(@beetles[index], if was.id == id { beetle.told_of(was, to) } else { was })
+  }
+
+  index = @beetles.find_where(beetle => beetle.id == id) else return
+  @beetles[index].send(to)
+}
 
 pub fn World.step(edit self) {
   spec ready = (old self).after_tick()

@@ -1,0 +1,116 @@
+// Sending a beetle, on the first dunes.
+import shading { vec2 }
+import ./beetle { Beetle }
+import ./day
+import ./dunes { Stroke }
+import ./trial { Trial }
+import ./world { World }
+
+const free_crest = vec2(74, 33)
+const held_crest = vec2(74.9, 36.9)
+
+fn world_at(seconds: Int) -> World {
+  var first = World(1)
+  first.run_for(seconds)
+  first
+}
+
+// The world as the page opens, and the id of a beetle that's stuck in the lee.
+fn opening() -> (World, Int) {
+  first = world_at(18)
+  stuck = first.beetles.first_where(beetle => (beetle.body.at - vec2(79.4, 38.4)).length() < 0.1)
+    else panic("it isn't there")
+  (first, stuck.id)
+}
+
+fn beetle_in(desert: World, id: Int) -> Beetle {
+  desert.beetles.first_where(beetle => beetle.id == id) else panic("it has died")
+}
+
+fn is_walking_to(beetle: Beetle, spot: Vec2) -> Bool {
+  beetle.body.activity is :climbing(trip) and trip.goal == spot
+}
+
+// Steps until a sent beetle's trip is over, and returns the seconds that took.
+fn finish_trip(edit desert: World, id: Int) -> F32 {
+  start = desert.time()
+  desert.step()
+  while beetle_in(desert, id).body.activity is :climbing(_) { desert.step() }
+  desert.time() - start
+}
+
+fn stands_at(beetle: Beetle, spot: Vec2) -> Bool {
+  beetle.body.activity is :drinking and (beetle.body.at - spot).length() < 0.01
+}
+
+test "a beetle in the lee goes to a free crest and is better off, even if first sent elsewhere" {
+  set_time_limit(2m)
+  (first, id) = opening()
+  var sent = copy first, unsent = copy first
+  if each(false, true) { sent.send(id, held_crest) }
+  sent.send(id, free_crest)
+  expect beetle_in(sent, id).body == beetle_in(first, id).body
+  sent.step()
+  expect is_walking_to(beetle_in(sent, id), free_crest)
+  expect finish_trip(edit sent, id) < 3.9
+  expect stands_at(beetle_in(sent, id), free_crest) and beetle_in(sent, id).errand is none
+
+  while sent.time() < 26 { sent.step() }
+  unsent.run_for(8)
+  expect beetle_in(sent, id).body.water > 9000 and beetle_in(unsent, id).body.water == 8186
+}
+
+test "a beetle crosses the old crest to a new ridge" {
+  set_time_limit(2m)
+  (first, id) = opening()
+  var desert = copy first
+  desert.sculpt(Stroke { from: vec2(65, 14), to: vec2(64, 56), raises: true }, dunes.pour_seconds)
+  desert.send(id, vec2(64.5, 38))
+  expect finish_trip(edit desert, id) < 7 and stands_at(beetle_in(desert, id), vec2(64.5, 38))
+}
+
+test "a beetle doesn't go to a spot that's held, and the day goes on exactly as it would have" {
+  set_time_limit(2m)
+  (first, id) = opening()
+  var desert = copy first
+  desert.send(id, held_crest)
+  desert.run_for(1)
+  expect beetle_in(desert, id).errand is some(:refused(:taken))
+  expect stands_at(beetle_in(desert, id), beetle_in(first, id).body.at)
+  desert.run_for(111)
+  expect desert.ledger.days[0].caught == 14_213_603
+}
+
+test "of two beetles that are sent to one spot at once, only one goes" {
+  set_time_limit(2m)
+  (first, id) = opening()
+  other = first.beetles
+      .filter(beetle => beetle.id != id and beetle.body.activity is :drinking)
+      .filter(beetle => beetle.pose.flow < 200)
+      .min_by(beetle => (beetle.body.at - free_crest).length())
+    else panic("no other is short of fog")
+  var desert = copy first
+  for sent in [id, other.id] { desert.send(sent, free_crest) }
+  desert.step()
+  pair = [id, other.id].sorted().map(sent => beetle_in(desert, sent))
+  expect is_walking_to(pair[0], free_crest) and pair[1].errand is some(:refused(:taken))
+}
+
+test "a spot beyond where beetles go means the nearest where they do" {
+  (first, id) = opening()
+  var desert = copy first
+  desert.send(id, vec2(-30, 40))
+  expect beetle_in(desert, id).errand == some(:to_weigh(vec2(2, 40)))
+  desert.send(id, vec2(119, 90))
+  expect beetle_in(desert, id).errand == some(:to_weigh(vec2(118, 73)))
+}
+
+test "sending a beetle changes my day, and not left alone's" {
+  set_time_limit(5m)
+  (first, id) = opening()
+  var both = Trial(first)
+  both.send(id, free_crest)
+  for _ in 0..112 * day.steps_per_second { both.step() }
+  entry = both.entries()[0]
+  expect entry.alone.caught == 14_213_603 and entry.mine.caught != 14_213_603
+}
