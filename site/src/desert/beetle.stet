@@ -176,8 +176,13 @@ fn Beetle.outlook(self, now: F32, sand: Dunes, claims: Crowd, downwind: Vec2) ->
   }
 }
 
+// A walker could stop where it is, or could have kept the stance that it left.
 fn Beetle.flow_by_staying(self, outlook: Outlook) -> F32 {
-  if @body.activity is :drinking { outlook.flow_at(@body.at) } else { 0 }
+  match @body.activity {
+    :drinking => outlook.flow_at(@body.at)
+    :climbing(trip) => max(outlook.flow_at(@body.at), outlook.flow_at(trip.left else @body.at))
+    else => 0
+  }
 }
 
 // A beetle that already has a seed in mind keeps to it for as long as it lasts.
@@ -199,11 +204,10 @@ pub spec fn told_of(beetle: Beetle, spot: Vec2) -> Beetle {
 // Weighs the viewer's spot as it would one of its own, and returns whether it has set out. It rolls
 // no dice, so a refusal changes nothing that follows.
 fn Beetle.heed(edit self, spot: Vec2, edit habitat: Habitat) -> Bool {
-  if @body.activity is :climbing(_) { return false }
   outlook = @outlook(habitat.time(), habitat.dunes, habitat.claims, habitat.wind.downwind)
   offer = outlook.offer_for(spot, @flow_by_staying(outlook))
   if @excuse_from(offer, outlook) is some(excuse) {
-    @errand = :refused(excuse)
+    @errand = :refused(excuse, @body.activity is :climbing(_))
     return false
   }
 
@@ -222,7 +226,8 @@ fn Beetle.excuse_from(self, offer: Offer, outlook: Outlook) -> Excuse? {
   if outlook.room == 0 { return :full }
   if arrival >= outlook.until { return :too_far }
   if offer.gain <= 0 { return :no_gain }
-  if offer.gain <= offer.cost { :too_dear(offer.gain, offer.cost) } else { :too_dry(offer.cost) }
+  whole_cost = @body.spent() + offer.cost
+  if offer.gain <= whole_cost { :too_dear(offer.gain, whole_cost) } else { :too_dry(offer.cost) }
 }
 
 // ## Doing

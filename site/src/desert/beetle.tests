@@ -278,7 +278,7 @@ fn excuse_for(at: Vec2, spot: Vec2, water: body.Water = 5000, time: Int = 30) ->
   var habitat = Habitat { ..foggy_ridge(), steps: time * day.steps_per_second }
   _ = standing(1, vec2(60, 40), edit habitat)
   sent = after_sending(standing(0, at, edit habitat, water: water), spot, habitat)
-  some(:refused(excuse)) = sent.errand else return none
+  some(:refused(excuse, false)) = sent.errand else return none
   expect sent.body.activity is :drinking and sent.body.at == at
   excuse
 }
@@ -309,4 +309,17 @@ test "a sent beetle whose gain is slight halts short of the spot if the way gets
   while beetle.body.activity is :climbing(_) { beetle.act(edit habitat) }
   expect (beetle.body.at.x > 61) == is_harder
   expect beetle.errand == (if is_harder { some(:cut_short) } else { none })
+}
+
+test "a walker can't be led in stages to a stance that's worse than the one it left" {
+  var habitat = foggy_ridge()
+  (hillside, foot) = (vec2(55, 30.5), vec2(50, 30.5))
+  var walker = standing(0, crest, edit habitat)
+  walker.body.consider(Offer { goal: foot, gain: 9000, cost: 1100 })
+  while walker.body.at.x > 51 { walker.act(edit habitat) }
+  expect after_sending(walker, hillside, habitat).errand is some(:refused(:no_gain, true))
+
+  // One that had stood at the foot would go.
+  local = standing(0, walker.body.at, edit habitat)
+  expect after_sending(local, hillside, habitat).errand is some(:under_way)
 }

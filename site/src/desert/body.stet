@@ -19,7 +19,13 @@ pub type StrideCost = Int where 1 <= it <= most_water
 pub data Offer { goal: Vec2, gain: Int, cost: Size }
 
 // A walk to a stance. However the way turns out, it never costs as much as it was expected to gain.
-pub type Trip { pub readonly goal: Vec2, pub readonly gain: Int, pub readonly spent: Int = 0 }
+// `left` is the stance that it began from, if any. That and `spent` outlast a change of goal.
+pub type Trip {
+  pub readonly goal: Vec2,
+  pub readonly gain: Int,
+  pub readonly spent: Int,
+  pub readonly left: Vec2?,
+}
   claim 0 <= @spent < @gain
 
 pub type Activity = buried | climbing(Trip) | drinking | foraging | feeding
@@ -35,21 +41,32 @@ pub fn Body.new(at: Vec2, water: Water) -> Body { Body { at, water } }
 
 // ## Moving
 
-pub fn Body.would_take(self, offer: Offer) -> Bool {
-  offer.gain > offer.cost and offer.cost <= @water
+// The drops that have gone on the trip that it's making.
+pub fn Body.spent(self) -> Int {
+  if @activity is :climbing(trip) { trip.spent } else { 0 }
 }
 
-// Sets out for the offered stance, if that's worth the walk and the beetle can afford it.
+pub fn Body.would_take(self, offer: Offer) -> Bool {
+  offer.gain > @spent() + offer.cost and offer.cost <= @water
+}
+
+// Sets out for the offered stance, if that's worth the whole walk and the beetle can afford it.
 pub fn Body.consider(edit self, offer: Offer) {
-  claim if offer.gain > offer.cost and offer.cost <= @water {
-    @activity is :climbing(trip) and trip.gain == offer.gain and trip.spent == 0
+  spec so_far = if old @activity is :climbing(earlier) { earlier.spent } else { 0 }
+  claim if offer.gain > so_far + offer.cost and offer.cost <= @water {
+    @activity is :climbing(trip) and trip.gain == offer.gain and trip.spent == so_far
   } else {
     identical(self, old self)
   }
 
-  if @would_take(offer) {
-    @activity = :climbing(Trip { goal: offer.goal, gain: offer.gain })
+  if not @would_take(offer) { return }
+  left: Vec2? = match @activity {
+    :drinking => @at
+    :climbing(trip) => trip.left
+    else => none
   }
+
+  @activity = :climbing(Trip { goal: offer.goal, gain: offer.gain, spent: @spent(), left })
 }
 
 // Takes one stride and pays for it. Returns false if the beetle isn't walking, can't pay, or is on

@@ -26,6 +26,16 @@ test "a walk that turns out harder than it looked ends before it has cost its ga
   expect (body.water, air.vapor) == (800, 200)
 }
 
+test "a walker takes a new goal only for a gain that covers its whole walk" {
+  var body = standing(1000), air = Air()
+  body.consider(Offer { goal: crest, gain: 900, cost: 300 })
+  _ = body.stride(vec2(6, 5), 100, edit air)
+  body.consider(Offer { goal: vec2(6, 9), gain: 300, cost: 200 })
+  expect body.activity == :climbing(Trip { goal: crest, gain: 900, spent: 100, left: home })
+  body.consider(Offer { goal: vec2(6, 9), gain: 301, cost: 200 })
+  expect body.activity == :climbing(Trip { goal: vec2(6, 9), gain: 301, spent: 100, left: home })
+}
+
 test "a beetle on its head can't walk or eat, and one that's eating can't drink" {
   var body = standing(1000), air = Air()
   air.weather(0, 100)

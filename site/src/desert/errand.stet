@@ -2,9 +2,10 @@
 import shading { Vec2 }
 
 // A trip is `cut_short` if it halts before the spot.
-pub type Errand = to_weigh(Vec2) | under_way | cut_short | refused(Excuse)
+pub type Errand = to_weigh(Vec2) | under_way | cut_short | refused(Excuse, was_walking: Bool)
 
-// Why a beetle didn't go. Gains and costs are in drops.
+// Why a beetle didn't go. Gains and costs are in drops, and `too_dear` counts what a walker had
+// spent.
 pub type Excuse =
   | taken
   | too_late

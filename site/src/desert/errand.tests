@@ -2,6 +2,7 @@
 import shading { vec2 }
 import ./beetle { Beetle }
 import ./day
+import ./dice { Dice }
 import ./dunes { Stroke }
 import ./trial { Trial }
 import ./world { World }
@@ -75,7 +76,7 @@ test "a beetle doesn't go to a spot that's held, and the day goes on exactly as 
   var desert = copy first
   desert.send(id, held_crest)
   desert.run_for(1)
-  expect beetle_in(desert, id).errand is some(:refused(:taken))
+  expect beetle_in(desert, id).errand is some(:refused(:taken, false))
   expect stands_at(beetle_in(desert, id), beetle_in(first, id).body.at)
   desert.run_for(111)
   expect desert.ledger.days[0].caught == 14_213_603
@@ -93,7 +94,7 @@ test "of two beetles that are sent to one spot at once, only one goes" {
   for sent in [id, other.id] { desert.send(sent, free_crest) }
   desert.step()
   pair = [id, other.id].sorted().map(sent => beetle_in(desert, sent))
-  expect is_walking_to(pair[0], free_crest) and pair[1].errand is some(:refused(:taken))
+  expect is_walking_to(pair[0], free_crest) and pair[1].errand is some(:refused(:taken, false))
 }
 
 test "a spot beyond where beetles go means the nearest where they do" {
@@ -113,4 +114,59 @@ test "sending a beetle changes my day, and not left alone's" {
   for _ in 0..112 * day.steps_per_second { both.step() }
   entry = both.entries()[0]
   expect entry.alone.caught == 14_213_603 and entry.mine.caught != 14_213_603
+}
+
+test "a walker turns aside for another free crest, and keeps its course past a held one" {
+  set_time_limit(2m)
+  (first, id) = opening()
+  var desert = copy first
+  desert.send(id, free_crest)
+  desert.run_for(1)
+  desert.send(id, held_crest)
+  desert.step()
+  expect beetle_in(desert, id).errand is some(:refused(:taken, true))
+  expect is_walking_to(beetle_in(desert, id), free_crest)
+
+  other_crest = vec2(74, 34)
+  desert.send(id, other_crest)
+  expect finish_trip(edit desert, id) < 3 and stands_at(beetle_in(desert, id), other_crest)
+}
+
+// The water is counted here from stance to stance, without asking the trip.
+test "however they're pestered, beetles answer at once, and never walk off their gain" {
+  set_time_limit(5m)
+  seed: u32 = each(1, 2, 3)
+  var desert = World(seed), viewer = Dice(seed), walked = List.filled(400, 0)
+  var turns = 0, refusals = 0
+  for _ in 0..70 * day.steps_per_second {
+    chosen = viewer.below(400)
+    desert.send(chosen, viewer.near(desert.beetles[chosen].body.at, 12))
+    before = copy desert.beetles
+    desert.step()
+    some(:to_weigh(spot)) = before[chosen].errand else panic("it was sent")
+    if desert.beetles[chosen].errand is some(:refused(_, _)) {
+      refusals += 1
+    } else {
+      expect is_walking_to(desert.beetles[chosen], spot)
+      expect desert.beetles.count(
+        other => other.stance() is some(at) and (at - spot).length() < 1.14
+      ) == 1
+      if before[chosen].body.activity is :climbing(_) { turns += 1 }
+    }
+
+    for id, beetle in desert.beetles {
+      :climbing(trip) = beetle.body.activity else {
+        walked[id] = 0
+        continue
+      }
+
+      if before[id].body.activity is :climbing(_) {
+        walked[id] += before[id].body.water - beetle.body.water
+      }
+
+      expect walked[id] < trip.gain
+    }
+  }
+
+  expect turns > 10 and refusals > 100
 }
