@@ -28,7 +28,12 @@ h1 { font: italic 1.25rem/1.4 Georgia, serif; }
 .census { font-size: 0.75rem; color: var(--faint); }
 .toolbar hr { margin: 0.4rem 0.25rem; border: 0; border-left: 1px solid rgb(255 255 255 / 0.2); }
 
-.card { display: grid; gap: 0.25rem; font-size: 0.8rem; }
+.card { display: grid; grid-template-columns: 1fr auto; gap: 0.25rem 0.6rem; font-size: 0.8rem; }
+.card :is(p, .key) { grid-column: span 2; }
+/* Room for two lines keeps Send from moving as the beetle's thoughts change. */
+.thought { min-height: 2.8em; }
+.card button { grid-area: 3 / 2 / 5; display: flex; justify-content: center; align-items: center; gap: 0.25rem; width: 4.5rem; padding: 0; border: 1px solid var(--accent); font-size: inherit; pointer-events: auto; }
+.card button svg { width: 16px; height: 16px; }
 .card label { display: grid; grid-template-columns: 3rem 1fr; align-items: center; color: var(--faint); }
 .card meter { width: 100%; }
 .key { margin: 0; padding: 0; list-style: none; font-size: 0.72rem; color: var(--faint); }

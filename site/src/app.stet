@@ -50,8 +50,9 @@ task play {
 }
 
 view Page() {
-  <main>
+  <main on.keydown.escape={watching.stop_aiming()}>
     <canvas
+      id="sand"
       role="application"
       tabindex="0"
       aria-label="Dunes from above, where beetles line the crests to drink the fog."

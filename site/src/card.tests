@@ -1,11 +1,12 @@
 // Watch's card and its rings, as the page shows them.
-import shading { Camera2d, Vec2, vec2 }
-import test_tabs { BoundingBox, BrowserTab, TestColor, css, wait }
-import ./camera
+import shading { Vec2, vec2 }
+import test_tabs { BoundingBox, BrowserTab, css, wait }
 import ./desert/beetle { Beetle }
 import ./desert/field
 import ./desert/world { World }
-import ./viewer { drag, hurry, look, on_screen, open, pause_after, twin_after }
+import ./viewer {
+  close_on, color_in_key, drag, has_ring, hurry, look, open, pause_after, twin_after,
+}
 
 with test_tabs
 
@@ -35,32 +36,6 @@ test "the card says what the rings mean" {
   expect not tab.is_visible(css(".key"))
   watch(tab, find(twin_after(0), _ => true))
   expect tab.texts(css(".card .key li")) == key
-}
-
-// The view once the camera has closed in on a beetle. It stops at the edge of the field.
-fn close_on(beetle: Beetle, window: Vec2 = viewer.window) -> Camera2d {
-  size = camera.opening_view(window).size / 3.5
-  top_left = (beetle.body.at - size / 2).min(field.size - 0.75 - size).max(vec2(0.75, 0.75))
-  Camera2d { top_left, size }
-}
-
-// The color of the ring that the key shows beside a word.
-fn color_in_key(tab: BrowserTab, word: Str) -> TestColor {
-  row = tab.texts(css(".key li")).find_where(line => line.starts_with(word))
-    else panic("the key has no {word}")
-  hex = tab.attribute(css(".key li:nth-child({row + 1}) circle"), "stroke")
-    else panic("it has no color")
-  number = hex[1..].parse_digits(16) else panic("its color isn't in hex")
-  TestColor { r: number >> 16, g: (number >> 8) & 255, b: number & 255 }
-}
-
-// Whether the sand has a ring of this color around a place, both east and south of it.
-fn has_ring(tab: BrowserTab, view: Camera2d, center: Vec2, radius: F32, color: TestColor) -> Bool {
-  [vec2(1, 0), vec2(0, 1)].all(outward => {
-    pixel = on_screen(center + outward * radius, view)
-    shown = tab.color_at(css("canvas"), F64(pixel.x), F64(pixel.y))
-    [shown.r - color.r, shown.g - color.g, shown.b - color.b].all(gap => gap.abs() <= 20)
-  })
 }
 
 fn is_a_few_units_from(beetle: Beetle, place: Vec2) -> Bool {

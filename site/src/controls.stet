@@ -12,7 +12,7 @@ pub view Controls() {
   <footer>
     <journal.LastDay/>
     <p class="hint keys">{keys.help}</p>
-    <p class="hint">{hand.tool.hint}</p>
+    <p class="hint">{hand.hint}</p>
     <div class="toolbar panel">
       for tool in Tool.all {
         <button aria-pressed={hand.tool == tool} on.click={hand.choose(tool)}>

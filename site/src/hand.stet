@@ -24,6 +24,12 @@ var anchor: Vec2? = none
 
 var pointers = Pointers.new()
 
+pub live hint = if watching.is_aiming {
+  "Tap the sand to pick the spot. Scroll or pinch to zoom. Escape or Send cancels."
+} else {
+  @tool.hint
+}
+
 pub fn choose(chosen: Tool) { @tool = chosen }
 
 // Drops all that the viewer was doing to the world, which would mean nothing in another.
@@ -75,8 +81,10 @@ pub fn move(event: PointerEvent) {
 }
 
 pub fn lift(event: PointerEvent) {
-  if @pointers.lift(event) and @tool == :watch { watching.pick(place_of(event)) }
-  if @anchor.take() is some(from) { pour(from, place_of(event)) }
+  (is_tap, start) = (@pointers.lift(event), @anchor.take())
+  if is_tap and watching.is_aiming { return watching.send(place_of(event)) }
+  if is_tap and @tool == :watch { watching.pick(place_of(event)) }
+  if start is some(from) { pour(from, place_of(event)) }
 }
 
 pub fn cancel(event: PointerEvent) {
@@ -88,6 +96,7 @@ pub fn cancel(event: PointerEvent) {
 
 pub fn tap_at(pixel: Vec2, window: Vec2) {
   place = place_under(pixel, window)
+  if watching.is_aiming { return watching.send(place) }
   if @tool == :watch { watching.pick(place) } else { pour(place, place) }
 }
 

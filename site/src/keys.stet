@@ -3,6 +3,7 @@ import shading { Vec2, vec2 }
 import extra/gestures
 import ./camera
 import ./hand
+import ./watching
 
 const pixels_per_press = 20
 
@@ -10,6 +11,8 @@ pub const help = "Arrows move the cursor, and drag with Shift. Enter taps, and +
 
 // This is a fraction of the window, so that it stays inside one that shrinks.
 var cursor = vec2(0.5, 0.5)
+
+var is_key_for_send = false
 
 pub fn hear(event: KeyEvent) {
   if event.ctrl or event.alt or event.meta { return }
@@ -21,7 +24,9 @@ pub fn hear(event: KeyEvent) {
     if event.shift { hand.drag_between(pixel, to, window) }
     @cursor = (to / window).max(Vec2.zero()).min(vec2(1, 1))
   } else if event.key == "Enter" or event.key == " " {
-    hand.tap_at(pixel, window)
+    // A key that pressed Send, or picked the spot, does no more for being held.
+    @is_key_for_send = watching.is_aiming or (event.repeat and @is_key_for_send)
+    if not (event.repeat and @is_key_for_send) { hand.tap_at(pixel, window) }
   } else {
     motion = gestures.key(event, F64(width), F64(height)) else return
     factor = if event.key == "0" { 1 / camera.zoom_in(window) } else { F32(motion.scale) }

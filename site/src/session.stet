@@ -1,5 +1,6 @@
 // The world that the page shows, and all that the viewer can do to it. It's kept off the GPU, so
 // it outlasts the loss of one.
+import shading { Vec2 }
 import ./desert/day
 import ./desert/dunes { Stroke }
 import ./desert/trial { Trial }
@@ -41,6 +42,8 @@ pub fn lag() -> F32 { 1 - @unspent / day.step_seconds }
 pub fn sculpt(stroke: Stroke) { @trial.sculpt(stroke) }
 
 pub fn turn_wind(angle: F32) { @trial.turn_wind(angle) }
+
+pub fn send(id: Int, to: Vec2) { @trial.send(id, to) }
 
 pub fn toggle_pace(chosen: Pace) {
   @pace = if @pace == chosen { :steady } else { chosen }

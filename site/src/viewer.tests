@@ -2,6 +2,7 @@
 import shading { Camera2d, Vec2, vec2 }
 import test_tabs { BrowserTab, TestColor, css, open_blank_tab, wait }
 import ./camera
+import ./desert/beetle { Beetle }
 import ./desert/field
 import ./desert/world { World }
 import ./session
@@ -97,4 +98,30 @@ pub fn tab_to(tab: BrowserTab, target: Str) {
   }
 
   expect tab.is_focused(target)
+}
+
+// The view once the camera has closed in on a beetle. It stops at the edge of the field.
+pub fn close_on(beetle: Beetle, shape: Vec2 = window) -> Camera2d {
+  size = camera.opening_view(shape).size / 3.5
+  top_left = (beetle.body.at - size / 2).min(field.size - 0.75 - size).max(vec2(0.75, 0.75))
+  Camera2d { top_left, size }
+}
+
+// The color of the ring that the key shows beside a word.
+pub fn color_in_key(tab: BrowserTab, word: Str) -> TestColor {
+  row = tab.texts(css(".key li")).find_where(line => line.starts_with(word))
+    else panic("the key has no {word}")
+  hex = tab.attribute(css(".key li:nth-child({row + 1}) circle"), "stroke")
+    else panic("it has no color")
+  number = hex[1..].parse_digits(16) else panic("its color isn't in hex")
+  TestColor { r: number >> 16, g: (number >> 8) & 255, b: number & 255 }
+}
+
+// Whether the sand has a ring of this color around a place, both east and south of it.
+pub fn has_ring(tab: BrowserTab, view: Camera2d, center: Vec2, radius: F32, color: TestColor) -> Bool {
+  [vec2(1, 0), vec2(0, 1)].all(outward => {
+    pixel = on_screen(center + outward * radius, view)
+    shown = tab.color_at(css("canvas"), F64(pixel.x), F64(pixel.y))
+    [shown.r - color.r, shown.g - color.g, shown.b - color.b].all(gap => gap.abs() <= 20)
+  })
 }

@@ -1,20 +1,47 @@
 // Following one beetle, and a card that says what it has in mind.
+import browser
+import icons { Icon }
 import shading { Vec2 }
 import ./camera
 import ./desert/beetle { Beetle }
 import ./desert/body
+import ./desert/errand { Excuse }
 import ./desert/stances
 import ./picture/thoughts { Ring }
 import ./session
 
 const pick_radius = 4.0
+const time_to_read = 8s
 
 var watched_id: Int? = none
+var is_send_pressed = false
+
+// The beetles that have been sent, and whose excuses haven't yet had their time on the card.
+var sent_ids: List<Int> = []
 
 pub live watched = session.trial.mine.beetles.first_where(beetle => beetle.id == @watched_id)
 
+// Whether the next tap picks a spot. The watching also ends if the beetle dies.
+pub live is_aiming = @is_send_pressed and @watched is not none
+
+live excuse = if @watched is some(beetle) and @sent_ids.has(beetle.id) {
+  why_it_stayed(beetle)
+} else {
+  none
+}
+
+// This goes by the viewer's clock, since the world's may be hurried.
+task forget_excuse {
+  run while @excuse is not none and session.pace != :paused
+  restart on @watched_id, @sent_ids, @excuse
+
+  await sleep(time_to_read)
+  @sent_ids.retain(id => id != @watched_id)
+}
+
 // Watches the beetle that's nearest to a place. If none is near, the camera pulls back.
 pub fn pick(at: Vec2) {
+  stop_aiming()
   @watched_id = session.trial.mine.beetles
     .filter(beetle => beetle.pose.depth < 1 and (beetle.body.at - at).length() < pick_radius)
     .min_by(beetle => (beetle.body.at - at).length())?.id
@@ -23,14 +50,34 @@ pub fn pick(at: Vec2) {
 
 pub fn stop() { @watched_id = none }
 
+// The sand takes the focus, so that the keyboard's cursor is ready.
+fn toggle_aiming() {
+  @is_send_pressed = not @is_send_pressed
+  if @is_send_pressed { Window.focus("sand") }
+}
+
+pub fn stop_aiming() { @is_send_pressed = false }
+
+pub fn send(to: Vec2) {
+  id = @watched_id else return
+  session.send(id, to)
+  @sent_ids.push(id)
+  stop_aiming()
+}
+
 pub view Card() {
   beetle = @watched else return
 
   <section class="panel card" class.low={camera.stops_short_of(beetle.body.at)}>
     <p><strong>{doing(beetle)}</strong></p>
-    <p>{thought(beetle)}</p>
+    <p class="thought">
+      {@excuse else if @is_aiming { "Pick the spot to send it to." } else { thought(beetle) }}
+    </p>
     <label>"Water" <meter value={F64(beetle.body.water) / body.most_water}></meter></label>
     <label>"Food" <meter value={F64(beetle.body.food) / body.most_food}></meter></label>
+    <button aria-pressed={@is_aiming} on.click={toggle_aiming()}>
+      <Icon name={icons.map_pin}/>"Send"
+    </button>
     <ul class="key" aria-label="What the rings mean">
       for ring in Ring.all {
         <li>
@@ -54,6 +101,7 @@ fn doing(beetle: Beetle) -> Text {
 }
 
 fn thought(beetle: Beetle) -> Text {
+  if beetle.errand is some(:to_weigh(_)) { return "It will weigh your spot when time moves on." }
   if beetle.body.activity is :climbing(trip) {
     return "It expects to gain {trip.gain.with_commas()} drops, and has spent {trip.spent.with_commas()}."
   }
@@ -72,4 +120,27 @@ fn thought(beetle: Beetle) -> Text {
   }
 
   "It passed up a gain of {best.gain.with_commas()} drops, as {reason}."
+}
+
+// These are in the past tense, so they stay true whatever the beetle does next.
+fn why_it_stayed(beetle: Beetle) -> Text? {
+  match try beetle.errand {
+    :to_weigh(_) | :under_way => none
+    :cut_short => "It stopped short of your spot, as the walk was costing too much."
+    :refused(excuse, false) => "It didn't go, as {words_for(excuse)}."
+    :refused(excuse, true) => "It kept its course, as {words_for(excuse)}."
+  }
+}
+
+fn words_for(excuse: Excuse) -> Text {
+  match excuse {
+    :taken => "the spot is taken by another beetle"
+    :too_late => "it's too late to catch today's fog there"
+    :full => "it had no room for more water"
+    :too_far => "it hadn't the patience for so long a walk"
+    :no_gain => "it expected to gain no water there"
+    :too_dear(gain, cost) =>
+      "it would gain {gain.with_commas()} drops and spend {cost.with_commas()} walking"
+    :too_dry(cost) => "it hadn't the {cost.with_commas()} drops for the walk"
+  }
 }

@@ -84,3 +84,30 @@ test "all that Watch tells of a standing beetle is true of the place where it st
     expect true_thoughts(beetle.offers, water_then).has(thought(beetle))
   })
 }
+
+// What the card says of a lone beetle by a ridge, a step after each time that it's sent.
+fn answers(water: Water, seconds: Int, spots: [Vec2]) -> List<Text?> {
+  var empty = World.on(lone_ridge(), Wind(0), 0, 1), dice = Dice(1)
+  empty.run_for(seconds)
+  var habitat = copy empty.habitat, beetle = Beetle(0, Body(vec2(64, 30), water), edit dice)
+  var said = List<Text?>()
+  for spot in spots {
+    beetle.send(spot)
+    beetle.act(edit habitat)
+    said.push(why_it_stayed(beetle))
+  }
+
+  said
+}
+
+test "the card gives an excuse only if the beetle didn't go, with the right figures" {
+  (crest, flat) = (vec2(60, 30), vec2(90, 30))
+  expect answers(9000, 20, [crest, vec2(65, 30)])
+    == [none, some("It kept its course, as it expected to gain no water there.")]
+  expect answers(100, 20, [crest])
+    == [some("It didn't go, as it hadn't the 1,622 drops for the walk.")]
+  expect answers(body.most_water, 20, [crest])
+    == [some("It didn't go, as it had no room for more water.")]
+  expect answers(9000, 20, [flat])
+    == [some("It didn't go, as it would gain 1,265 drops and spend 2,860 walking.")]
+}
