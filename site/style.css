@@ -36,6 +36,10 @@ h1 { font: italic 1.25rem/1.4 Georgia, serif; }
 .card button svg { width: 16px; height: 16px; }
 .card label { display: grid; grid-template-columns: 3rem 1fr; align-items: center; color: var(--faint); }
 .card meter { width: 100%; }
+/* The spot may be under the card, so the sand shows through while it's being picked. */
+.card.aiming { background: rgb(24 19 48 / 0.15); }
+.card.aiming p { text-shadow: 0 0 3px #181330, 0 0 3px #181330; }
+.card.aiming :is(label, .key) { visibility: hidden; }
 .key { margin: 0; padding: 0; list-style: none; font-size: 0.72rem; color: var(--faint); }
 .key li { display: flex; align-items: center; gap: 0.4rem; }
 .key svg { flex: none; width: 12px; fill: none; stroke-width: 2.5; }
@@ -63,12 +67,17 @@ h1 { font: italic 1.25rem/1.4 Georgia, serif; }
 .entry { display: grid; grid-template-columns: auto auto; gap: 0.25rem 0.75rem; }
 .entry dl div { display: flex; justify-content: space-between; gap: 0.4rem; }
 
-/* On a phone, the card makes way for a beetle that's held near the top, and the last day's line for one near the bottom. */
+/* On a phone, the card makes way for a beetle that's near the top, and the last day's line for one near the bottom. */
 @media (max-width: 40rem) and (orientation: portrait) {
-  main:not(:has(.journal)) .card.low { position: fixed; inset: auto 0.75rem 5rem; }
+  .card.low { position: fixed; inset: auto 0.75rem 5rem; }
   main:has(.last-day) .card.low { margin-bottom: 1.4rem; }
   .last-day.high { position: fixed; top: 50%; }
   main:has(.card.low, .journal) .hint { display: none; }
   .journal { position: static; order: -1; width: 100%; max-height: calc(100dvh - 19rem); }
   main:has(.card) .journal { max-height: calc(100dvh - 24rem); }
+  main:has(.card.low) .journal { position: fixed; width: calc(100vw - 1.5rem); }
+}
+
+@media (max-height: 30rem) and (orientation: landscape) {
+  main:not(:has(.journal)) .card.right { position: fixed; top: 7.5rem; right: 0.75rem; width: 17rem; }
 }

@@ -45,6 +45,7 @@ task play {
 
     graphics.resize_to_display(canvas)
     view = camera.view_in(vec2(F32(canvas.width), F32(canvas.height)))
+    watching.make_way(view)
     painter.draw(canvas, session.trial.mine, view, seconds, session.lag(), watching.watched)
   }
 }

@@ -117,6 +117,18 @@ test "on a phone, the card fits and leaves its beetle in sight, from north to so
   }
 }
 
+test "on a phone that's on its side, the card leaves a beetle in the west in sight" {
+  set_time_limit(12m)
+  tab = open(is_paused: true)
+  beetle = find(twin_after(0), other => other.body.at.x < 10)
+  watch(tab, beetle)
+  tab.resize(664, 390)
+  wait(4s)
+  card = tab.bounding_box(css(".card"))
+  expect not card.overlaps(box_around(beetle, vec2(664, 390))) and card.x + card.width <= 664.0
+  expect not tab.bounding_boxes(css("header, .dial, .toolbar")).any(box => box.overlaps(card))
+}
+
 // Whether these are all inside a phone's window, and none is over another.
 fn fit_a_phone(boxes: [BoundingBox]) -> Bool {
   boxes.all(box => {
@@ -162,6 +174,7 @@ test "on a phone, the journal fits, and while it's closed its line keeps off a w
 
     tab.click("Journal")
     expect tab.is_visible(css(".card")) and fit_a_phone(tab.bounding_boxes(panels))
+    expect not tab.bounding_box(css(".card")).overlaps(around)
     tab.click("Journal")
   }
 }

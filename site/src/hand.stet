@@ -23,6 +23,7 @@ pub var tool = Tool.ridge
 var anchor: Vec2? = none
 
 var pointers = Pointers.new()
+var has_pinched = false
 
 pub live hint = if watching.is_aiming {
   "Tap the sand to pick the spot. Scroll or pinch to zoom. Escape or Send cancels."
@@ -65,6 +66,7 @@ pub fn scroll(event: PointerEvent) {
 pub fn press(event: PointerEvent) {
   if event.button != 0 { return }
   @pointers.press(event)
+  @has_pinched = @pointers.count() > 1
 
   // A second finger turns a stroke into a pinch.
   @anchor = if @pointers.count() == 1 and @tool != :watch { place_of(event) } else { none }
@@ -72,6 +74,9 @@ pub fn press(event: PointerEvent) {
 
 pub fn move(event: PointerEvent) {
   motion = @pointers.move(event) else return
+
+  // A pinch's last finger often slides as it lifts, which mustn't cancel Send.
+  if watching.is_aiming and @has_pinched and motion.pointer_count == 1 { return }
   from = @anchor else return move_camera(motion, window_of(event))
   to = place_of(event)
   if (to - from).length() < shortest_stroke { return }

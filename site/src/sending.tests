@@ -1,6 +1,7 @@
 // Sending a watched beetle, as the page shows it.
-import shading { Camera2d, Vec2, vec2 }
-import test_tabs { BrowserTab, becomes_true, css, wait }
+import shading { Camera2d, Vec2, exp, vec2 }
+import test_tabs { BoundingBox, BrowserTab, becomes_true, css, wait }
+import ./camera
 import ./desert/beetle { Beetle }
 import ./desert/body
 import ./desert/world { World }
@@ -220,4 +221,78 @@ test "the keyboard alone can watch a beetle and send it, and a held Enter does n
   for _ in 0..8 { tab.press("up") }
   hold(tab, "enter")
   expect_a_good_trip(tab)
+}
+
+// ## On a phone
+
+const phone = vec2(390, 664)
+
+fn on_phone(at: Vec2, view: Camera2d) -> Vec2 { (at - view.top_left) / view.size * phone }
+
+fn touch(tab: BrowserTab, at: Vec2, view: Camera2d) {
+  pixel = on_phone(at, view)
+  tab.finger_down(css("canvas"), F64(pixel.x), F64(pixel.y))
+  tab.finger_up()
+}
+
+fn watch_by_touch() -> BrowserTab {
+  tab = open(is_paused: true)
+  tab.resize(390, 664)
+  tab.tap("Watch")
+  touch(tab, lee, camera.opening_view(phone))
+  wait(4s)
+  tab
+}
+
+// The view has its middle at `middle`.
+fn is_in_sight(tab: BrowserTab, beetle: Beetle, middle: Vec2, zoom: F32 = 3.5) -> Bool {
+  size = camera.opening_view(phone).size / zoom
+  corner = on_phone(beetle.body.at - 0.9, Camera2d { top_left: middle - size / 2, size })
+  side = F64(1.8 * phone.y / size.y)
+  box = BoundingBox { x: F64(corner.x), y: F64(corner.y), width: side, height: side }
+  not tab.bounding_box(css(".card")).overlaps(box)
+}
+
+test "on a phone, a touch sends a beetle to a spot that's under the card, or learns why not" {
+  set_time_limit(12m)
+  (tab, spot) = (watch_by_touch(), each(free_crest, held_crest))
+  button = tab.bounding_box("Send")
+  tab.tap("Send")
+  expect tab.bounding_box("Send") == button and button.height > 39.0
+  touch(tab, spot, close_on(stuck(), phone))
+  if spot == free_crest { return expect_a_good_trip(tab) }
+  play(tab, 1s)
+  expect tab.is_visible(taken) and heading(tab).starts_with("Drinking ")
+  expect is_in_sight(tab, stuck(), lee)
+}
+
+test "on a phone, a pinch doesn't cancel Send, and the card keeps off the walker at any zoom" {
+  set_time_limit(12m)
+  (tab, spread) = (watch_by_touch(), each(F32(1), 2))
+  tab.tap("Send")
+  tab.finger_down(css("canvas"), 145.0, 332.0, finger: 1)
+  tab.finger_down(css("canvas"), 245.0, 332.0, finger: 2)
+  tab.finger_move(css("canvas"), 195.0 - F64(spread) * 50.0, 332.0, finger: 1)
+  tab.finger_move(css("canvas"), 195.0 + F64(spread) * 50.0, 332.0, finger: 2)
+  tab.finger_up(finger: 1)
+  tab.finger_move(css("canvas"), 330.0, 340.0, finger: 2)
+  tab.finger_up(finger: 2)
+  wait(4s)
+  expect is_aiming(tab)
+
+  // This is just worth the walk north, and is in the window at either zoom.
+  (spot, zoom) = (vec2(76.4, 33.6), 3.5 * spread)
+  size = camera.opening_view(phone).size / zoom
+  touch(tab, spot, Camera2d { top_left: stuck().body.at - size / 2, size })
+  var twin = twin_after(0), middle = lee
+  id = stuck().id
+  twin.send(id, spot)
+  tab.click("Pause")
+  for frame in 1..=6 {
+    wait(250ms)
+    while twin.time() < 18 + F32(frame) / 4 - 0.02 { twin.step() }
+    walker = twin.beetles[id]
+    middle = middle.mix(walker.body.at, 1 - exp(F32(-0.75)))
+    expect heading(tab) == walking and is_in_sight(tab, walker, middle, zoom: zoom)
+  }
 }

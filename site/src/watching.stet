@@ -1,7 +1,8 @@
 // Following one beetle, and a card that says what it has in mind.
 import browser
 import icons { Icon }
-import shading { Vec2 }
+import page
+import shading { Camera2d, Vec2, vec2 }
 import ./camera
 import ./desert/beetle { Beetle }
 import ./desert/body
@@ -15,6 +16,10 @@ const time_to_read = 8s
 
 var watched_id: Int? = none
 var is_send_pressed = false
+
+// Where the card has gone to keep off the beetle, on a phone that's upright or on its side.
+var is_low = false
+var is_right = false
 
 // The beetles that have been sent, and whose excuses haven't yet had their time on the card.
 var sent_ids: List<Int> = []
@@ -46,6 +51,19 @@ pub fn pick(at: Vec2) {
     .filter(beetle => beetle.pose.depth < 1 and (beetle.body.at - at).length() < pick_radius)
     .min_by(beetle => (beetle.body.at - at).length())?.id
   if @watched_id is none { camera.pull_back() } else { camera.close_in() }
+  (@is_low, @is_right) = (@watched is some(beetle) and camera.stops_short_of(beetle.body.at), false)
+}
+
+// The camera trails a walker, which can take it under the card. The card moves only when the beetle
+// comes within a unit of it, so that Send keeps still as long as it can.
+pub fn make_way(view: Camera2d) {
+  (beetle, card) = (@watched else return, page.rect(".card") else return)
+  (width, height) = Window.size()
+  window = vec2(F32(width), F32(height))
+  (corner, size) = (vec2(F32(card.x), F32(card.y)), vec2(F32(card.width), F32(card.height)))
+  share = (beetle.body.at - view.top_left) / view.size
+  gap = ((share * window - corner - size / 2).abs() - size / 2) / window * view.size
+  if max(gap.x, gap.y) < 1 { (@is_low, @is_right) = (share.y < 0.55, share.x < 0.5) }
 }
 
 pub fn stop() { @watched_id = none }
@@ -68,7 +86,7 @@ pub fn send(to: Vec2) {
 pub view Card() {
   beetle = @watched else return
 
-  <section class="panel card" class.low={camera.stops_short_of(beetle.body.at)}>
+  <section class="panel card" class.low={@is_low} class.right={@is_right} class.aiming={@is_aiming}>
     <p><strong>{doing(beetle)}</strong></p>
     <p class="thought">
       {@excuse else if @is_aiming { "Pick the spot to send it to." } else { thought(beetle) }}
