@@ -1,5 +1,6 @@
 // A small chart of the viewer's days against left alone.
 import shading { Vec2, vec2 }
+import ./scale { Scale, fit }
 
 const width = 170
 const height = 62
@@ -12,12 +13,12 @@ const bottom = 47.0
 
 pub data Reading { day: Int, mine: Int, alone: Int }
 
-// The scale starts at 0, so that chance doesn't look like a large change.
 pub view Chart(title: Str, readings: List<Reading>) {
   (first, last) = (readings.first() else return, readings.last() else return)
-  most = round_up(readings.map(reading => max(reading.mine, reading.alone)).max() else return)
-  mine = plot(readings.map(reading => reading.mine), most)
-  alone = plot(readings.map(reading => reading.alone), most)
+  values = readings.flat_map(reading => [reading.mine, reading.alone])
+  span = fit(values.min() else return, values.max() else return)
+  mine = plot(readings.map(reading => reading.mine), span)
+  alone = plot(readings.map(reading => reading.alone), span)
 
   <figure class="chart">
     <h3>{title}</h3>
@@ -27,8 +28,8 @@ pub view Chart(title: Str, readings: List<Reading>) {
       aria-label="{title} by day, yours and left alone"
     >
       <path class="axis" d="M{left} {top}H{right}M{left} {bottom}H{right}"/>
-      <text x={left - 5} y={top + 3} text-anchor="end">{abbreviate(most)}</text>
-      <text x={left - 5} y={bottom + 3} text-anchor="end">"0"</text>
+      <text x={left - 5} y={top + 3} text-anchor="end">{abbreviate(span.high)}</text>
+      <text x={left - 5} y={bottom + 3} text-anchor="end">{abbreviate(span.low)}</text>
       <text x={left} y={height - 3}>"Day {first.day}"</text>
       if last.day > first.day {
         <text x={right} y={height - 3} text-anchor="end">"Day {last.day}"</text>
@@ -68,23 +69,23 @@ view Line(points: List<Vec2>, is_mine: Bool) {
   </g>
 }
 
-fn plot(values: [Int], most: Int) -> List<Vec2> {
+fn plot(values: [Int], span: Scale) -> List<Vec2> {
   List.filled_by(values.size, k => {
     across = F32(k) / F32(max(values.size - 1, 1))
-    vec2(left + (right - left) * across, bottom - (bottom - top) * F32(values[k]) / F32(most))
+    up = F32(values[k] - span.low) / F32(span.high - span.low)
+    vec2(left + (right - left) * across, bottom - (bottom - top) * up)
   })
-}
-
-// The least positive number that's at least this, and has only zeros after its first two digits.
-fn round_up(value: Int) -> Int {
-  var unit = 1
-  while value > unit * 100 { unit *= 10 }
-  max(value.ceil_div(unit), 1) * unit
 }
 
 fn abbreviate(value: Int) -> Text {
   if value >= 100_000 { "{F64(value) / 1e6}M" } else { "{value}" }
 }
 
-expect [0, 452, 600, 14_213_603].map(round_up) == [1, 460, 600, 15_000_000]
 expect [460, 7_400_000, 15_000_000].map(abbreviate) == ["460", "7.4M", "15M"]
+
+test "a gain of a tenth parts the lines by two fifths of the chart's height" {
+  span = fit(12_100_000, 14_200_000)
+  mine = plot([14_200_000, 13_300_000, 13_300_000, 13_300_000], span)
+  alone = plot([14_200_000, 12_600_000, 12_400_000, 12_100_000], span)
+  expect (alone[3].y - mine[3].y).is_near(16.4, 0.01)
+}

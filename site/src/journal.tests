@@ -132,9 +132,11 @@ fn shares(tab: BrowserTab, chart: Int, line: Str) -> List<F64> {
     .map(point => (47.0 - (point.cut(',').1?.to_float() else panic("no y"))) / 41.0)
 }
 
-fn is_plot_of(shown: [F64], counts: [Int], scale: Int) -> Bool {
+fn is_plot_of(shown: [F64], counts: [Int], low: Int, high: Int) -> Bool {
   shown.size == counts.size
-    and (every k in 0..counts.size { shown[k].is_near(F64(counts[k]) / F64(scale), 0.002) })
+    and (every k in 0..counts.size {
+      shown[k].is_near(F64(counts[k] - low) / F64(high - low), 0.002)
+    })
 }
 
 test "the charts draw my catch and colony in solid lines, and left alone's in dashed ones" {
@@ -153,15 +155,35 @@ test "the charts draw my catch and colony in solid lines, and left alone's in da
   (mine, alone) = (twin.ledger.days, twin_after(243).ledger.days)
   expect tab.texts(css(".chart h3")) == ["Catch", "Colony"]
   expect tab.texts(css(".chart text"))
-    == ["15M", "0", "Day 1", "Day 2", "530", "0", "Day 1", "Day 2"]
-  expect is_plot_of(shares(tab, 1, "mine"), mine.map(day => day.caught), 15_000_000)
-  expect is_plot_of(shares(tab, 1, "alone"), alone.map(day => day.caught), 15_000_000)
-  expect is_plot_of(shares(tab, 2, "mine"), mine.map(day => day.beetles_left()), 530)
-  expect is_plot_of(shares(tab, 2, "alone"), alone.map(day => day.beetles_left()), 530)
+    == ["15M", "6M", "Day 1", "Day 2", "530", "300", "Day 1", "Day 2"]
+  expect is_plot_of(shares(tab, 1, "mine"), mine.map(day => day.caught), 6_000_000, 15_000_000)
+  expect is_plot_of(shares(tab, 1, "alone"), alone.map(day => day.caught), 6_000_000, 15_000_000)
+  expect is_plot_of(shares(tab, 2, "mine"), mine.map(day => day.beetles_left()), 300, 530)
+  expect is_plot_of(shares(tab, 2, "alone"), alone.map(day => day.beetles_left()), 300, 530)
 
   // Each kind of line is in both charts and in the legend.
   expect tab.count(css(".mine polyline[stroke-dasharray='none']")) == 3
   expect tab.count(css(".alone polyline[stroke-dasharray='4 3']")) == 3
+}
+
+fn middle_of(tab: BrowserTab, mark: Str) -> F64 {
+  box = tab.bounding_box(css(".chart:first-child {mark}"))
+  box.y + box.height / 2.0
+}
+
+test "on a phone, a ridge's gain parts the lines, and one day's scales span a fifth of their tops" {
+  set_time_limit(12m)
+  tab = open(is_paused: true)
+  hurry(tab, 69)
+  drag(tab, vec2(65, 14), vec2(64, 56))
+  tab.resize(390, 664)
+  hurry(tab, 44)
+  tab.click("Journal")
+  expect tab.texts(css(".chart text")) == ["15M", "12M", "Day 1", "460", "360", "Day 1"]
+
+  hurry(tab, 390)
+  expect tab.texts(css(".chart:first-child text")) == ["15M", "12M", "Day 1", "Day 4"]
+  expect middle_of(tab, ".alone rect") - middle_of(tab, ".mine circle") >= 8.0
 }
 
 test "the journal keeps 30 days for the keyboard to read, and New empties it" {
