@@ -216,6 +216,70 @@ test "on a phone, a watched drinker's streak is plain over the lee, and at noon 
   expect contrasts.all(contrast => if seconds == 20 { contrast > 60 } else { contrast < 15 })
 }
 
+// A stance that a beetle passed up, and that's on the middle of its streak.
+fn stance_on_streak(beetle: Beetle, twin: World) -> Vec2? {
+  downwind = twin.habitat.wind.downwind
+  beetle.offers.map(offer => offer.goal).first_where(goal => {
+    away = goal - beetle.body.at
+    1.7 < away.dot(downwind) < 5 and away.cross(downwind).abs() < 0.25
+  })
+}
+
+fn with_a_ring_on_its_streak(twin: World) -> Beetle {
+  find(
+    twin,
+    beetle => beetle.body.activity is :drinking
+      and beetle.pose.headstand > 0.99
+      and viewer.is_in_plain_view(beetle.body.at)
+      and stance_on_streak(beetle, twin) is not none,
+  )
+}
+
+test "a red ring stands out on the streak, at first light and in the sun" {
+  set_time_limit(12m)
+  seconds = each(20, 35)
+  (tab, twin) = (pause_after(seconds), twin_after(seconds))
+  beetle = with_a_ring_on_its_streak(twin)
+  stance = stance_on_streak(beetle, twin) else panic("it has one")
+  watch(tab, beetle)
+  look(tab, after: 4s)
+  (view, red) = (close_on(beetle), color_in_key(tab, "Red"))
+  expect has_ring(tab, view, stance, 0.3, red)
+  band = viewer.color_at(tab, stance + twin.habitat.wind.downwind * 0.6, view)
+  expect band.g - red.g > 30
+  expect viewer.color_at(tab, stance + vec2(0.365, 0), view).r < band.r - 40
+}
+
+// The greens along the streak of the beetle in the lee, where there are ripples and tracks.
+fn greens_downwind(tab: BrowserTab, beetle: Beetle) -> List<F64> {
+  look(tab, after: 4s)
+  List.filled_by(40, k => {
+    at = beetle.body.at + vec2(2 + F32(k) / 10, 0).rotate(shading.direction(0.2))
+    F64(viewer.color_at(tab, at, close_on(beetle)).g)
+  })
+}
+
+fn roughness(greens: [F64]) -> F64 {
+  List.filled_by(greens.size - 1, k => (greens[k + 1] - greens[k]).abs()).sum()
+}
+
+test "the sand's pattern is as clear through the streak as it is without it" {
+  set_time_limit(12m)
+  tab = open(is_paused: true)
+  beetle = find(twin_after(0), other => (other.body.at - vec2(79.4, 38.4)).length() < 0.1)
+  watch(tab, beetle)
+  marked = greens_downwind(tab, beetle)
+
+  // A drag ends the watching, and this one leaves the view where it was.
+  tab.point_at(css("canvas"), 600.0, 200.0)
+  tab.pointer_down()
+  for x in [640.0, 600.0] { tab.point_at(css("canvas"), x, 200.0) }
+  tab.pointer_up()
+  bare = greens_downwind(tab, beetle)
+  expect every k in 0..40 { marked[k] > bare[k] + 15.0 }
+  expect roughness(marked) > roughness(bare) * 0.9
+}
+
 test "a beetle that has only just arrived has no streak beyond the fog that it has drunk" {
   set_time_limit(12m)
   (tab, twin) = (open(is_paused: true), twin_after(0))

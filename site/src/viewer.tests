@@ -118,7 +118,13 @@ pub fn color_in_key(tab: BrowserTab, word: Str) -> TestColor {
 }
 
 // Whether the sand has a ring of this color around a place, both east and south of it.
-pub fn has_ring(tab: BrowserTab, view: Camera2d, center: Vec2, radius: F32, color: TestColor) -> Bool {
+pub fn has_ring(
+  tab: BrowserTab,
+  view: Camera2d,
+  center: Vec2,
+  radius: F32,
+  color: TestColor,
+) -> Bool {
   [vec2(1, 0), vec2(0, 1)].all(outward => {
     pixel = on_screen(center + outward * radius, view)
     shown = tab.color_at(css("canvas"), F64(pixel.x), F64(pixel.y))

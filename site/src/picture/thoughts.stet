@@ -1,7 +1,7 @@
 // A ring around the beetle that's being watched, and dotted lines to the stances that it weighed.
 import gpu
 import graphics { RenderPass }
-import shading { Quad, Rgb, Rgba, Vec2, abs, fract, rgb, step }
+import shading { Quad, Rgb, Rgba, Vec2, abs, fract, mix, rgb, step }
 import ../desert/beetle { Beetle }
 import ../shapes { to_segment }
 import ./scene { Scene }
@@ -10,10 +10,13 @@ import ./scene { Scene }
 pub table Ring | meaning: Str                       | light: Rgb           | shown: Literal {
   watched      | "Gold: this beetle and its streak" | rgb(3, 1.6, 0.3)     | "#fef79e"
   chosen       | "Green: where it's going"          | rgb(0.3, 2.5, 0.8)   | "#9efddb"
-  refused      | "Red: a stance it passed up"       | rgb(1.8, 0.35, 0.25) | "#f9a892"
+  refused      | "Red: a stance it passed up"       | rgb(1.8, 0.08, 0.07) | "#f9534d"
 }
 
-data Mark { from: Vec2, to: Vec2, radius: F32, color: Rgb }
+// A dark edge sets a red ring off from the streak, and from sunlit sand.
+const edge = rgb(0.02, 0.005, 0.015)
+
+data Mark { from: Vec2, to: Vec2, radius: F32, color: Rgb, edging: F32 = 0 }
 
 pub fn draw(edit pass: RenderPass, beetle: Beetle, scene: Scene) {
   from = beetle.body.at - beetle.pose.stride * scene.lag
@@ -24,7 +27,13 @@ pub fn draw(edit pass: RenderPass, beetle: Beetle, scene: Scene) {
 
   if beetle.body.activity is :drinking {
     for offer in beetle.offers.filter(offer => (offer.goal - from).length() > 1.2) {
-      marks.push(Mark { from, to: offer.goal, radius: 0.3, color: Ring.refused.light })
+      marks.push(Mark {
+        from,
+        to: offer.goal,
+        radius: 0.3,
+        color: Ring.refused.light,
+        edging: 0.95,
+      })
     }
   }
 
@@ -45,5 +54,8 @@ fn Mark.color_at(self, at: Vec2, scene: Scene) -> Rgba {
   ring = scene.coverage(abs(from_end - @radius) - scene.pixel)
   dashes = step(fract(from_end * 2.5), 0.4) * step(@radius, from_end) * step(1.2, from_start)
   line = scene.coverage(to_segment(at, @from, @to) - scene.pixel * 0.6) * dashes
-  @color.with_alpha(max(ring, line * 0.6))
+  dark = scene.coverage(abs(from_end - @radius) - scene.pixel * 2.5) * @edging
+  lit = max(ring, line * 0.6)
+  alpha = mix(dark, 1, lit)
+  edge.mix(@color, lit / max(alpha, 0.001)).with_alpha(alpha)
 }
