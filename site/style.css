@@ -75,7 +75,8 @@ h1 { font: italic 1.25rem/1.4 Georgia, serif; }
   main:has(.card.low, .journal) .hint { display: none; }
   .journal { position: static; order: -1; width: 100%; max-height: calc(100dvh - 19rem); }
   main:has(.card) .journal { max-height: calc(100dvh - 24rem); }
-  main:has(.card.low) .journal { position: fixed; width: calc(100vw - 1.5rem); }
+  main:has(.card.low) .journal { position: fixed; top: auto; bottom: 16.25rem; width: calc(100vw - 1.5rem); }
+  .card.low .thought { min-height: 0; }
 }
 
 @media (max-height: 30rem) and (orientation: landscape) {

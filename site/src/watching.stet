@@ -63,7 +63,9 @@ pub fn make_way(view: Camera2d) {
   (corner, size) = (vec2(F32(card.x), F32(card.y)), vec2(F32(card.width), F32(card.height)))
   share = (beetle.body.at - view.top_left) / view.size
   gap = ((share * window - corner - size / 2).abs() - size / 2) / window * view.size
-  if max(gap.x, gap.y) < 1 { (@is_low, @is_right) = (share.y < 0.55, share.x < 0.5) }
+
+  // A beetle in the very middle has a little more room below it than above.
+  if max(gap.x, gap.y) < 1 { (@is_low, @is_right) = (share.y < 0.51, share.x < 0.5) }
 }
 
 pub fn stop() { @watched_id = none }
