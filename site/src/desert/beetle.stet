@@ -75,16 +75,19 @@ pub fn Beetle.act(edit self, edit habitat: Habitat) {
 
   claim turn.is_fair(old self, self, habitat.time())
   claim turn.chooses_soundly(old self, self, old habitat)
+  claim turn.refuses_honestly(old self, self, old habitat)
 
   before = @body
-  has_set_out = @errand is some(:to_weigh(spot)) and @heed(spot, edit habitat)
-  if not has_set_out { @carry_on(edit habitat) }
-  @pose.follow(before, @body, habitat.wind.angle)
-}
+  if @errand is some(:to_weigh(spot)) and @heed(spot, edit habitat) {
+    @pose.follow(before, @body, habitat.wind.angle)
+    prove turn.chooses_soundly(old self, self, old habitat)
+    return
+  }
 
-fn Beetle.carry_on(edit self, edit habitat: Habitat) {
-  was_climbing = @body.activity is :climbing(_)
-  match @body.activity {
+  spec answered = self
+  prove turn.refuses_honestly(old self, answered, old habitat)
+  prove identical(habitat, old habitat) and identical(@body, old @body)
+  match before.activity {
     :climbing(trip) => if not @walk_toward(trip.goal, edit habitat) { @end_trip(trip.goal) }
     :drinking => @drink(edit habitat)
     :foraging => @approach_seed(edit habitat)
@@ -92,7 +95,20 @@ fn Beetle.carry_on(edit self, edit habitat: Habitat) {
     :buried => {}
   }
 
-  if not was_climbing and @has_a_thought(edit habitat.dice) { @think(edit habitat) }
+  if before.activity is not :climbing(_) and @has_a_thought(edit habitat.dice) {
+    spec (thinker, seen) = (self, habitat)
+    @think(edit habitat)
+    prove identical(
+      turn.outlook_of(thinker, @body, seen),
+      turn.outlook_of(old self, @body, old habitat),
+    )
+    prove (thinker.body.activity is :drinking) == (before.activity is :drinking)
+    prove turn.chooses_soundly(old self, self, old habitat)
+  }
+
+  prove if old @errand is some(:to_weigh(_)) { identical(@errand, answered.errand) }
+  prove turn.chooses_soundly(old self, self, old habitat)
+  @pose.follow(before, @body, habitat.wind.angle)
 }
 
 // The stance that the beetle holds, or is on its way to.
@@ -122,7 +138,7 @@ fn Beetle.has_a_thought(edit self, edit dice: Dice) -> Bool {
 }
 
 fn Beetle.think(edit self, edit habitat: Habitat) {
-  proved require @body.activity is not :climbing(_)
+  proved require @body.activity is not :climbing(_) and @errand is not some(:to_weigh(_))
 
   claim turn.is_fair(old self, self, habitat.time())
   claim turn.chooses_soundly(old self, self, old habitat)
@@ -152,6 +168,8 @@ fn Beetle.wants_food(self, time: F32) -> Bool {
 }
 
 fn Beetle.weigh_stances(edit self, edit habitat: Habitat) {
+  proved require @body.activity is not :climbing(_)
+
   claim turn.sets_out_for_a_gain(old self, self)
   claim turn.sets_out_in_time(old self, self, habitat.time())
   claim turn.chooses_soundly(old self, self, old habitat)
@@ -204,20 +222,43 @@ pub spec fn told_of(beetle: Beetle, spot: Vec2) -> Beetle {
 // Weighs the viewer's spot as it would one of its own, and returns whether it has set out. It rolls
 // no dice, so a refusal changes nothing that follows.
 fn Beetle.heed(edit self, spot: Vec2, edit habitat: Habitat) -> Bool {
+  proved require identical(@errand, some(:to_weigh(spot)))
+
+  claim turn.is_fair(old self, self, habitat.time())
+  claim turn.chooses_soundly(old self, self, old habitat)
+  claim turn.refuses_honestly(old self, self, old habitat)
+  claim result == (@errand is some(:under_way))
+  claim @body.water == old @body.water and identical(habitat.air, old habitat.air)
+  claim if not result {
+    identical(self, Beetle { ..old self, errand: @errand }) and identical(habitat, old habitat)
+  }
+
   outlook = @outlook(habitat.time(), habitat.dunes, habitat.claims, habitat.wind.downwind)
   offer = outlook.offer_for(spot, @flow_by_staying(outlook))
+  prove identical(outlook, turn.outlook_of(self, @body, habitat))
+  prove offer.gain == turn.gain_at(spot, @body, outlook) and offer.cost == outlook.cost_to(spot)
+  prove identical(offer.goal, spot)
   if @excuse_from(offer, outlook) is some(excuse) {
     @errand = :refused(excuse, @body.activity is :climbing(_))
     return false
   }
 
+  prove @body.would_take(offer) and identical(offer.goal, spot)
+  prove outlook.arrival_at(spot) < outlook.until
+  prove outlook.arrival_at(spot) < @gives_up_at()
   (@errand, @offers) = (:under_way, [offer])
   @body.consider(offer)
+  prove @body.activity is :climbing(trip) and identical(trip.goal, @offers[0].goal)
+  prove turn.sets_out_for_a_gain(old self, self)
+  prove turn.sets_out_in_time(old self, self, habitat.time())
+  prove turn.keeps_to_its_trip(old self, self)
   habitat.claims.add(@id, spot)
   true
 }
 
 fn Beetle.excuse_from(self, offer: Offer, outlook: Outlook) -> Excuse? {
+  claim (result is none) == (outlook.is_free(offer.goal) and @body.would_take(offer))
+
   if not outlook.is_free(offer.goal) { return :taken }
   if @body.would_take(offer) { return none }
 
