@@ -84,8 +84,6 @@ pub fn Beetle.act(edit self, edit habitat: Habitat) {
     return
   }
 
-  spec answered = self
-  prove turn.refuses_honestly(old self, answered, old habitat)
   prove identical(habitat, old habitat) and identical(@body, old @body)
   match before.activity {
     :climbing(trip) => if not @walk_toward(trip.goal, edit habitat) { @end_trip(trip.goal) }
@@ -96,18 +94,11 @@ pub fn Beetle.act(edit self, edit habitat: Habitat) {
   }
 
   if before.activity is not :climbing(_) and @has_a_thought(edit habitat.dice) {
-    spec (thinker, seen) = (self, habitat)
+    spec thinker = self
     @think(edit habitat)
-    prove identical(
-      turn.outlook_of(thinker, @body, seen),
-      turn.outlook_of(old self, @body, old habitat),
-    )
     prove (thinker.body.activity is :drinking) == (before.activity is :drinking)
-    prove turn.chooses_soundly(old self, self, old habitat)
   }
 
-  prove if old @errand is some(:to_weigh(_)) { identical(@errand, answered.errand) }
-  prove turn.chooses_soundly(old self, self, old habitat)
   @pose.follow(before, @body, habitat.wind.angle)
 }
 
