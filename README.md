@@ -6,7 +6,7 @@ A dune field from above, in a browser that has WebGPU. Before each dawn, fog rol
 
 - **Ridge** and **Scoop** sculpt the sand as you drag. Grass takes root in a scooped hollow, and sheds seeds there.
 - **Wind**, or the dial, turns the wind. Crests that lie across it catch the most fog. Each midnight it also veers a little, from wherever it points, by an amount that nothing you do can change.
-- **Watch** follows a beetle, and shows the stances that it weighs. While it drinks, its own dry streak is tinted gold, along the fog that it has drunk from and that's still short of water. Its card has a key to the rings, and on a phone moves to the bottom when the beetle is near the top.
+- **Watch** follows a beetle, and shows the stances that it weighs. While it drinks, its own dry streak is tinted gold, along the fog that it has drunk from and that's still short of water. Its card has a key to the rings. On a phone it moves out of the beetle's way, to the bottom or the right, and stays there until it's in the way again.
 - **Send,** on Watch's card, points out a spot for that beetle to walk to.
 - **Journal** opens and closes a panel that says whether your changes helped. The world and the tools go on working.
 - Scroll or pinch to zoom, out as far as the whole field in any window.
@@ -15,7 +15,7 @@ A dune field from above, in a browser that has WebGPU. Before each dawn, fog rol
 
 ## Sending a beetle
 
-Press Send, and your next tap on the sand, or Enter at the cursor, picks the spot and does nothing else. You can zoom first, and a drag still does what the tool does. Escape, Send again, or the end of the watching cancels. A tap beyond where beetles go means the nearest spot where they do. Once picked, a spot stands even if you stop watching, until you pick another.
+Press Send, and your next tap on the sand, or Enter at the cursor, picks the spot and does nothing else. Meanwhile the sand has the keyboard's focus, and you can see and tap through the card. You can zoom first, and a drag still does what the tool does. Escape, Send again, or the end of the watching cancels. A tap beyond where beetles go means the nearest spot where they do. Once picked, a spot stands even if you stop watching, until you pick another.
 
 The beetle weighs the spot in the world's next step, whether it's drinking, walking, feeding or buried. **It goes only if the gain it expects exceeds the water spent walking.** That's the brief's rule, and it outranks your wish. The spot also has to be free, and the beetle has to hold the water for the walk. Once there, it chooses for itself again.
 
@@ -38,10 +38,11 @@ Pausing, hurrying, watching and a slow machine change no entry. For that reason 
 ## Its limits
 
 - **Chance moves a day's catch by about 5%,** so a difference of under 5%, before rounding, is "about the same as left alone". One day that's just past that may still be luck.
-- **The journal keeps the last 30 days.** On a phone it covers about half of the sand while it's open.
+- **The journal keeps the last 30 days.** On a phone it covers about half of the sand while it's open, and may hide a watched beetle. With it open on a phone that's on its side, the card can't make way either.
 - **From your first change on, two deserts are run,** so each step takes twice the work.
 - **A streak is marked for up to 11 units,** and a beetle that has just arrived has a shorter one. Fog comes in parcels a unit wide, so the band's edge can be a third of a unit outside the fog that was dried.
 - **A trip that stops paying halts where it is,** before the walk costs its whole gain or more water than the beetle has. That ends about 1 trip in 200, and a few each morning stop beside another beetle.
+- **A sent beetle plans as it always does,** for the next 12 to 36 seconds and as if the fog had come. So it turns down a far crest that would pay over the whole morning, and just after midnight it may set out early and wait.
 - **Only thirst kills.** A beetle that finds no seeds just has no young.
 - **At most 28 of the field's 56 tufts move to scooped ground, and the newest scoops get them.** Ground that a scoop makes low enough gets a tuft within 6 units (about six beetles' lengths), which is grown in 12 seconds. So there's enough for about ten short strokes. The tufts come from wherever the natural grass is thickest, and once 28 have, from the ground that was scooped longest ago. None roots within 2 units of the field's edge, where no beetle goes.
 - **The field holds 1,500 seeds at most,** so a new hollow fills only as the beetles eat seeds elsewhere.
@@ -49,10 +50,11 @@ Pausing, hurrying, watching and a slow machine change no entry. For that reason 
 
 ## Its rules
 
-Water is counted in whole drops. These are proved of `World.step`, which is how the page passes time. Sculpting and turning the wind are proved to change no beetle. turn.stet and midnight.stet spell the rules out.
+Water is counted in whole drops. These are proved of `World.step`, which is how the page passes time. Sculpting and turning the wind are proved to change no beetle, and sending one only to tell it of the spot. turn.stet and midnight.stet spell the rules out.
 
 - **Every drop that a beetle collects is removed from the passing fog.** As the beetles take their turns, each parcel of fog loses exactly what those under it gain. They always hold exactly the drops that have arrived and are now neither fog nor vapor.
-- **A beetle moves to another stance only if the gain it expects exceeds the water spent walking.** It sets out only when its forecast gain exceeds its forecast cost, by no more than it has room for, and the water that it really spends on the trip stays below that gain, even if you raise a ridge in its way. That's checked at every stride, and the trip is cut short if need be. It can't come to a stance except by such a trip, and nothing shifts it while it stands. It can't leave one in any other way until it's full or gives up on the thinning fog, and it never sets out for one that a straight walk wouldn't reach before then.
+- **A beetle moves to another stance only if the gain it expects exceeds the water spent walking.** It sets out only when its forecast gain exceeds its forecast cost, by no more than it has room for, and the water that it really spends on the trip stays below that gain, even if you raise a ridge in its way. That's checked at every stride, and the trip is cut short if need be. All this holds for a sent beetle too. Only being sent changes a walker's goal, and its new gain has to cover what it has already spent as well. It can't come to a stance except by such a trip, and nothing shifts it while it stands. It can't leave one in any other way until it's full or gives up on the thinning fog, and it never sets out for one that a straight walk wouldn't reach before then.
+- **A sent beetle answers in the next step.** It either sets out for that very spot or has an excuse.
 - **It can't drink and feed at the same time.** It gains water only on its head and food only while feeding, and never both in one step.
 - **At midnight, first the dry beetles die.** The night takes a third of each old beetle's water and 3,000 drops more, and those that it leaves with none die, until only 80 old beetles are left. If some must be spared, they're those that held the most water before the night took any.
 - **Then each beetle that did well has one young,** until the colony is 600. Doing well is being full of food and holding over 48,000 drops. Such a beetle goes without young only if midnight leaves the colony at 600, and then those that held the most water have theirs. A young beetle gets a third of its parent's water before the night takes its share, and only a real parent gives any up. In both ties, the one born first wins, so who dies and who has young never depends on how the beetles are listed.
@@ -65,7 +67,9 @@ These are proved of the journal's figures. audit.stet, trial.stet and verdict.st
 - **The wind veers only at midnight,** by an amount that depends only on the dunes' seed and the date, which the two worlds share.
 - **The verdict** has the right direction, the 5% limit and the rounding given above.
 
-One more is proved of `Beetle.act`, a single beetle's turn. The gain that it expects is what it would catch by going less what it would catch by staying, until it's full, its patience runs out or it gives up, and it only sets out for a place that it finds free, and whose walk it foresees costing less than that gain.
+More is proved of `Beetle.act`, a single beetle's turn. The gain that it expects is what it would catch by going less what it would catch by staying, until it's full, its patience runs out or it gives up, and it only sets out for a place that it finds free, and whose walk it foresees costing less than that gain. A sent beetle refuses only a spot that it finds taken, not worth the whole walk or dearer than the water it holds. Its excuse and the figures in it are true, and refusing changes nothing else in the beetle or its surroundings.
+
+A chart's scale is proved to hold the least and greatest values that it's given, to span at least a fifth of its top, and to be no wider than that needs but for rounding.
 
 ### Where the proofs stop
 
@@ -76,11 +80,12 @@ The proofs take these answers as they come, and they're only tested:
 - The length and price of a stride. It's only proved that no move is free.
 - That an id tells which beetle was born first, and that no two young share a parent. It's proved that as many beetles pay as there are young.
 - That the world tells each beetle the truth about its neighbors, and that `run_for`, with which the page opens, does nothing but step.
+- That a tap sends the watched beetle to the right spot and does nothing else, that the card has the right words for each answer and keeps them long enough, and that a trip is said to have stopped short only if it did.
 - That the page shows each figure under the right label, charts it, passes the right two catches to the verdict, and starts afresh on New.
 
 Beetles that never stirred would keep the brief's three rules, so tests show that they do drink, move and feed, and that rows form and break up. Also only tested are the jostling (no beetle sets out for a place that another holds or is heading for, and walkers swerve), the seeds, tracks and sculpting, and that grass comes to scooped ground. It's only proved that the field always has 56 tufts and room for 1,500 seeds. Tests alone show that a beetle takes the best of the stances that it weighs, and really arrives, that the wind veers by more than nothing, and that the pace and the frame rate change no entry. streak.tests compares the marked streaks with the fog on a field that has no beetles.
 
-watching.tests checks what Watch tells of a standing beetle, and card.tests its headings, its rings and their key, the streak, and how it and the journal fit a phone. journal.tests reads the journal and its charts over 32 days, and camera.tests zooms out in three shapes of window. app.tests and hand.tests try the picture and the controls in a tab with a software GPU, including pan, pinch, the wheel, and the tools while zoomed in. painter.tests reads back the glints and the trampled sand, and keys.tests does each tool's work from the keyboard. Nothing tests the page's words for a day with no verdict, the small shadows, Watch's dotted lines, or the wheel away from the middle of the window. It hasn't been run on a real GPU.
+watching.tests checks what Watch tells of a standing beetle, and card.tests its headings, its rings and their key, the streak, and how it and the journal fit a phone. errand.tests sends beetles on the first dunes, and pesters whole colonies for a morning. sending.tests does it through the page, by mouse, keys and touch. journal.tests reads the journal and its charts over 32 days, and camera.tests zooms out in three shapes of window. app.tests and hand.tests try the picture and the controls in a tab with a software GPU, including pan, pinch, the wheel, and the tools while zoomed in. painter.tests reads back the glints and the trampled sand, and keys.tests does each tool's work from the keyboard. Nothing tests the page's words for a day with no verdict, a walk that's too long or a trip that stopped short, nor the small shadows, Watch's dotted lines, the wheel away from the middle of the window, or that a beetle's death cancels Send. It hasn't been run on a real GPU.
 
 That a beetle's patience isn't negative is checked at run time, as it's born.
 
@@ -90,4 +95,4 @@ The brief doesn't price the walk to the seeds. Here it costs water too, but isn'
 
 In site/src, desert/ is the simulation (start with world.stet, and then trial.stet), picture/ draws it (start with painter.stet), and the rest is the page.
 
-The page uses Stet's icons and extra/gestures. extra/zoomable would only stretch the canvas, so the page has a camera of its own. It leaves out the starter's look, which is for documents and forms, since its few panels float over the scene. It has no tooltips, as each button has a label and each tool a line of help. The journal isn't a widgets/dialog, which is modal and would stop the tools. An entry is a few labeled figures and not rows of records, so it doesn't use extra/data_table, and a plain select chooses among 30 days better than widgets/tabs would. Stet has no part for charts. The page leaves out widgets/shortcuts, which is for commands to the whole page, since its keys steer whichever control has the focus.
+The page uses Stet's icons and extra/gestures. extra/zoomable would only stretch the canvas, so the page has a camera of its own. It leaves out the starter's look, which is for documents and forms, since its few panels float over the scene. It has no tooltips, as each button has a label and each tool a line of help. The journal isn't a widgets/dialog, which is modal and would stop the tools. An entry is a few labeled figures and not rows of records, so it doesn't use extra/data_table, and a plain select chooses among 30 days better than widgets/tabs would. An excuse is a line on the card and not one of widgets/toasts, since it belongs to one beetle. Stet has no part for charts. The page leaves out widgets/shortcuts, which is for commands to the whole page, since its keys steer whichever control has the focus.
