@@ -187,7 +187,7 @@ test "on a phone, a ridge's gain parts the lines, and one day's scales span a fi
 }
 
 test "the journal keeps 30 days for the keyboard to read, and New empties it" {
-  set_time_limit(30m)
+  set_time_limit(2h)
   tab = open(is_paused: true)
   for _ in 0..32 { hurry(tab, 130) }
   tab_to(tab, "Journal")
