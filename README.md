@@ -50,40 +50,49 @@ Pausing, hurrying, watching and a slow machine change no entry. For that reason 
 
 ## Its rules
 
-Water is counted in whole drops. These are proved of `World.step`, which is how the page passes time. Sculpting and turning the wind are proved to change no beetle, and sending one only to tell it of the spot. turn.stet and midnight.stet spell the rules out.
+Water is counted in whole drops. The rules below are proved, apart from the gaps under "Where the proofs stop".
 
-- **Every drop that a beetle collects is removed from the passing fog.** As the beetles take their turns, each parcel of fog loses exactly what those under it gain. They always hold exactly the drops that have arrived and are now neither fog nor vapor.
-- **A beetle moves to another stance only if the gain it expects exceeds the water spent walking.** It sets out only when its forecast gain exceeds its forecast cost, by no more than it has room for, and the water that it really spends on the trip stays below that gain, even if you raise a ridge in its way. That's checked at every stride, and the trip is cut short if need be. All this holds for a sent beetle too. Only being sent changes a walker's goal, and its new gain has to cover what it has already spent as well. It can't come to a stance except by such a trip, and nothing shifts it while it stands. It can't leave one in any other way until it's full or gives up on the thinning fog, and it never sets out for one that a straight walk wouldn't reach before then.
-- **A sent beetle answers in the next step.** It either sets out for that very spot or has an excuse.
+### The beetles
+
+These hold in every step of the world. Sculpting and turning the wind change no beetle, and sending one only tells it of the spot. turn.stet and midnight.stet spell the rules out.
+
+- **Every drop that a beetle collects is removed from the passing fog.** Each parcel of fog loses exactly what the beetles under it gain. No drop is made or lost: each one that the sea has sent is in the fog, in a beetle or evaporated.
+- **A beetle moves to another stance only if the gain it expects exceeds the water spent walking.** That holds for a sent beetle too.
+  - The gain is what it expects to catch by going, less what it would catch by staying. It counts only until the beetle is full, runs out of patience or gives up on the thinning fog.
+  - Staying is worth nothing to a beetle that's buried or after seeds. To a walker, it's the better of where it is and the stance that it left, so the place that it was heading for doesn't count.
+  - It sets out only if the gain exceeds the cost that it foresees, the place looks free, and a straight walk would get there before it gives up on the fog.
+  - What it really spends stays below that gain, even if you raise a ridge in its way. That's checked at every stride, and the trip is cut short if need be.
+  - Only being sent changes a walker's goal, and the new gain has to cover what it has already spent as well.
+  - It comes to a stance only by such a trip, and nothing shifts it while it stands. It leaves only by another trip, or once it's full or gives up on the fog.
+- **A sent beetle answers in the next step.** It sets out for that very spot, or has an excuse. It refuses only a spot that looks taken, isn't worth the whole walk, or costs more water than it holds. Its excuse is true by its own forecast, and so are the figures in it.
 - **It can't drink and feed at the same time.** It gains water only on its head and food only while feeding, and never both in one step.
-- **At midnight, first the dry beetles die.** The night takes a third of each old beetle's water and 3,000 drops more, and those that it leaves with none die, until only 80 old beetles are left. If some must be spared, they're those that held the most water before the night took any.
-- **Then each beetle that did well has one young,** until the colony is 600. Doing well is being full of food and holding over 48,000 drops. Such a beetle goes without young only if midnight leaves the colony at 600, and then those that held the most water have theirs. A young beetle gets a third of its parent's water before the night takes its share, and only a real parent gives any up. In both ties, the one born first wins, so who dies and who has young never depends on how the beetles are listed.
+- **At midnight, first the dry beetles die.** The night takes a third of each old beetle's water, and 3,000 drops more. Those left with none die, until only 80 old beetles are left. If some must be spared, they're those that held the most water before the night took any.
+- **Then each beetle that did well has one young,** until the colony is 600. Doing well is being full of food and holding over 48,000 drops. If there isn't room for all the young, those that held the most water have theirs. A parent gives its young a third of its water, and the night takes its share of what the parent has left.
+- **At midnight, a tie goes to the beetle born first.** So who dies and who has young never depends on how the beetles are listed.
 
-These are proved of the journal's figures. audit.stet, trial.stet and verdict.stet spell them out.
+### The journal's figures
+
+audit.stet, trial.stet, verdict.stet and scale.stet spell these out.
 
 - **Every entry counts what really happened.** Each drop that a beetle gains or spends is counted under what it was doing, and the catch is just what the fog lost to the beetles. Midnight adds the water that it really took, and the beetles that were really born, died or went hungry.
 - **Every entry balances, to the drop and to the beetle, and begins where the day before ended.** What it ends with is what the colony really had. The last 30 are kept, and none is ever changed.
-- **Nothing that you do changes left alone.** It starts as the same world as yours, takes a plain step whenever yours does, and is changed by nothing else. Time alone never makes the two differ. Each entry pairs the same day of both.
-- **The wind veers only at midnight,** by an amount that depends only on the dunes' seed and the date, which the two worlds share.
+- **Nothing that you do changes left alone.** It starts as the same world as yours, takes a step whenever yours does, and is changed by nothing else. Until you do something, the two are the same. Each entry pairs the same day of both.
+- **Both worlds get the same veer of the wind.** Time moves the dial only at midnight, by an amount that depends only on which dunes you have and the date.
 - **The verdict** has the right direction, the 5% limit and the rounding given above.
-
-More is proved of `Beetle.act`, a single beetle's turn. The gain that it expects is what it would catch by going less what it would catch by staying, until it's full, its patience runs out or it gives up, and it only sets out for a place that it finds free, and whose walk it foresees costing less than that gain. A sent beetle refuses only a spot that it finds taken, not worth the whole walk or dearer than the water it holds. Its excuse and the figures in it are true, and refusing changes nothing else in the beetle or its surroundings.
-
-A chart's scale is proved to hold the least and greatest values that it's given, to span at least a fifth of its top, and to be no wider than that needs but for rounding.
+- **A chart's scale** holds the least and greatest values that it's given, and spans at least a fifth of its top. It's no wider than that needs, apart from rounding its ends.
 
 ### Where the proofs stop
 
-The proofs take these answers as they come, and they're only tested:
+A beetle that never stirred would keep the brief's three rules. So it's only tested that beetles drink, move and feed, that each takes the best stance that it weighs and really arrives, and that rows form and break up. These are only tested too:
 
-- Which parcel is passing over a place, and that the weather leaves a dry streak downwind.
-- The flow that a beetle foresees at a place, how the fog will thin, the cost that it foresees for a walk, and whether a place is free. Its forecasts are compared with the truth only for a lone beetle. In the deepest lee, rounding to whole drops can leave it with none of the few that it expected.
-- The length and price of a stride. It's only proved that no move is free.
-- That an id tells which beetle was born first, and that no two young share a parent. It's proved that as many beetles pay as there are young.
-- That the world tells each beetle the truth about its neighbors, and that `run_for`, with which the page opens, does nothing but step.
-- That a tap sends the watched beetle to the right spot and does nothing else, that the card has the right words for each answer and keeps them long enough, and that a trip is said to have stopped short only if it did.
-- That the page shows each figure under the right label, charts it, passes the right two catches to the verdict, and starts afresh on New.
-
-Beetles that never stirred would keep the brief's three rules, so tests show that they do drink, move and feed, and that rows form and break up. Also only tested are the jostling (no beetle sets out for a place that another holds or is heading for, and walkers swerve), the seeds, tracks and sculpting, and that grass comes to scooped ground. It's only proved that the field always has 56 tufts and room for 1,500 seeds. Tests alone show that a beetle takes the best of the stances that it weighs, and really arrives, that the wind veers by more than nothing, and that the pace and the frame rate change no entry. streak.tests compares the marked streaks with the fog on a field that has no beetles.
+- **The fog and the wind.** Which parcel is passing over a place, that a dry streak is left downwind, that the wind blows the way the dial points, and that it veers at all. streak.tests compares the marked streaks with the fog on a field that has no beetles.
+- **A beetle's forecasts.** The flow that it foresees at a place, how the fog will thin, and what a walk will cost. They're compared with the truth only for a lone beetle. In the deepest lee, rounding to whole drops can leave it with none of the few that it expected.
+- **The jostling.** That a beetle knows where its neighbors really are, so that it never sets out for a place that another holds or is heading for, and that walkers swerve.
+- **The length and price of a stride.** It's only proved that no move is free.
+- **Births.** That a beetle's id tells which was born first, and that no two young share a parent. It's proved that as many beetles give up water as there are young.
+- **Sending.** That a tap sends the watched beetle to the right spot and does nothing else, and that the card gives the right words for long enough. Also that a trip is said to have stopped short only if it did, and that a beetle that refuses carries on exactly as it would have. It's proved that weighing a spot and refusing it changes nothing.
+- **The page.** That it shows each figure under the right label, charts it, gives the verdict the right two catches and the right words, and starts afresh on New. Also that the 18 seconds before it opens are ordinary steps, and that the pace and the frame rate change no entry.
+- **The sand.** Sculpting, tracks and seeds, and that grass comes to scooped ground. It's only proved that the field always has 56 tufts and room for 1,500 seeds.
 
 watching.tests checks what Watch tells of a standing beetle, and card.tests its headings, its rings and their key, the streak, and how it and the journal fit a phone. errand.tests sends beetles on the first dunes, and pesters whole colonies for a morning. sending.tests does it through the page, by mouse, keys and touch. journal.tests reads the journal and its charts over 32 days, and camera.tests zooms out in three shapes of window. app.tests and hand.tests try the picture and the controls in a tab with a software GPU, including pan, pinch, the wheel, and the tools while zoomed in. painter.tests reads back the glints and the trampled sand, and keys.tests does each tool's work from the keyboard. Nothing tests the page's words for a day with no verdict, a walk that's too long or a trip that stopped short, nor the small shadows, Watch's dotted lines, the wheel away from the middle of the window, or that a beetle's death cancels Send. It hasn't been run on a real GPU.
 
