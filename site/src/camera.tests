@@ -1,11 +1,9 @@
 // Zooming out to the whole field, in windows of other shapes.
 import shading { vec2 }
 import test_tabs { BrowserTab, TestColor, css, wait }
-import ./viewer { farthest_view, look, open }
+import ./viewer { farthest_view, look, open, phone }
 
 with test_tabs
-
-const phone = vec2(390, 664)
 
 fn pinch_out(tab: BrowserTab, window: Vec2) {
   (x, y) = (F64(window.x) / 2.0, F64(window.y) / 2.0)

@@ -6,7 +6,7 @@ import ./desert/beetle { Beetle }
 import ./desert/body
 import ./desert/world { World }
 import ./viewer {
-  close_on, color_in_key, drag, has_ring, hurry, look, open, tab_to, twin_after, whole_field,
+  close_on, color_in_key, drag, has_ring, hurry, look, open, phone, tab_to, twin_after, whole_field,
 }
 
 with test_tabs
@@ -224,8 +224,6 @@ test "the keyboard alone can watch a beetle and send it, and a held Enter does n
 }
 
 // ## On a phone
-
-const phone = vec2(390, 664)
 
 fn on_phone(at: Vec2, view: Camera2d) -> Vec2 { (at - view.top_left) / view.size * phone }
 

@@ -8,6 +8,7 @@ import ./desert/world { World }
 import ./session
 
 pub const window = vec2(960, 600)
+pub const phone = vec2(390, 664)
 
 // The software GPU is slow, so frames are few, and are only drawn by `look`.
 pub fn open(is_paused: Bool = false) -> BrowserTab {
@@ -130,4 +131,24 @@ pub fn has_ring(
     shown = tab.color_at(css("canvas"), F64(pixel.x), F64(pixel.y))
     [shown.r - color.r, shown.g - color.g, shown.b - color.b].all(gap => gap.abs() <= 20)
   })
+}
+
+// Leaves the page on a phone, with Watch chosen, and closed in on the beetle that's at a place.
+pub fn watch_on_phone(tab: BrowserTab, at: Vec2) {
+  tab.resize(390, 664)
+  tab.tap("Watch")
+  for _ in 0..12 { tab.scroll_by(css("canvas"), 0.0, 300.0) }
+  view = farthest_view(phone)
+  finger_down(tab, (at - view.top_left) / view.size * phone)
+  tab.finger_up()
+  wait(4s)
+  expect tab.is_visible(css(".card"))
+}
+
+pub fn finger_down(tab: BrowserTab, pixel: Vec2, finger: Int = 1) {
+  tab.finger_down(css("canvas"), F64(pixel.x), F64(pixel.y), finger: finger)
+}
+
+pub fn finger_move(tab: BrowserTab, pixel: Vec2, finger: Int = 1) {
+  tab.finger_move(css("canvas"), F64(pixel.x), F64(pixel.y), finger: finger)
 }
