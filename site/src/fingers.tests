@@ -1,6 +1,7 @@
 // What fingers do on a phone while a beetle is watched.
 import shading { Vec2, vec2 }
 import test_tabs { BrowserTab, css, wait }
+import ./desert/dice { Dice }
 import ./desert/wind
 import ./viewer { finger_down, finger_move, open, watch_on_phone }
 
@@ -45,4 +46,45 @@ test "a drag with Wind turns the wind its own way while the camera follows a wal
 
   tab.finger_up()
   expect tab.texts(css(".dial p")) == [words] and degrees_off(tab, to - from) < 3
+}
+
+type CameraMove = following | hurrying | zooming | pulling_back
+
+test "whatever the camera is doing, the wind blows the way that a finger or a mouse has gone" {
+  set_time_limit(12m)
+  camera_move = each(CameraMove.following, :hurrying, :zooming, :pulling_back)
+  var dice = Dice(u32(Int(camera_move)))
+  tab = watch(walker)
+  tab.set_frame_rate(20)
+  if camera_move == :pulling_back {
+    finger_down(tab, vec2(380, 520))
+    tab.finger_up()
+    expect not tab.is_visible(css(".card"))
+  }
+
+  tab.tap("Wind")
+  tab.tap(if camera_move == :hurrying { "Hurry" } else { "Pause" })
+  for _ in 0..8 {
+    (from, is_touch) = (vec2(195, 420) + dice.heading() * 60, dice.chance(0.5))
+    move_to(tab, from, is_touch, is_down: false)
+    for _ in 0..2 {
+      wait(100ms)
+      if camera_move == :zooming { tab.scroll_by(css("canvas"), 0.0, F64(dice.below(100) - 50)) }
+      heading = dice.heading()
+      move_to(tab, from + heading * 110, is_touch)
+      expect degrees_off(tab, heading) < 1.1
+    }
+
+    if is_touch { tab.finger_up() } else { tab.pointer_up() }
+  }
+}
+
+// Drags a finger or the mouse to a pixel, or presses there if it isn't down yet.
+fn move_to(tab: BrowserTab, pixel: Vec2, is_touch: Bool, is_down: Bool = true) {
+  if is_touch {
+    return if is_down { finger_move(tab, pixel) } else { finger_down(tab, pixel) }
+  }
+
+  tab.point_at(css("canvas"), F64(pixel.x), F64(pixel.y))
+  if not is_down { tab.pointer_down() }
 }
