@@ -5,7 +5,7 @@ A dune field from above, in a browser that has WebGPU. Before each dawn, fog rol
     stet run    # serves it at http://127.0.0.1:8080
 
 - **Ridge** and **Scoop** sculpt the sand as you drag. Grass takes root in a scooped hollow, and sheds seeds there.
-- **Wind**, or the dial, turns the wind. Crests that lie across it catch the most fog. Each midnight it also veers a little, from wherever it points, by an amount that nothing you do can change.
+- **Wind**, or the dial, turns the wind. It blows the way that you dragged on the screen, whatever the camera is doing. Crests that lie across it catch the most fog. Each midnight it also veers a little, from wherever it points, by an amount that nothing you do can change.
 - **Watch** follows a beetle, and shows the stances that it weighs. While it drinks, its own dry streak is tinted gold, along the fog that it has drunk from and that's still short of water. Its card has a key to the rings. On a phone it moves out of the beetle's way, to the bottom or the right, and stays there until it's in the way again.
 - **Send,** on Watch's card, points out a spot for that beetle to walk to.
 - **Journal** opens and closes a panel that says whether your changes helped. The world and the tools go on working.

@@ -34,7 +34,7 @@ test "a drag with Wind turns the wind its own way while the camera follows a wal
     ("Pause", vec2(250, 450), vec2(180, 380), "Wind from SE"),
   )
   tab = watch(walker)
-  tab.set_frame_rate(20)
+  tab.set_frame_rate(10)
   tab.tap("Wind")
   tab.tap(pace)
   wait(500ms)
@@ -55,9 +55,9 @@ test "whatever the camera is doing, the wind blows the way that a finger or a mo
   camera_move = each(CameraMove.following, :hurrying, :zooming, :pulling_back)
   var dice = Dice(u32(Int(camera_move)))
   tab = watch(walker)
-  tab.set_frame_rate(20)
+  tab.set_frame_rate(10)
   if camera_move == :pulling_back {
-    finger_down(tab, vec2(380, 520))
+    finger_down(tab, vec2(20, 300))
     tab.finger_up()
     expect not tab.is_visible(css(".card"))
   }

@@ -19,8 +19,11 @@ const shortest_stroke = 1.5
 
 pub var tool = Tool.ridge
 
-// Where the stroke that's being made began.
-var anchor: Vec2? = none
+// The camera may move during a drag. So a stroke, which shapes the sand, goes on from a place on the
+// field, and the wind, which goes by the screen, from a pixel.
+type Gesture = idle | sculpting(place: Vec2) | blowing(pixel: Vec2) | moving_camera
+
+var gesture = Gesture.idle
 
 var pointers = Pointers.new()
 var has_pinched = false
@@ -35,7 +38,7 @@ pub fn choose(chosen: Tool) { @tool = chosen }
 
 // Drops all that the viewer was doing to the world, which would mean nothing in another.
 pub fn let_go() {
-  (@anchor, @pointers) = (none, Pointers.new())
+  (@gesture, @pointers) = (:idle, Pointers.new())
   watching.stop()
   camera.reset()
 }
@@ -49,9 +52,9 @@ fn place_under(pixel: Vec2, window: Vec2) -> Vec2 {
   view.top_left + pixel / window * view.size
 }
 
-fn place_of(event: PointerEvent) -> Vec2 {
-  place_under(vec2(F32(event.x), F32(event.y)), window_of(event))
-}
+fn pixel_of(event: PointerEvent) -> Vec2 { vec2(F32(event.x), F32(event.y)) }
+
+fn place_of(event: PointerEvent) -> Vec2 { place_under(pixel_of(event), window_of(event)) }
 
 fn move_camera(motion: Motion, window: Vec2) {
   (pixel, shift) = (vec2(F32(motion.x), F32(motion.y)), vec2(F32(motion.dx), F32(motion.dy)))
@@ -69,7 +72,11 @@ pub fn press(event: PointerEvent) {
   @has_pinched = @pointers.count() > 1
 
   // A second finger turns a stroke into a pinch.
-  @anchor = if @pointers.count() == 1 and @tool != :watch { place_of(event) } else { none }
+  @gesture = match @tool {
+    :ridge | :scoop if not @has_pinched => :sculpting(place_of(event))
+    :wind if not @has_pinched => :blowing(pixel_of(event))
+    else => :moving_camera
+  }
 }
 
 pub fn move(event: PointerEvent) {
@@ -77,24 +84,35 @@ pub fn move(event: PointerEvent) {
 
   // A pinch's last finger often slides as it lifts, which mustn't cancel Send.
   if watching.is_aiming and @has_pinched and motion.pointer_count == 1 { return }
-  from = @anchor else return move_camera(motion, window_of(event))
-  to = place_of(event)
-  if (to - from).length() < shortest_stroke { return }
-  if @tool == :wind { return blow_along(from, to) }
-  pour(from, to)
-  @anchor = to
+  (to, window) = (place_of(event), window_of(event))
+  match @gesture {
+    :idle => {}
+    :sculpting(from) => if is_a_stroke(from, to) {
+      pour(from, to)
+      @gesture = :sculpting(to)
+    }
+    :blowing(pixel) => {
+      from = place_under(pixel, window)
+      if is_a_stroke(from, to) { blow_along(from, to) }
+    }
+    :moving_camera => move_camera(motion, window)
+  }
 }
 
+fn is_a_stroke(from: Vec2, to: Vec2) -> Bool { (to - from).length() >= shortest_stroke }
+
 pub fn lift(event: PointerEvent) {
-  (is_tap, start) = (@pointers.lift(event), @anchor.take())
+  is_tap = @pointers.lift(event)
+  if @pointers.count() > 0 { return }
+  ended = replace(edit @gesture, :idle)
   if is_tap and watching.is_aiming { return watching.send(place_of(event)) }
   if is_tap and @tool == :watch { watching.pick(place_of(event)) }
-  if start is some(from) { pour(from, place_of(event)) }
+  if ended is :sculpting(from) { pour(from, place_of(event)) }
 }
 
 pub fn cancel(event: PointerEvent) {
   @pointers.cancel(event)
-  @anchor = none
+  if @pointers.count() == 0 { @gesture = :idle }
 }
 
 // ## The same, for a keyboard's cursor
