@@ -3,11 +3,13 @@ import shading { Vec2, vec2 }
 import test_tabs { BrowserTab, css, wait }
 import ./desert/dice { Dice }
 import ./desert/wind
-import ./viewer { finger_down, finger_move, open, watch_on_phone }
+import ./hand { Tool }
+import ./viewer { finger_down, finger_move, hurry, open, watch_on_phone }
 
 with test_tabs
 
 const walker = vec2(96.3, 18.1)
+const drinker = vec2(79.4, 38.4)
 
 fn watch(at: Vec2) -> BrowserTab {
   tab = open(is_paused: true)
@@ -87,4 +89,47 @@ fn move_to(tab: BrowserTab, pixel: Vec2, is_touch: Bool, is_down: Bool = true) {
 
   tab.point_at(css("canvas"), F64(pixel.x), F64(pixel.y))
   if not is_down { tab.pointer_down() }
+}
+
+// ## The card
+
+// This is on the card's words.
+fn just_above_send(tab: BrowserTab) -> Vec2 {
+  send = tab.bounding_box("Send")
+  vec2(F32(send.x + send.width / 2.0), F32(send.y) - 20)
+}
+
+fn touch(tab: BrowserTab, from: Vec2, to: Vec2? = none) {
+  finger_down(tab, from)
+  if to is some(end) { finger_move(tab, end) }
+  tab.finger_up()
+}
+
+// The card's words tell which beetle is watched.
+fn card_and_dial(tab: BrowserTab) -> (List<Text>, F32) {
+  (tab.texts(css(".card p")), dial_angle(tab))
+}
+
+test "a tap or a drag that just misses Send does nothing, with any tool" {
+  set_time_limit(12m)
+  tab = watch(drinker)
+  before = card_and_dial(tab)
+  for tool in Tool.all {
+    tab.tap(tool.label)
+    touch(tab, just_above_send(tab))
+    touch(tab, just_above_send(tab), to: vec2(300, 450))
+  }
+
+  shown = card_and_dial(tab)
+  hurry(tab, 113)
+  tab.tap("Journal")
+  expect tab.texts(css(".entry dd"))[1] == "14,213,603" and shown == before
+}
+
+test "while Send's spot is being picked, a tap goes through the card" {
+  set_time_limit(12m)
+  tab = watch(drinker)
+  tab.tap("Send")
+  touch(tab, just_above_send(tab))
+  expect tab.is_visible("It will weigh your spot when time moves on.")
 }
