@@ -1,10 +1,10 @@
 // What fingers do on a phone while a beetle is watched.
 import shading { Vec2, vec2 }
-import test_tabs { BrowserTab, css, wait }
+import test_tabs { BoundingBox, BrowserTab, css, wait }
 import ./desert/dice { Dice }
 import ./desert/wind
 import ./hand { Tool }
-import ./viewer { finger_down, finger_move, hurry, open, watch_on_phone }
+import ./viewer { finger_down, finger_move, hurry, open, twin_after, watch_on_phone }
 
 with test_tabs
 
@@ -77,7 +77,7 @@ test "whatever the camera is doing, the wind blows the way that a finger or a mo
       expect degrees_off(tab, heading) < 1.1
     }
 
-    if is_touch { tab.finger_up() } else { tab.pointer_up() }
+    let_go(tab, is_touch)
   }
 }
 
@@ -89,6 +89,10 @@ fn move_to(tab: BrowserTab, pixel: Vec2, is_touch: Bool, is_down: Bool = true) {
 
   tab.point_at(css("canvas"), F64(pixel.x), F64(pixel.y))
   if not is_down { tab.pointer_down() }
+}
+
+fn let_go(tab: BrowserTab, is_touch: Bool) {
+  if is_touch { tab.finger_up() } else { tab.pointer_up() }
 }
 
 // ## The card
@@ -132,4 +136,74 @@ test "while Send's spot is being picked, a tap goes through the card" {
   tab.tap("Send")
   touch(tab, just_above_send(tab))
   expect tab.is_visible("It will weigh your spot when time moves on.")
+}
+
+// What the colony has caught three seconds from now, which a change to the sand or the wind alters.
+fn next_catch(tab: BrowserTab) -> Text {
+  tab.tap("Pause")
+  wait(3s)
+  tab.tap("Journal")
+  tab.texts(css(".today dd"))[0]
+}
+
+fn untouched_catch() -> Text { twin_after(3).ledger.today.caught.with_commas() }
+
+fn anywhere_in(box: BoundingBox, edit dice: Dice) -> Vec2 {
+  x = dice.between(F32(box.x) + 1, F32(box.x + box.width) - 1)
+  vec2(x, dice.between(F32(box.y) + 1, F32(box.y + box.height) - 1))
+}
+
+fn is_on_send(tab: BrowserTab, pixel: Vec2) -> Bool {
+  around = BoundingBox { x: F64(pixel.x) - 15.0, y: F64(pixel.y) - 15.0, width: 30.0, height: 30.0 }
+  tab.bounding_box("Send").overlaps(around)
+}
+
+test "nothing that begins on the card changes the desert or the watching, but a tap for Send" {
+  set_time_limit(12m)
+  (width, height) = each((390, 664), (1280, 720))
+  var dice = Dice(u32(width))
+  tab = watch(drinker)
+  tab.resize(width, height)
+  window = BoundingBox { x: 0.0, y: 0.0, width: F64(width), height: F64(height) }
+  for is_aiming in [false, true] {
+    if is_aiming { tab.tap("Send") }
+    before = card_and_dial(tab)
+    for tool in Tool.all {
+      tab.tap(tool.label)
+      for _ in 0..6 {
+        (from, is_touch) =
+          (anywhere_in(tab.bounding_box(css(".card")), edit dice), dice.chance(0.5))
+        if is_on_send(tab, from) { continue }
+        move_to(tab, from, is_touch, is_down: false)
+        for _ in 0..dice.below(2) + Int(is_aiming) {
+          move_to(tab, from + vec2(0, 40), is_touch)
+          move_to(tab, anywhere_in(window, edit dice), is_touch)
+        }
+
+        let_go(tab, is_touch)
+        expect card_and_dial(tab) == before
+      }
+    }
+  }
+
+  expect next_catch(tab) == untouched_catch()
+}
+
+test "a drag that begins on the sand goes on under the card" {
+  set_time_limit(12m)
+  (beside, under) = (vec2(272, 250), vec2(100, 250))
+  tab = watch(drinker)
+  tab.tap("Wind")
+  touch(tab, beside, to: under)
+  expect tab.is_visible("Wind from E")
+
+  // The shorter stroke ends just under the card's edge.
+  catches = [beside - vec2(15, 0), under].map(end => {
+    other = watch(drinker)
+    other.tap("Ridge")
+    touch(other, beside, to: end)
+    next_catch(other)
+  })
+
+  expect catches[0] != catches[1]
 }
