@@ -6,7 +6,7 @@ A dune field from above, in a browser that has WebGPU. Before each dawn, fog rol
 
 - **Ridge** and **Scoop** sculpt the sand as you drag. Grass takes root in a scooped hollow, and sheds seeds there.
 - **Wind**, or the dial, turns the wind. It blows the way that you dragged on the screen, whatever the camera is doing. Crests that lie across it catch the most fog. Each midnight it also veers a little, from wherever it points, by an amount that nothing you do can change.
-- **Watch** follows a beetle, and shows the stances that it weighs. While it drinks, its own dry streak is tinted gold, along the fog that it has drunk from and that's still short of water. Its card has a key to the rings. On a phone it moves out of the beetle's way, to the bottom or the right, and stays there until it's in the way again.
+- **Watch** follows a beetle, and shows the stances that it weighs. While it drinks, its own dry streak is tinted gold, along the fog that it has drunk from and that's still short of water. Its card has a key to the rings. A tap or drag that begins on the card does nothing to the sand, the wind or the watching, but a drag from the sand goes on under it. On a phone it moves out of the beetle's way, to the bottom or the right, and stays there until it's in the way again.
 - **Send,** on Watch's card, points out a spot for that beetle to walk to.
 - **Journal** opens and closes a panel that says whether your changes helped. The world and the tools go on working.
 - Scroll or pinch to zoom, out as far as the whole field in any window.
@@ -15,7 +15,7 @@ A dune field from above, in a browser that has WebGPU. Before each dawn, fog rol
 
 ## Sending a beetle
 
-Press Send, and your next tap on the sand, or Enter at the cursor, picks the spot and does nothing else. Meanwhile the sand has the keyboard's focus, and you can see and tap through the card. You can zoom first, and a drag still does what the tool does. Escape, Send again, or the end of the watching cancels. A tap beyond where beetles go means the nearest spot where they do. Once picked, a spot stands even if you stop watching, until you pick another.
+Press Send, and your next tap on the sand, or Enter at the cursor, picks the spot and does nothing else. Meanwhile the sand has the keyboard's focus, and you can see and tap through the card. You can zoom first, and a drag that begins on the sand still does what the tool does. Escape, Send again, or the end of the watching cancels. A tap beyond where beetles go means the nearest spot where they do. Once picked, a spot stands even if you stop watching, until you pick another.
 
 The beetle weighs the spot in the world's next step, whether it's drinking, walking, feeding or buried. **It goes only if the gain it expects exceeds the water spent walking.** That's the brief's rule, and it outranks your wish. The spot also has to be free, and the beetle has to hold the water for the walk. Once there, it chooses for itself again.
 

@@ -19,8 +19,8 @@ const shortest_stroke = 1.5
 
 pub var tool = Tool.ridge
 
-// The camera may move during a drag. So a stroke, which shapes the sand, goes on from a place on the
-// field, and the wind, which goes by the screen, from a pixel.
+// The camera may move during a drag. So a stroke, which shapes the sand, goes on from a place on
+// the field, and the wind, which goes by the screen, from a pixel. A press on the card is idle.
 type Gesture = idle | sculpting(place: Vec2) | blowing(pixel: Vec2) | moving_camera
 
 var gesture = Gesture.idle
@@ -73,6 +73,7 @@ pub fn press(event: PointerEvent) {
 
   // A second finger turns a stroke into a pinch.
   @gesture = match @tool {
+    _ if not @has_pinched and watching.is_on_card(event) => :idle
     :ridge | :scoop if not @has_pinched => :sculpting(place_of(event))
     :wind if not @has_pinched => :blowing(pixel_of(event))
     else => :moving_camera
@@ -106,7 +107,7 @@ pub fn lift(event: PointerEvent) {
   if @pointers.count() > 0 { return }
   ended = replace(edit @gesture, :idle)
   if is_tap and watching.is_aiming { return watching.send(place_of(event)) }
-  if is_tap and @tool == :watch { watching.pick(place_of(event)) }
+  if is_tap and @tool == :watch and ended != :idle { watching.pick(place_of(event)) }
   if ended is :sculpting(from) { pour(from, place_of(event)) }
 }
 

@@ -41,7 +41,8 @@ fn beetles_in(view: Camera2d) -> List<Beetle> {
   session.opening_world(1).beetles
     .filter(beetle => {
       pixel = on_screen(beetle.body.at, view)
-      beetle.pose.depth < 1 and 10 < pixel.x < 830 and 10 < pixel.y < 500
+      is_under_card = pixel.x < 290 and 100 < pixel.y < 300
+      beetle.pose.depth < 1 and 10 < pixel.x < 830 and 10 < pixel.y < 500 and not is_under_card
     })
     .sorted_by(beetle => beetle.body.at.x.to_int_clamped())
 }
@@ -124,7 +125,7 @@ test "a drag with Watch pans, as far as the edge of the field" {
   panned = Camera2d { ..zoomed(3), top_left: zoomed(3).top_left + vec2(8, -5) }
   expect shows(tab, panned)
 
-  for _ in 0..4 { drag(tab, vec2(20, 20), vec2(100, 60)) }
+  for _ in 0..4 { drag(tab, vec2(38, 20), vec2(118, 60)) }
   in_the_corner = Camera2d { ..panned, top_left: vec2(0.75, 0.75) }
   expect shows(tab, in_the_corner)
 

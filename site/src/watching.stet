@@ -68,6 +68,12 @@ pub fn make_way(view: Camera2d) {
   if max(gap.x, gap.y) < 1 { (@is_low, @is_right) = (share.y < 0.51, share.x < 0.5) }
 }
 
+// The sand hears the presses on the card, so that a pinch, the wheel and Send's tap work through it.
+pub fn is_on_card(event: PointerEvent) -> Bool {
+  card = page.rect(".card") else return false
+  0.0 <= event.client_x - card.x <= card.width and 0.0 <= event.client_y - card.y <= card.height
+}
+
 pub fn stop() { @watched_id = none }
 
 // The sand takes the focus, so that the keyboard's cursor is ready.
