@@ -1,10 +1,13 @@
 // What fingers do on a phone while a beetle is watched.
 import shading { Vec2, vec2 }
 import test_tabs { BoundingBox, BrowserTab, css, wait }
+import ./camera
 import ./desert/dice { Dice }
 import ./desert/wind
 import ./hand { Tool }
-import ./viewer { finger_down, finger_move, hurry, open, twin_after, watch_on_phone }
+import ./viewer {
+  color_in_key, finger_down, finger_move, hurry, look, open, phone, twin_after, watch_on_phone,
+}
 
 with test_tabs
 
@@ -206,4 +209,35 @@ test "a drag that begins on the sand goes on under the card" {
   })
 
   expect catches[0] != catches[1]
+}
+
+// ## A pinch
+
+// Whether the gold ring of a beetle in the middle of the window is as large as at this zoom.
+fn is_ringed_at_zoom(tab: BrowserTab, zoom: F32) -> Bool {
+  look(tab, after: 4s)
+  tab.set_gpu_drawing(false)
+  radius = 1.2 * zoom * phone.y / camera.opening_view(phone).size.y
+  shown = tab.color_at(css("canvas"), F64(phone.x / 2), F64(phone.y / 2 + radius))
+  viewer.is_like(shown, color_in_key(tab, "Gold"))
+}
+
+test "a pinch whose last finger slides keeps the beetle, and a fresh drag still lets it go" {
+  set_time_limit(12m)
+  (tool, slide) = each(("Watch", F32(1)), ("Watch", 30), ("Ridge", 30))
+  tab = watch(drinker)
+  before = card_and_dial(tab)
+  tab.tap(tool)
+  finger_down(tab, vec2(100, 420), finger: 1)
+  finger_down(tab, vec2(300, 420), finger: 2)
+  finger_move(tab, vec2(150, 420), finger: 1)
+  finger_move(tab, vec2(250, 420), finger: 2)
+  tab.finger_up(finger: 1)
+  finger_move(tab, vec2(250 + slide, 420), finger: 2)
+  tab.finger_up(finger: 2)
+  expect card_and_dial(tab) == before and is_ringed_at_zoom(tab, 1.75)
+
+  tab.tap("Watch")
+  touch(tab, vec2(250, 420), to: vec2(150, 420))
+  expect not tab.is_visible(css(".card")) and next_catch(tab) == untouched_catch()
 }

@@ -128,9 +128,12 @@ pub fn has_ring(
 ) -> Bool {
   [vec2(1, 0), vec2(0, 1)].all(outward => {
     pixel = on_screen(center + outward * radius, view)
-    shown = tab.color_at(css("canvas"), F64(pixel.x), F64(pixel.y))
-    [shown.r - color.r, shown.g - color.g, shown.b - color.b].all(gap => gap.abs() <= 20)
+    is_like(tab.color_at(css("canvas"), F64(pixel.x), F64(pixel.y)), color)
   })
+}
+
+pub fn is_like(shown: TestColor, color: TestColor) -> Bool {
+  [shown.r - color.r, shown.g - color.g, shown.b - color.b].all(gap => gap.abs() <= 20)
 }
 
 // Leaves the page on a phone, with Watch chosen, and closed in on the beetle that's at a place.
