@@ -241,3 +241,81 @@ test "a pinch whose last finger slides keeps the beetle, and a fresh drag still 
   touch(tab, vec2(250, 420), to: vec2(150, 420))
   expect not tab.is_visible(css(".card")) and next_catch(tab) == untouched_catch()
 }
+
+// Puts a finger on the sand or the card's words, and returns where.
+fn land(tab: BrowserTab, finger: Int, edit dice: Dice) -> Vec2 {
+  pixel = anywhere_in(BoundingBox { x: 40.0, y: 120.0, width: 310.0, height: 400.0 }, edit dice)
+  if is_on_send(tab, pixel) { return land(tab, finger, edit dice) }
+  finger_down(tab, pixel, finger: finger)
+  pixel
+}
+
+// Up to three fingers land, slide and lift in any order, once two have been down together.
+fn pinch_at_random(tab: BrowserTab, edit dice: Dice) {
+  var down = Map<Int, Vec2>()
+  for finger in 1..=2 { down[finger] = land(tab, finger, edit dice) }
+  while not down.is_empty() {
+    finger = 1 + dice.below(3)
+    if down.get(finger) is some(pixel) {
+      finger_move(tab, pixel + dice.heading() * dice.between(1, 39), finger: finger)
+      if dice.chance(0.1) { return tab.cancel_touch() }
+      tab.finger_up(finger: finger)
+      _ = down.swap_remove(finger)
+    } else if dice.chance(0.2) {
+      down[finger] = land(tab, finger, edit dice)
+    }
+  }
+}
+
+test "no pinch ends the watching or changes the desert, whichever tool is chosen" {
+  set_time_limit(12m)
+  is_aiming = each(false, true)
+  var dice = Dice(u32(Int(is_aiming)))
+  tab = watch(drinker)
+  if is_aiming { tab.tap("Send") }
+  before = card_and_dial(tab)
+  for tool in Tool.all {
+    tab.tap(tool.label)
+    for _ in 0..4 {
+      pinch_at_random(tab, edit dice)
+      expect card_and_dial(tab) == before
+    }
+  }
+
+  expect next_catch(tab) == untouched_catch()
+}
+
+test "a pinch with a finger on Send changes nothing, whichever lands and lifts first" {
+  set_time_limit(12m)
+  tab = watch(drinker)
+  before = card_and_dial(tab)
+  for tool in Tool.all {
+    tab.tap(tool.label)
+    for (is_send_first, slide) in [(true, 0), (true, 90), (false, 90)] {
+      if is_send_first { tab.finger_down("Send", 30.0, 20.0, finger: 2) }
+      finger_down(tab, vec2(200, 500))
+      if not is_send_first { tab.finger_down("Send", 30.0, 20.0, finger: 2) }
+      tab.finger_move("Send", 30.0, 90.0, finger: 2)
+      if not is_send_first { tab.finger_up(finger: 2) }
+      finger_move(tab, vec2(200, 500 - F32(slide)))
+      tab.finger_up()
+      if is_send_first { tab.finger_up(finger: 2) }
+      expect card_and_dial(tab) == before
+    }
+  }
+
+  expect next_catch(tab) == untouched_catch()
+}
+
+test "a pinch's first finger may slip before the second lands, but a real pan isn't taken back" {
+  set_time_limit(12m)
+  tab = watch(drinker)
+  for (slip, is_kept) in [(20, true), (40, true), (100, false)] {
+    finger_down(tab, vec2(50, 420), finger: 1)
+    finger_move(tab, vec2(50 + F32(slip), 420), finger: 1)
+    finger_down(tab, vec2(300, 420), finger: 2)
+    finger_move(tab, vec2(280, 420), finger: 2)
+    for finger in 1..=2 { tab.finger_up(finger: finger) }
+    expect tab.is_visible(css(".card")) == is_kept
+  }
+}
