@@ -9,7 +9,7 @@ A dune field from above, in a browser that has WebGPU. Before each dawn, fog rol
 - **Watch** follows a beetle, and shows the stances that it weighs. While it drinks, its own dry streak is tinted gold, along the fog that it has drunk from and that's still short of water. Its card has a key to the rings. A tap or drag that begins on the card does nothing to the sand, the wind or the watching, but a drag from the sand goes on under it. On a phone it moves out of the beetle's way, to the bottom or the right, and stays there until it's in the way again.
 - **Send,** on Watch's card, points out a spot for that beetle to walk to.
 - **Journal** opens and closes a panel that says whether your changes helped. The world and the tools go on working.
-- Scroll or pinch to zoom, out as far as the whole field in any window.
+- Scroll or pinch to zoom, out as far as the whole field in any window. A pinch doesn't end the watching, even if its last finger slides, but a fresh drag with Watch pans and does.
 - You can also pause, hurry, or start again on new dunes, in the opening view and with an empty journal.
 - With a keyboard, Tab to the sand. Arrows move a cursor, and drag the tool while Shift is held. Enter taps, + and − zoom, and 0 goes back to the opening zoom. Arrows also turn the dial, and choose the journal's day.
 
@@ -39,6 +39,7 @@ Pausing, hurrying, watching and a slow machine change no entry. For that reason 
 
 - **Chance moves a day's catch by about 5%,** so a difference of under 5%, before rounding, is "about the same as left alone". One day that's just past that may still be luck.
 - **The journal keeps the last 30 days.** On a phone it covers about half of the sand while it's open, and may hide a watched beetle. With it open on a phone that's on its side, the card can't make way either.
+- **A pinch begins when its second finger lands.** Until then the first is using the tool, though a pan of up to 50 pixels gives the watched beetle back. A pinch with a finger on Send does nothing, and a finger on the toolbar, the dial or the journal is no part of one.
 - **From your first change on, two deserts are run,** so each step takes twice the work.
 - **A streak is marked for up to 11 units,** and a beetle that has just arrived has a shorter one. Fog comes in parcels a unit wide, so the band's edge can be a third of a unit outside the fog that was dried.
 - **A trip that stops paying halts where it is,** before the walk costs its whole gain or more water than the beetle has. That ends about 1 trip in 200, and a few each morning stop beside another beetle.

@@ -32,7 +32,7 @@ h1 { font: italic 1.25rem/1.4 Georgia, serif; }
 .card :is(p, .key) { grid-column: span 2; }
 /* Room for two lines keeps Send from moving as the beetle's thoughts change. */
 .thought { min-height: 2.8em; }
-.card button { grid-area: 3 / 2 / 5; display: flex; justify-content: center; align-items: center; gap: 0.25rem; width: 4.5rem; padding: 0; border: 1px solid var(--accent); font-size: inherit; pointer-events: auto; }
+.card button { grid-area: 3 / 2 / 5; display: flex; justify-content: center; align-items: center; gap: 0.25rem; width: 4.5rem; padding: 0; border: 1px solid var(--accent); font-size: inherit; pointer-events: auto; touch-action: none; }
 .card button svg { width: 16px; height: 16px; }
 .card label { display: grid; grid-template-columns: 3rem 1fr; align-items: center; color: var(--faint); }
 .card meter { width: 100%; }

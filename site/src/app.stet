@@ -69,7 +69,7 @@ view Page() {
       <p class="notice">"This page needs WebGPU."</p>
     } else {
       <keys.Cursor/>
-      <aside><Almanac/><watching.Card/></aside>
+      <aside><Almanac/><watching.Card on.hold_send={hand.hold_send(value)}/></aside>
       <Controls/>
     }
   </main>

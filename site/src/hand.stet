@@ -19,14 +19,26 @@ const shortest_stroke = 1.5
 
 pub var tool = Tool.ridge
 
-// The camera may move during a drag. So a stroke, which shapes the sand, goes on from a place on
-// the field, and the wind, which goes by the screen, from a pixel. A press on the card is idle.
-type Gesture = idle | sculpting(place: Vec2) | blowing(pixel: Vec2) | moving_camera
+// A pinch's first finger may slip by this many pixels before the second lands.
+const longest_slip = 50
 
+// The camera may move during a drag. So a stroke, which shapes the sand, goes on from a place on
+// the field, and the wind, which goes by the screen, from a pixel. A pan keeps the id of the beetle
+// that was watched for as long as it may prove to be a pinch. A press on the card is idle.
+type Gesture =
+  | idle
+  | sculpting(place: Vec2)
+  | blowing(pixel: Vec2)
+  | panning(pixel: Vec2, watched_id: Int?)
+  | pinching
+
+// It lasts until the last pointer lifts.
 var gesture = Gesture.idle
 
 var pointers = Pointers.new()
-var has_pinched = false
+
+// The sand doesn't hear a finger that's on Send, which may still be half of a pinch.
+var is_send_held = false
 
 pub live hint = if watching.is_aiming {
   "Tap the sand to pick the spot. Scroll or pinch to zoom. Escape or Send cancels."
@@ -59,7 +71,6 @@ fn place_of(event: PointerEvent) -> Vec2 { place_under(pixel_of(event), window_o
 fn move_camera(motion: Motion, window: Vec2) {
   (pixel, shift) = (vec2(F32(motion.x), F32(motion.y)), vec2(F32(motion.dx), F32(motion.dy)))
   camera.pin(place_under(pixel - shift, window), pixel / window, F32(motion.scale), window)
-  if motion.pointer_count == 1 { watching.stop() }
 }
 
 pub fn scroll(event: PointerEvent) {
@@ -69,22 +80,30 @@ pub fn scroll(event: PointerEvent) {
 pub fn press(event: PointerEvent) {
   if event.button != 0 { return }
   @pointers.press(event)
-  @has_pinched = @pointers.count() > 1
 
-  // A second finger turns a stroke into a pinch.
+  // Send can't report a lift once its card has gone.
+  if watching.watched is none { @is_send_held = false }
+  if @pointers.count() > 1 or @is_send_held { return begin_pinch() }
   @gesture = match @tool {
-    _ if not @has_pinched and watching.is_on_card(event) => :idle
-    :ridge | :scoop if not @has_pinched => :sculpting(place_of(event))
-    :wind if not @has_pinched => :blowing(pixel_of(event))
-    else => :moving_camera
+    _ if watching.is_on_card(event) => :idle
+    :ridge | :scoop => :sculpting(place_of(event))
+    :wind => :blowing(pixel_of(event))
+    :watch => :panning(pixel_of(event), watching.watched?.id)
   }
+}
+
+pub fn hold_send(is_held: Bool) {
+  @is_send_held = is_held
+  if is_held and @pointers.count() > 0 { begin_pinch() }
+}
+
+fn begin_pinch() {
+  if @gesture is :panning(_, some(id)) { watching.resume(id) }
+  @gesture = :pinching
 }
 
 pub fn move(event: PointerEvent) {
   motion = @pointers.move(event) else return
-
-  // A pinch's last finger often slides as it lifts, which mustn't cancel Send.
-  if watching.is_aiming and @has_pinched and motion.pointer_count == 1 { return }
   (to, window) = (place_of(event), window_of(event))
   match @gesture {
     :idle => {}
@@ -96,7 +115,16 @@ pub fn move(event: PointerEvent) {
       from = place_under(pixel, window)
       if is_a_stroke(from, to) { blow_along(from, to) }
     }
-    :moving_camera => move_camera(motion, window)
+    :panning(pixel, _) => {
+      move_camera(motion, window)
+      watching.stop()
+      if (pixel_of(event) - pixel).length() > longest_slip { @gesture = :panning(pixel, none) }
+    }
+
+    // The last finger often slides as it lifts, which mustn't take the view off a watched beetle.
+    :pinching => if motion.pointer_count > 1 or watching.watched is none {
+      move_camera(motion, window)
+    }
   }
 }
 
@@ -106,8 +134,8 @@ pub fn lift(event: PointerEvent) {
   is_tap = @pointers.lift(event)
   if @pointers.count() > 0 { return }
   ended = replace(edit @gesture, :idle)
-  if is_tap and watching.is_aiming { return watching.send(place_of(event)) }
-  if is_tap and @tool == :watch and ended != :idle { watching.pick(place_of(event)) }
+  if is_tap and watching.is_aiming and ended != :pinching { return watching.send(place_of(event)) }
+  if is_tap and ended is :panning(_, _) { watching.pick(place_of(event)) }
   if ended is :sculpting(from) { pour(from, place_of(event)) }
 }
 

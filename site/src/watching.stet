@@ -76,6 +76,8 @@ pub fn is_on_card(event: PointerEvent) -> Bool {
 
 pub fn stop() { @watched_id = none }
 
+pub fn resume(id: Int) { @watched_id = id }
+
 // The sand takes the focus, so that the keyboard's cursor is ready.
 fn toggle_aiming() {
   @is_send_pressed = not @is_send_pressed
@@ -91,7 +93,7 @@ pub fn send(to: Vec2) {
   stop_aiming()
 }
 
-pub view Card() {
+pub view Card(on.hold_send: Bool) {
   beetle = @watched else return
 
   <section class="panel card" class.low={@is_low} class.right={@is_right} class.aiming={@is_aiming}>
@@ -101,7 +103,7 @@ pub view Card() {
     </p>
     <label>"Water" <meter value={F64(beetle.body.water) / body.most_water}></meter></label>
     <label>"Food" <meter value={F64(beetle.body.food) / body.most_food}></meter></label>
-    <button aria-pressed={@is_aiming} on.click={toggle_aiming()}>
+    <button aria-pressed={@is_aiming} on.click={toggle_aiming()} on.pointerdown={on.hold_send(event.touch)} on.pointerup={on.hold_send(false)} on.pointercancel={on.hold_send(false)}>
       <Icon name={icons.map_pin}/>"Send"
     </button>
     <ul class="key" aria-label="What the rings mean">
