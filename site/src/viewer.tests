@@ -1,6 +1,6 @@
 // Opens the page with a GPU, and looks at places on the field.
 import shading { Camera2d, Vec2, vec2 }
-import test_tabs { BrowserTab, TestColor, css, open_blank_tab, wait }
+import test_tabs { BoundingBox, BrowserTab, TestColor, css, open_blank_tab, wait }
 import ./camera
 import ./desert/beetle { Beetle }
 import ./desert/field
@@ -154,4 +154,62 @@ pub fn finger_down(tab: BrowserTab, pixel: Vec2, finger: Int = 1) {
 
 pub fn finger_move(tab: BrowserTab, pixel: Vec2, finger: Int = 1) {
   tab.finger_move(css("canvas"), F64(pixel.x), F64(pixel.y), finger: finger)
+}
+
+// The ring that the picture has around the watched beetle, in pixels.
+pub data Circle { center: Vec2, radius: F32 }
+
+// Draws a frame, and looks for the gold ring from the middle outward, as each pixel is slow to
+// read.
+pub fn find_ring(tab: BrowserTab, after: Duration = 250ms) -> Circle {
+  look(tab, after: after)
+  canvas = tab.bounding_box(css("canvas"))
+  (width, height) = (canvas.width.to_int_clamped(), canvas.height.to_int_clamped())
+  for row in outward(height / 2, height).filter(y => (y - height / 2) % 16 == 0) {
+    (west, east) =
+      two_crossings(outward(width / 2, width), x => is_gold(tab, x, row)) else continue
+    column = (west + east) / 2
+    (north, south) =
+      two_crossings(outward(row, height), y => is_gold(tab, column, y)) else continue
+    ring = Circle {
+      center: vec2(F32(west + east), F32(north + south)) / 2 + 0.5,
+      radius: F32(south - north) / 2 + 0.5,
+    }
+
+    if ((vec2(F32(west), F32(row)) - ring.center).length() - ring.radius).abs() < 2 {
+      tab.set_gpu_drawing(false)
+      return ring
+    }
+  }
+
+  panic("no whole ring is in the window")
+}
+
+fn is_gold(tab: BrowserTab, x: Int, y: Int) -> Bool {
+  is_like(tab.color_at(css("canvas"), F64(x), F64(y)), TestColor { r: 254, g: 247, b: 158 })
+}
+
+fn outward(middle: Int, limit: Int) -> List<Int> {
+  List.filled_by(limit, k => k).sorted_by(k => (k - middle).abs())
+}
+
+// The first two places that pass a test and are well apart, with the lesser first.
+fn two_crossings(places: [Int], is_on_ring: fn(Int) -> Bool) -> (Int, Int)? {
+  index = try places.find_where(place => is_on_ring(place))
+  first = places[index]
+  second = try places[index..].first_where(place => (place - first).abs() > 8 and is_on_ring(place))
+  (min(first, second), max(first, second))
+}
+
+pub fn Circle.box(self) -> BoundingBox {
+  (corner, side) = (@center - @radius, F64(@radius * 2))
+  BoundingBox { x: F64(corner.x), y: F64(corner.y), width: side, height: side }
+}
+
+// Whether all of a ring is in the window, and under no panel or line of text.
+pub fn is_in_sight(tab: BrowserTab, ring: Circle) -> Bool {
+  (box, canvas) = (ring.box(), tab.bounding_box(css("canvas")))
+  0.0 <= box.x <= canvas.width - box.width
+    and 0.0 <= box.y <= canvas.height - box.height
+    and not tab.bounding_boxes(css(".panel, footer > p")).any(panel => panel.overlaps(box))
 }
