@@ -140,6 +140,14 @@ pub fn is_like(shown: TestColor, color: TestColor) -> Bool {
 pub fn watch_on_phone(tab: BrowserTab, at: Vec2) {
   tab.resize(390, 664)
   tab.tap("Watch")
+  if tab.is_visible(css(".card")) {
+    // A pan lets the last beetle go.
+    finger_down(tab, vec2(300, 400))
+    finger_move(tab, vec2(200, 400))
+    tab.finger_up()
+    wait(3s)
+  }
+
   for _ in 0..12 { tab.scroll_by(css("canvas"), 0.0, 300.0) }
   view = farthest_view(phone)
   finger_down(tab, (at - view.top_left) / view.size * phone)
