@@ -6,7 +6,8 @@ A dune field from above, in a browser that has WebGPU. Before each dawn, fog rol
 
 - **Ridge** and **Scoop** sculpt the sand as you drag. Grass takes root in a scooped hollow, and sheds seeds there.
 - **Wind**, or the dial, turns the wind. It blows the way that you dragged on the screen, whatever the camera is doing. Crests that lie across it catch the most fog. Each midnight it also veers a little, from wherever it points, by an amount that nothing you do can change.
-- **Watch** follows a beetle, and shows the stances that it weighs. While it drinks, its own dry streak is tinted gold, along the fog that it has drunk from and that's still short of water. Its card has a key to the rings. A tap or drag that begins on the card does nothing to the sand, the wind or the watching, but a drag from the sand goes on under it. On a phone it moves out of the beetle's way, to the bottom or the right, and stays there until it's in the way again.
+- **Watch** follows a beetle, and shows the stances that it weighs. While it drinks, its own dry streak is tinted gold, along the fog that it has drunk from and that's still short of water. Its card has a key to the rings. A tap or drag that begins on the card does nothing to the sand, the wind or the watching, but a drag from the sand goes on under it.
+- **Once the camera has closed in, no panel or line of text covers the watched beetle,** anywhere on the field, standing or walking at the ordinary pace. The view goes past the field's edge to have it in the middle, moves aside if a panel is in the way there, and zooms out if there's no room between them. The panels keep still.
 - **Send,** on Watch's card, points out a spot for that beetle to walk to.
 - **Journal** opens and closes a panel that says whether your changes helped. The world and the tools go on working.
 - Scroll or pinch to zoom, out as far as the whole field in any window. A pinch doesn't end the watching, even if its last finger slides, but a fresh drag with Watch pans and does.
@@ -31,14 +32,16 @@ A day ends with its midnight's deaths and births, and Day 1 includes the 18 seco
 - **Left alone** is exactly what would have happened on these dunes if you had never sculpted, turned the wind or sent a beetle. It's never drawn on the field. The entry has its catch and its final colony.
 - **The verdict** compares your catch with left alone's, as a share of left alone's, rounded to a whole percent with halves up. If left alone caught nothing, there's none.
 
-The journal also shows today's catch and walking so far, and charts your catch and colony against left alone. Each chart's scale is fitted to its values and labeled at both ends, and spans at least a fifth of its top value. While it's closed, one line gives the last day's verdict, births and deaths, and on a phone that moves up when a watched beetle is near the bottom. The journal turns to each new entry, unless you've chosen an earlier one.
+The journal also shows today's catch and walking so far, and charts your catch and colony against left alone. Each chart's scale is fitted to its values and labeled at both ends, and spans at least a fifth of its top value. While it's closed, one line gives the last day's verdict, births and deaths. The journal turns to each new entry, unless you've chosen an earlier one.
 
 Pausing, hurrying, watching and a slow machine change no entry. For that reason the beetles feel each stroke at once, though you see its sand pour for 0.6 seconds.
 
 ## Its limits
 
 - **Chance moves a day's catch by about 5%,** so a difference of under 5%, before rounding, is "about the same as left alone". One day that's just past that may still be luck.
-- **The journal keeps the last 30 days.** On a phone it covers about half of the sand while it's open, and may hide a watched beetle. With it open on a phone that's on its side, the card can't make way either.
+- **The journal keeps the last 30 days.** On a phone it covers about half of the sand while it's open, and the camera puts a watched beetle in whatever gap is left, if there is one.
+- **The smallest window in which a watched beetle stays in sight is 320 by 454,** either way round, with the journal closed. Nothing smaller is promised. In a window that small, or on a phone that's on its side, the lines of help run over the card.
+- **Zoomed out to the whole field, the view keeps all of it,** even if a panel then has to cover the watched beetle.
 - **A pinch begins when its second finger lands.** Until then the first is using the tool, though a pan of up to 50 pixels gives the watched beetle back. A pinch with a finger on Send does nothing, and a finger on the toolbar, the dial or the journal is no part of one.
 - **From your first change on, two deserts are run,** so each step takes twice the work.
 - **A streak is marked for up to 11 units,** and a beetle that has just arrived has a shorter one. Fog comes in parcels a unit wide, so the band's edge can be a third of a unit outside the fog that was dried.

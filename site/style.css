@@ -67,18 +67,9 @@ h1 { font: italic 1.25rem/1.4 Georgia, serif; }
 .entry { display: grid; grid-template-columns: auto auto; gap: 0.25rem 0.75rem; }
 .entry dl div { display: flex; justify-content: space-between; gap: 0.4rem; }
 
-/* On a phone, the card makes way for a beetle that's near the top, and the last day's line for one near the bottom. */
+/* On an upright phone, the journal takes the place of the hint. */
 @media (max-width: 40rem) and (orientation: portrait) {
-  .card.low { position: fixed; inset: auto 0.75rem 5rem; }
-  main:has(.last-day) .card.low { margin-bottom: 1.4rem; }
-  .last-day.high { position: fixed; top: 50%; }
-  main:has(.card.low, .journal) .hint { display: none; }
+  main:has(.journal) .hint { display: none; }
   .journal { position: static; order: -1; width: 100%; max-height: calc(100dvh - 19rem); }
   main:has(.card) .journal { max-height: calc(100dvh - 24rem); }
-  main:has(.card.low) .journal { position: fixed; top: auto; bottom: 16.25rem; width: calc(100vw - 1.5rem); }
-  .card.low .thought { min-height: 0; }
-}
-
-@media (max-height: 30rem) and (orientation: landscape) {
-  main:not(:has(.journal)) .card.right { position: fixed; top: 7.5rem; right: 0.75rem; width: 17rem; }
 }

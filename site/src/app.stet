@@ -41,11 +41,10 @@ task play {
     seconds = F32(min(now - last_frame, 250.0) / 1000.0)
     last_frame = now
     session.advance(seconds)
-    camera.glide(watching.watched?.body.at, seconds)
+    watching.steer_camera(seconds)
 
     graphics.resize_to_display(canvas)
     view = camera.view_in(vec2(F32(canvas.width), F32(canvas.height)))
-    watching.make_way(view)
     painter.draw(canvas, session.trial.mine, view, seconds, session.lag(), watching.watched)
   }
 }

@@ -1,5 +1,6 @@
 // The part of the field that the window shows.
-import shading { Camera2d, Vec2, clamp, exp, mix, vec2 }
+import shading { Camera2d, Vec2, clamp, exp, mix, saturate }
+import ./clearing { Area }
 import ./desert/field
 
 // The sand has no true slope at the field's very edge, so that's kept out of sight until the view
@@ -10,7 +11,16 @@ const bordered = field.size + 4
 const closest_zoom = 7.0
 const watching_zoom = 3.5
 
+// This is how far a beetle's legs can reach from its middle, with a little to spare.
+const beetle_radius = 1.5
+
 var center = field.center
+
+// How far the view has been moved for a watched beetle's sake, which may be past the field's edge.
+var shift = Vec2.zero()
+
+// This goes from 0 to 1 in the first second of closing in, so that the view doesn't jump.
+var firmness: F32 = 0
 
 // This is 1 in the opening view.
 var zoom: F32 = 1
@@ -30,39 +40,74 @@ fn farthest_zoom(window: Vec2) -> F32 {
 // The window may have changed its shape since the zoom was set.
 pub fn zoom_in(window: Vec2) -> F32 { max(@zoom, farthest_zoom(window)) }
 
-// Where the view is wider or taller than the field, it has the field in its middle.
 pub fn view_in(window: Vec2) -> Camera2d {
   size = opening_view(window).size / zoom_in(window)
+  Camera2d { top_left: confine(@center - size / 2, size) + @shift, size }
+}
+
+// Keeps a view on the field. Where it's wider or taller than that, it has the field in its middle.
+fn confine(top_left: Vec2, size: Vec2) -> Vec2 {
   corner = (field.size - visible.max(size)) / 2
-  Camera2d { top_left: (@center - size / 2).min(field.size - corner - size).max(corner), size }
-}
-
-// Whether the field's north edge will keep a place above the middle of an upright window.
-pub fn stops_short_of(place: Vec2) -> Bool {
-  place.y < field.center.y - (visible.y - visible.y / max(@wanted_zoom, 1)) / 2
-}
-
-// Whether an upright window now has a place in its lowest third.
-pub fn shows_low(place: Vec2) -> Bool {
-  view = view_in(vec2(1, 3))
-  place.y > view.top_left.y + view.size.y * 2 / 3
+  top_left.min(field.size - corner - size).max(corner)
 }
 
 // Zooms by a factor, and moves so that a place on the field is at this fraction of the window.
 pub fn pin(place: Vec2, fraction: Vec2, factor: F32, window: Vec2) {
   @zoom = clamp(zoom_in(window) * factor, farthest_zoom(window), closest_zoom)
   @wanted_zoom = @zoom
-  @center = place - (fraction - 0.5) * view_in(window).size
+  @center = place - (fraction - 0.5) * view_in(window).size - @shift
 }
 
-pub fn reset() { (@center, @zoom, @wanted_zoom) = (field.center, 1, 1) }
+pub fn reset() {
+  (@center, @shift, @zoom, @wanted_zoom) = (field.center, Vec2.zero(), 1, 1)
+}
 
-pub fn close_in() { @wanted_zoom = max(@zoom, watching_zoom) }
+pub fn close_in() { (@wanted_zoom, @firmness) = (max(@zoom, watching_zoom), 0) }
 
 pub fn pull_back() { @wanted_zoom = min(@wanted_zoom, 1) }
 
-pub fn glide(toward: Vec2?, seconds: F32) {
+pub fn glide(toward: Vec2?, window: Vec2, seconds: F32) {
   share = 1 - exp(seconds * -3)
   @zoom = mix(@zoom, @wanted_zoom, share)
   @center = @center.mix(toward else @center, share)
+  @shift = @shift.mix(toward.map(place => overshoot(place, window)) else Vec2.zero(), share)
+  @firmness = min(@firmness + seconds, 1)
+}
+
+// Closed in, the view goes as far past the edge as it takes to have a place in its middle. At the
+// opening zoom, it doesn't go past at all.
+fn overshoot(place: Vec2, window: Vec2) -> Vec2 {
+  size = view_in(window).size
+  top_left = place - size / 2
+  (top_left - confine(top_left, size)) * saturate((@zoom - 1) / (watching_zoom - 1))
+}
+
+// Moves the view just far enough that no panel covers a beetle, and zooms out if there's no room
+// for it between them. The panels are in the window's pixels.
+pub fn keep_in_sight(beetle: Vec2, panels: [Area], window: Vec2) {
+  Camera2d { top_left, size } = view_in(window)
+  covers = panels.map(
+    panel => Area {
+      low: top_left + panel.low / window * size,
+      high: top_left + panel.high / window * size,
+    }.grown(beetle_radius)
+  )
+  var within = Area { low: top_left, high: top_left + size }.grown(-beetle_radius)
+
+  // A view that has room for the whole field doesn't move so far as to lose any of it.
+  if size.max(field.size) == size {
+    within = within.shared_with(Area {
+      low: beetle + top_left,
+      high: beetle + top_left + size - field.size,
+    })
+  }
+
+  match clearing.nearest_clear(beetle, within, covers) {
+    some(clear) => @shift += (beetle - clear) * @firmness
+    none => if @firmness == 1 and @zoom > 1 {
+      @zoom *= 0.98
+      @wanted_zoom = min(@wanted_zoom, @zoom)
+      keep_in_sight(beetle, panels, window)
+    }
+  }
 }

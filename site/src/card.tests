@@ -5,7 +5,8 @@ import ./desert/beetle { Beetle }
 import ./desert/field
 import ./desert/world { World }
 import ./viewer {
-  close_on, color_in_key, drag, has_ring, hurry, look, open, pause_after, twin_after,
+  close_on, color_in_key, drag, find_ring, has_ring, hurry, is_in_sight, look, open, pause_after,
+  twin_after, watch_on_phone,
 }
 
 with test_tabs
@@ -82,14 +83,6 @@ test "a drinker is ringed in the key's gold, and each stance that it passed up i
   }
 }
 
-// Where a window has a beetle, once the camera has closed in on it.
-fn box_around(beetle: Beetle, window: Vec2) -> BoundingBox {
-  view = close_on(beetle, window)
-  (corner, size) =
-    ((beetle.body.at - 1 - view.top_left) / view.size * window, window / view.size * 2)
-  BoundingBox { x: F64(corner.x), y: F64(corner.y), width: F64(size.x), height: F64(size.y) }
-}
-
 test "on a phone, the card fits and leaves its beetle in sight, from north to south" {
   set_time_limit(12m)
   (tab, twin) = (pause_after(7), twin_after(7))
@@ -100,15 +93,11 @@ test "on a phone, the card fits and leaves its beetle in sight, from north to so
         and other.body.at.x < 35
         and 0 <= other.body.at.y - F32(north) < 3,
     )
-    tab.resize(960, 600)
-    tab.press_in(css("canvas"), "0")
-    watch(tab, beetle)
+    watch_on_phone(tab, beetle.body.at)
     for height in [664, 844] {
       tab.resize(390, height)
-      wait(2s)
-      around = box_around(beetle, vec2(390, F32(height)))
+      expect is_in_sight(tab, find_ring(tab, after: 2s))
       card = tab.bounding_box(css(".card"))
-      expect not card.overlaps(around)
       expect 0.0 <= card.x and card.x + card.width <= 390.0 and card.y + card.height <= F64(height)
       expect not tab.bounding_boxes(css("header, .dial, .toolbar, .hint"))
         .any(box => box.overlaps(card))
@@ -123,9 +112,9 @@ test "on a phone that's on its side, the card leaves a beetle in the west in sig
   beetle = find(twin_after(0), other => other.body.at.x < 10)
   watch(tab, beetle)
   tab.resize(664, 390)
-  wait(4s)
+  expect is_in_sight(tab, find_ring(tab, after: 4s))
   card = tab.bounding_box(css(".card"))
-  expect not card.overlaps(box_around(beetle, vec2(664, 390))) and card.x + card.width <= 664.0
+  expect card.x + card.width <= 664.0
   expect not tab.bounding_boxes(css("header, .dial, .toolbar")).any(box => box.overlaps(card))
 }
 
@@ -138,8 +127,8 @@ fn fit_a_phone(boxes: [BoundingBox]) -> Bool {
   })
 }
 
-test "on a phone, the journal fits, and while it's closed its line keeps off a watched beetle" {
-  set_time_limit(12m)
+test "on a phone, the journal fits, and neither it nor its line covers a watched beetle" {
+  set_time_limit(20m)
   (tab, twin) = (open(is_paused: true), twin_after(140))
   hurry(tab, 140)
   tab.set_frame_rate(4)
@@ -160,21 +149,13 @@ test "on a phone, the journal fits, and while it's closed its line keeps off a w
 
   for north in [2, 8, 12, 36, 62, 65, 67, 69, 71] {
     beetle = find(twin, other => other.body.at.x < 25 and 0 <= other.body.at.y - F32(north) <= 2)
-    tab.resize(960, 600)
-    tab.press_in(css("canvas"), "0")
-    for _ in 0..2 { tab.press("-") }
-    tab.click("Watch")
-    drag(tab, beetle.body.at, beetle.body.at, viewer.farthest_view(viewer.window))
-    tab.resize(390, 664)
-    wait(3s)
-    around = box_around(beetle, vec2(390, 664))
-    boxes = tab.bounding_boxes(css(".card, .last-day"))
-    expect boxes.size == 2 and not boxes.any(box => box.overlaps(around))
+    watch_on_phone(tab, beetle.body.at)
+    expect tab.is_visible(css(".last-day")) and is_in_sight(tab, find_ring(tab))
     expect fit_a_phone(tab.bounding_boxes(panels))
 
     tab.click("Journal")
     expect tab.is_visible(css(".card")) and fit_a_phone(tab.bounding_boxes(panels))
-    expect not tab.bounding_box(css(".card")).overlaps(around)
+    expect is_in_sight(tab, find_ring(tab))
     tab.click("Journal")
   }
 }

@@ -1,12 +1,10 @@
 // The journal, which says whether the viewer's changes helped.
 import icons { Icon }
-import ./camera
 import ./chart { Chart, Reading }
 import ./desert/ledger { Account }
 import ./desert/trial { Entry }
 import ./desert/verdict { judge }
 import ./session
-import ./watching
 
 var is_open = false
 
@@ -20,16 +18,12 @@ pub view Button() {
 
 // All that shows of the journal while it's closed.
 pub view LastDay() {
-  live is_in_the_way = watching.watched is some(beetle) and camera.shows_low(beetle.body.at)
-
   if @is_open { return }
 
   Entry { mine, alone } = @entries.last() else return
   opinion = judge(mine.caught, alone.caught).map(found => "{found.words()} · ") else ""
 
-  <p class="last-day" class.high={@is_in_the_way}>
-    "Day {mine.day}: {opinion}{mine.born} born, {mine.died} died"
-  </p>
+  <p class="last-day">"Day {mine.day}: {opinion}{mine.born} born, {mine.died} died"</p>
 }
 
 pub view Panel() {

@@ -1,12 +1,13 @@
 // Sending a watched beetle, as the page shows it.
-import shading { Camera2d, Vec2, exp, vec2 }
-import test_tabs { BoundingBox, BrowserTab, becomes_true, css, wait }
+import shading { Camera2d, Vec2, vec2 }
+import test_tabs { BrowserTab, becomes_true, css, wait }
 import ./camera
 import ./desert/beetle { Beetle }
 import ./desert/body
 import ./desert/world { World }
 import ./viewer {
-  close_on, color_in_key, drag, has_ring, hurry, look, open, phone, tab_to, twin_after, whole_field,
+  close_on, color_in_key, drag, find_ring, has_ring, hurry, is_in_sight, look, open, phone, tab_to,
+  twin_after, whole_field,
 }
 
 with test_tabs
@@ -242,15 +243,6 @@ fn watch_by_touch() -> BrowserTab {
   tab
 }
 
-// The view has its middle at `middle`.
-fn is_in_sight(tab: BrowserTab, beetle: Beetle, middle: Vec2, zoom: F32 = 3.5) -> Bool {
-  size = camera.opening_view(phone).size / zoom
-  corner = on_phone(beetle.body.at - 0.9, Camera2d { top_left: middle - size / 2, size })
-  side = F64(1.8 * phone.y / size.y)
-  box = BoundingBox { x: F64(corner.x), y: F64(corner.y), width: side, height: side }
-  not tab.bounding_box(css(".card")).overlaps(box)
-}
-
 test "on a phone, a touch sends a beetle to a spot that's under the card, or learns why not" {
   set_time_limit(12m)
   (tab, spot) = (watch_by_touch(), each(free_crest, held_crest))
@@ -261,7 +253,7 @@ test "on a phone, a touch sends a beetle to a spot that's under the card, or lea
   if spot == free_crest { return expect_a_good_trip(tab) }
   play(tab, 1s)
   expect tab.is_visible(taken) and heading(tab).starts_with("Drinking ")
-  expect is_in_sight(tab, stuck(), lee)
+  expect is_in_sight(tab, find_ring(tab))
 }
 
 test "on a phone, a pinch doesn't cancel Send, and the card keeps off the walker at any zoom" {
@@ -279,18 +271,13 @@ test "on a phone, a pinch doesn't cancel Send, and the card keeps off the walker
   expect is_aiming(tab)
 
   // This is just worth the walk north, and is in the window at either zoom.
-  (spot, zoom) = (vec2(76.4, 33.6), 3.5 * spread)
-  size = camera.opening_view(phone).size / zoom
-  touch(tab, spot, Camera2d { top_left: stuck().body.at - size / 2, size })
-  var twin = twin_after(0), middle = lee
-  id = stuck().id
-  twin.send(id, spot)
+  (spot, ring) = (vec2(76.4, 33.6), find_ring(tab))
+  unit = 3.5 * spread * phone.y / camera.opening_view(phone).size.y
+  expect (ring.radius - unit * 1.2).abs() < 2
+  viewer.finger_down(tab, ring.center + (spot - stuck().body.at) * unit)
+  tab.finger_up()
   tab.click("Pause")
-  for frame in 1..=6 {
-    wait(250ms)
-    while twin.time() < 18 + F32(frame) / 4 - 0.02 { twin.step() }
-    walker = twin.beetles[id]
-    middle = middle.mix(walker.body.at, 1 - exp(F32(-0.75)))
-    expect heading(tab) == walking and is_in_sight(tab, walker, middle, zoom: zoom)
+  for _ in 0..6 {
+    expect is_in_sight(tab, find_ring(tab)) and heading(tab) == walking
   }
 }

@@ -96,3 +96,17 @@ test "in a small window, nothing covers a walker that's heading for the card or 
     expect tab.is_visible("Walking to a better stance")
   }
 }
+
+test "while a beetle at the edge is watched, the view still zooms out to the whole field" {
+  set_time_limit(12m)
+  tab = open(is_paused: true)
+  watch_on_phone(tab, southern)
+  tab.resize(960, 600)
+  for _ in 0..12 { tab.scroll_by(css("canvas"), 0.0, 300.0) }
+  look(tab, after: 3s)
+  expect tab.is_visible(css(".card"))
+
+  // The field is 911 by 570 pixels, in a window that's dark all around it.
+  blues = [0.0, 40.0, 560.0, 599.0].map(y => tab.color_at(css("canvas"), 480.0, y).b)
+  expect max(blues[0], blues[3]) + 15 < min(blues[1], blues[2])
+}

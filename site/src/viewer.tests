@@ -101,11 +101,10 @@ pub fn tab_to(tab: BrowserTab, target: Str) {
   expect tab.is_focused(target)
 }
 
-// The view once the camera has closed in on a beetle. It stops at the edge of the field.
+// The view once the camera has closed in on a beetle, if no panel is in the way.
 pub fn close_on(beetle: Beetle, shape: Vec2 = window) -> Camera2d {
   size = camera.opening_view(shape).size / 3.5
-  top_left = (beetle.body.at - size / 2).min(field.size - 0.75 - size).max(vec2(0.75, 0.75))
-  Camera2d { top_left, size }
+  Camera2d { top_left: beetle.body.at - size / 2, size }
 }
 
 // The color of the ring that the key shows beside a word.

@@ -2,8 +2,9 @@
 import browser
 import icons { Icon }
 import page
-import shading { Camera2d, Vec2, vec2 }
+import shading { Vec2, vec2 }
 import ./camera
+import ./clearing { Area }
 import ./desert/beetle { Beetle }
 import ./desert/body
 import ./desert/errand { Excuse }
@@ -16,10 +17,6 @@ const time_to_read = 8s
 
 var watched_id: Int? = none
 var is_send_pressed = false
-
-// Where the card has gone to keep off the beetle, on a phone that's upright or on its side.
-var is_low = false
-var is_right = false
 
 // The beetles that have been sent, and whose excuses haven't yet had their time on the card.
 var sent_ids: List<Int> = []
@@ -51,24 +48,24 @@ pub fn pick(at: Vec2) {
     .filter(beetle => beetle.pose.depth < 1 and (beetle.body.at - at).length() < pick_radius)
     .min_by(beetle => (beetle.body.at - at).length())?.id
   if @watched_id is none { camera.pull_back() } else { camera.close_in() }
-  (@is_low, @is_right) = (@watched is some(beetle) and camera.stops_short_of(beetle.body.at), false)
 }
 
-// The camera trails a walker, which can take it under the card. The card moves only when the beetle
-// comes within a unit of it, so that Send keeps still as long as it can.
-pub fn make_way(view: Camera2d) {
-  (beetle, card) = (@watched else return, page.rect(".card") else return)
+pub fn steer_camera(seconds: F32) {
   (width, height) = Window.size()
-  window = vec2(F32(width), F32(height))
-  (corner, size) = (vec2(F32(card.x), F32(card.y)), vec2(F32(card.width), F32(card.height)))
-  share = (beetle.body.at - view.top_left) / view.size
-  gap = ((share * window - corner - size / 2).abs() - size / 2) / window * view.size
-
-  // A beetle in the very middle has a little more room below it than above.
-  if max(gap.x, gap.y) < 1 { (@is_low, @is_right) = (share.y < 0.51, share.x < 0.5) }
+  window = vec2(F32(width), F32(height)).max(vec2(1, 1))
+  camera.glide(@watched?.body.at, window, seconds)
+  if @watched is some(beetle) { camera.keep_in_sight(beetle.body.at, panel_areas(), window) }
 }
 
-// The sand hears the presses on the card, so that a pinch, the wheel and Send's tap work through it.
+// Between them, these hold every panel and line of text that's over the sand.
+fn panel_areas() -> List<Area> {
+  ["aside", "footer", ".dial", ".journal"].filter_map(selector => page.rect(selector)).map(rect => {
+    low = vec2(F32(rect.x), F32(rect.y))
+    Area { low, high: low + vec2(F32(rect.width), F32(rect.height)) }
+  })
+}
+
+// The sand hears the card's presses, so that a pinch, the wheel and Send's tap work through it.
 pub fn is_on_card(event: PointerEvent) -> Bool {
   card = page.rect(".card") else return false
   0.0 <= event.client_x - card.x <= card.width and 0.0 <= event.client_y - card.y <= card.height
@@ -96,14 +93,20 @@ pub fn send(to: Vec2) {
 pub view Card(on.hold_send: Bool) {
   beetle = @watched else return
 
-  <section class="panel card" class.low={@is_low} class.right={@is_right} class.aiming={@is_aiming}>
+  <section class="panel card" class.aiming={@is_aiming}>
     <p><strong>{doing(beetle)}</strong></p>
     <p class="thought">
       {@excuse else if @is_aiming { "Pick the spot to send it to." } else { thought(beetle) }}
     </p>
     <label>"Water" <meter value={F64(beetle.body.water) / body.most_water}></meter></label>
     <label>"Food" <meter value={F64(beetle.body.food) / body.most_food}></meter></label>
-    <button aria-pressed={@is_aiming} on.click={toggle_aiming()} on.pointerdown={on.hold_send(event.touch)} on.pointerup={on.hold_send(false)} on.pointercancel={on.hold_send(false)}>
+    <button
+      aria-pressed={@is_aiming}
+      on.click={toggle_aiming()}
+      on.pointerdown={on.hold_send(event.touch)}
+      on.pointerup={on.hold_send(false)}
+      on.pointercancel={on.hold_send(false)}
+    >
       <Icon name={icons.map_pin}/>"Send"
     </button>
     <ul class="key" aria-label="What the rings mean">

@@ -1,0 +1,28 @@
+// Finding the nearest place that no panel covers.
+import shading { Vec2, vec2 }
+
+pub data Area { low: Vec2, high: Vec2 }
+
+pub fn Area.grown(self, by: F32) -> Area { Area { low: @low - by, high: @high + by } }
+
+pub fn Area.shared_with(self, other: Area) -> Area {
+  Area { low: @low.max(other.low), high: @high.min(other.high) }
+}
+
+fn Area.has(self, at: Vec2) -> Bool { @low.x <= at.x <= @high.x and @low.y <= at.y <= @high.y }
+
+// A place on its edge is clear of it.
+fn Area.covers(self, at: Vec2) -> Bool { @low.x < at.x < @high.x and @low.y < at.y < @high.y }
+
+// Each coordinate of the nearest clear place is either the wanted one or that of some edge.
+pub fn nearest_clear(wanted: Vec2, within: Area, panels: [Area]) -> Vec2? {
+  claim if result is some(at) {
+    within.has(at) and (every panel in panels { not panel.covers(at) })
+  }
+
+  marks = [wanted, within.low, within.high] + panels.flat_map(panel => [panel.low, panel.high])
+  marks
+    .flat_map(across => marks.map(down => vec2(across.x, down.y)))
+    .filter(at => within.has(at) and panels.all(panel => not panel.covers(at)))
+    .min_by(at => (at - wanted).length_squared())
+}
