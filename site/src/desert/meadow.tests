@@ -104,6 +104,36 @@ test "scooped ground gets 28 tufts at most, and the newest hollows take them fro
   expect meadow.tufts.count(tuft => tuft.vigor == 1 and tuft.at.y > 30) == 28
 }
 
+// As on the page, a drag is a chain of short strokes.
+fn scoop(edit desert: World, from: Vec2, to: Vec2) {
+  pieces = max(((to - from).length() / 2).to_int_clamped(), 1)
+  for piece in 0..pieces {
+    (start, end) = (F32(piece) / F32(pieces), F32(piece + 1) / F32(pieces))
+    desert.sculpt(Stroke { from: from.mix(to, start), to: from.mix(to, end), raises: false }, 0.6)
+  }
+}
+
+test "a hollow that's widened between two trenches keeps its grass, and one that isn't loses it" {
+  set_time_limit(12m)
+  (is_widened, is_in_one_stroke) = (each(true, false), each(true, false))
+  var desert = World(1)
+  desert.run_for(18)
+  scoop(edit desert, vec2(76, 37), vec2(76, 37))
+  for y in [F32(12), 62] {
+    if y == 62 and is_widened { scoop(edit desert, vec2(76, 39), vec2(76, 39)) }
+    trench = Stroke { from: vec2(5, y), to: vec2(115, y), raises: false }
+    if is_in_one_stroke {
+      desert.sculpt(trench, 0.6)
+    } else {
+      scoop(edit desert, trench.from, trench.to)
+    }
+  }
+
+  desert.run_for(15)
+  expect (desert.habitat.meadow.grass_near(vec2(76, 39), 6) > 0) == is_widened
+  expect desert.habitat.meadow.tufts.size == 56
+}
+
 test "the natural hollows go on feeding the colony when scoops have taken all the grass they can" {
   set_time_limit(12m)
   var desert = World(each(1, 2, 3))
