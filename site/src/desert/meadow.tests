@@ -134,6 +134,58 @@ test "a hollow that's widened between two trenches keeps its grass, and one that
   expect desert.habitat.meadow.tufts.size == 56
 }
 
+// The number of the last stroke that opened any ground within 6 units of a place.
+fn last_scooped(place: Vec2, history: [List<Vec2>]) -> Int {
+  history.find_last_where(opened => opened.any(at => (at - place).length() < 6))
+    else panic("it was never scooped")
+}
+
+test "a scoop never takes a tuft while older ground keeps one" (seed: u32) {
+  set_time_limit(12m)
+  var sand = Dunes(seed), dice = Dice(seed)
+  var meadow = Meadow(sand, edit dice), history = List<List<Vec2>>()
+  for _ in 0..30 {
+    (from, before) = (dice.anywhere(), meadow.beds.map(bed => bed.root))
+    opened = sand.sculpt(Stroke { from, to: dice.near(from, 20), raises: false }, 0.6)
+    meadow.replant(opened, sand)
+    history.push(opened.filter(at => field.confine(at) == at))
+    kept = meadow.beds.map(bed => bed.root)
+    for lost in before.filter(root => not kept.has(root)) {
+      expect kept.size == 28
+      age = last_scooped(lost, history)
+      expect kept.all(root => last_scooped(root, history) >= age)
+    }
+  }
+}
+
+test "the 28 hollows that were last scooped or widened have grass, whatever ridges do" (seed: u32) {
+  set_time_limit(12m)
+  (flat, hollows) = (plain(), List.filled_by(40, k => vec2(F32(k % 8), F32(k / 8)) * 14 + 8))
+  var dice = Dice(seed)
+  var meadow = Meadow(flat, edit dice), oldest_first = List<Vec2>()
+  for _ in 0..100 {
+    hollow = hollows[dice.below(hollows.size)]
+    bed = meadow.beds.first_where(other => (other.root - hollow).length() < 6)
+    if bed is some(wide) and wide.ground.size > 1 and dice.chance(0.2) {
+      // A ridge buries the tuft's root, and leaves the rest of the hollow.
+      meadow.replant([], Dunes.shaped(at => if (at - wide.root).length() < 0.4 { 5 } else { 0 }))
+    } else {
+      meadow.replant(
+        [0, 1].map(_ => hollow + vec2(F32(dice.below(3)), F32(dice.below(3))) + 0.25),
+        flat,
+      )
+      oldest_first = oldest_first.filter(other => other != hollow) + [hollow]
+      if oldest_first.size > 28 { oldest_first.remove(0) }
+    }
+
+    grassy = hollows.filter(at => meadow.beds.any(other => (other.root - at).length() < 6))
+    expect grassy == hollows.filter(at => oldest_first.has(at))
+  }
+
+  for _ in 0..15 * day.steps_per_second { meadow.step(flat, eastward, edit dice) }
+  expect oldest_first.all(hollow => meadow.grass_near(hollow, 6) > 0)
+}
+
 test "the natural hollows go on feeding the colony when scoops have taken all the grass they can" {
   set_time_limit(12m)
   var desert = World(each(1, 2, 3))
