@@ -48,7 +48,7 @@ Pausing, hurrying, watching and a slow machine change no entry. For that reason 
 - **A trip that stops paying halts where it is,** before the walk costs its whole gain or more water than the beetle has. That ends about 1 trip in 200, and a few each morning stop beside another beetle.
 - **A sent beetle plans as it always does,** for the next 12 to 36 seconds and as if the fog had come. So it turns down a far crest that would pay over the whole morning, and just after midnight it may set out early and wait.
 - **Only thirst kills.** A beetle that finds no seeds just has no young.
-- **At most 28 of the field's 56 tufts move to scooped ground, and the newest scoops get them.** Ground that a scoop makes low enough gets a tuft within 6 units (about six beetles' lengths), which is grown in 12 seconds. So there's enough for about ten short strokes. The tufts come from wherever the natural grass is thickest, and once 28 have, from the ground that was scooped longest ago. None roots within 2 units of the field's edge, where no beetle goes.
+- **At most 28 of the field's 56 tufts move to scooped ground, and the newest scoops get them.** Ground that a scoop makes low enough gets a tuft within 6 units (about six beetles' lengths), which is grown in 12 seconds. So there's enough for about ten short strokes. The tufts come from wherever the natural grass is thickest, and once 28 have, from the ground that has gone longest without being scooped or widened. A stroke that makes more ground low enough for grass renews every tuft within 6 units of that ground. One that makes none, or a ridge, renews nothing. None roots within 2 units of the field's edge, where no beetle goes.
 - **The field holds 1,500 seeds at most,** so a new hollow fills only as the beetles eat seeds elsewhere.
 - **A reload or New discards sculpted dunes and the journal,** without asking.
 

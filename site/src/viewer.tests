@@ -173,11 +173,9 @@ pub fn find_ring(tab: BrowserTab, after: Duration = 250ms) -> Circle {
   canvas = tab.bounding_box(css("canvas"))
   (width, height) = (canvas.width.to_int_clamped(), canvas.height.to_int_clamped())
   for row in outward(height / 2, height).filter(y => (y - height / 2) % 16 == 0) {
-    (west, east) =
-      two_crossings(outward(width / 2, width), x => is_gold(tab, x, row)) else continue
+    (west, east) = two_crossings(outward(width / 2, width), x => is_gold(tab, x, row)) else continue
     column = (west + east) / 2
-    (north, south) =
-      two_crossings(outward(row, height), y => is_gold(tab, column, y)) else continue
+    (north, south) = two_crossings(outward(row, height), y => is_gold(tab, column, y)) else continue
     ring = Circle {
       center: vec2(F32(west + east), F32(north + south)) / 2 + 0.5,
       radius: F32(south - north) / 2 + 0.5,

@@ -21,17 +21,18 @@ const bed_radius = 6.0
 // there.
 pub data Tuft { at: Vec2, vigor: F32, moving_to: Vec2? = none }
 
-// Some scooped `ground`, and the tuft that has been given to it, to grow at `root`.
-data Bed { root: Vec2, tuft: Int, ground: List<Vec2> }
+// Some scooped `ground`, and the tuft that has been given to it, to grow at `root`. `stroke` is the
+// number of the last one that opened any ground within its reach.
+data Bed { root: Vec2, tuft: Int, ground: List<Vec2>, stroke: Int }
 
 // A seed with no bites left is gone, and its slot waits for a new one.
 pub data Seed { at: Vec2, velocity: Vec2 = Vec2.zero(), bites: u8 = 0 }
 
-// The oldest beds come first.
 pub type Meadow {
   pub readonly tufts: List<Tuft>,
   pub readonly seeds: List<Seed>,
   beds: List<Bed> = [],
+  strokes: Int = 0,
 }
   // However the sand is sculpted, the field gets no more grass, and no more room for seeds.
   claim @tufts.size == 56 and @seeds.size == 1500
@@ -92,25 +93,58 @@ pub fn Meadow.take_bite(edit self, slot: Int) { @seeds[slot].bites -= 1 }
 // ## Scooped ground
 
 // Finds grass for the low ground that a stroke has `opened`, and for what's left of any bed whose
-// root it has buried.
+// root it has buried, which is no newer for that.
 pub fn Meadow.replant(edit self, opened: [Vec2], dunes: Dunes) {
-  stranded = @beds.filter(bed => not dunes.suits_grass_at(bed.root)).flat_map(bed => bed.ground)
+  buried = @beds.filter(bed => not dunes.suits_grass_at(bed.root))
   @beds.retain(bed => dunes.suits_grass_at(bed.root))
+  for bed in buried { @plant(bed.ground, bed.stroke, dunes) }
 
-  bare = (stranded + opened).filter(at => dunes.suits_grass_at(at) and field.confine(at) == at)
+  @strokes += 1
+  @plant(opened, @strokes, dunes)
+}
+
+fn Bed.reaches(self, place: Vec2) -> Bool { (@root - place).length() < bed_radius }
+
+fn Meadow.plant(edit self, ground: [Vec2], stroke: Int, dunes: Dunes) {
+  bare = ground.filter(at => dunes.suits_grass_at(at) and field.confine(at) == at)
+
+  // This comes first, so that a stroke doesn't take the tuft of a bed that it widens.
+  for edit bed in @beds {
+    if bare.any(place => bed.reaches(place)) { bed.stroke = max(bed.stroke, stroke) }
+  }
+
   for place in bare.sorted_by(at => dunes.height_at(at)) {
-    if @beds.find_last_where(bed => (bed.root - place).length() < bed_radius) is some(near) {
+    if @beds.find_last_where(bed => bed.reaches(place)) is some(near) {
       if not @beds[near].ground.has(place) { @beds[near].ground.push(place) }
     } else {
-      @start_bed(place)
+      @start_bed(place, stroke)
     }
   }
 }
 
-fn Meadow.start_bed(edit self, root: Vec2) {
-  tuft = if @beds.size < most_beds { @least_missed_tuft() } else { @beds.remove(0).tuft }
+fn Meadow.start_bed(edit self, root: Vec2, stroke: Int) {
+  tuft = if @beds.size < most_beds {
+    @least_missed_tuft()
+  } else {
+    @give_up_bed(stroke) else return
+  }
+
   @tufts[tuft].moving_to = root
-  @beds.push(Bed { root, tuft, ground: [root] })
+  @beds.push(Bed { root, tuft, ground: [root], stroke })
+}
+
+// Frees the tuft whose ground has gone longest unscooped, unless that's newer than this stroke.
+fn Meadow.give_up_bed(edit self, stroke: Int) -> Int? {
+  claim (result is none) == (old @beds).all(bed => bed.stroke > stroke)
+  claim if result is some(tuft) {
+    any bed in old @beds {
+      bed.tuft == tuft and (old @beds).all(other => bed.stroke <= other.stroke)
+    }
+  }
+
+  first = try @beds.map(bed => bed.stroke).min()
+  if first > stroke { return none }
+  @beds.remove(try @beds.find_where(bed => bed.stroke == first)).tuft
 }
 
 // Of the tufts that have no bed, the one that's nearest to another. That thins the thickest grass,
