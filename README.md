@@ -6,7 +6,7 @@ A dune field from above, in a browser that has WebGPU. Before each dawn, fog rol
 
 - **Ridge** and **Scoop** sculpt the sand as you drag. Grass takes root in a scooped hollow, and sheds seeds there.
 - **Wind**, or the dial, turns the wind. It blows the way that you dragged on the screen, whatever the camera is doing. Crests that lie across it catch the most fog. Each midnight it also veers a little, from wherever it points, by an amount that nothing you do can change.
-- **Watch** follows a beetle, and shows the stances that it weighs. While it drinks, its own dry streak is tinted gold, along the fog that it has drunk from and that's still short of water. Its card has a key to the rings. A tap or drag that begins on the card does nothing to the sand, the wind or the watching, but a drag from the sand goes on under it.
+- **Watch** follows a beetle, and shows the stances that it weighs. While it drinks, its own dry streak is tinted gold, along the fog that it has drunk from and that's still short of water. Its card has a key to the rings. A tap or drag that begins on the card does nothing to the sand, the wind or the watching, but a drag from the sand goes on under it, and the keyboard's cursor works there too.
 - **Once the camera has closed in, no panel or line of text covers the watched beetle,** anywhere on the field, standing or walking at the ordinary pace. The view goes past the field's edge to have it in the middle, moves aside if a panel is in the way there, and zooms out if there's no room between them. The panels keep still.
 - **Send,** on Watch's card, points out a spot for that beetle to walk to.
 - **Journal** opens and closes a panel that says whether your changes helped. The world and the tools go on working.
@@ -20,7 +20,7 @@ Press Send, and your next tap on the sand, or Enter at the cursor, picks the spo
 
 The beetle weighs the spot in the world's next step, whether it's drinking, walking, feeding or buried. **It goes only if the gain it expects exceeds the water spent walking.** That's the brief's rule, and it outranks your wish. The spot also has to be free, and the beetle has to hold the water for the walk. Once there, it chooses for itself again.
 
-- **A walker is judged on its whole walk.** The water that it has spent since it set out still counts, and the gain is over the stance that it left or the place that it has reached, whichever is better. So you can't lead it to a bad stance in stages.
+- **A walker is judged on its whole walk.** The water that it has spent since it set out still counts, and the gain is over the stance that it left or the place that it has reached, whichever is better. So the whole walk has to pay, however many stages it has. The place that it was heading for doesn't count, so you may send it to a worse spot than it had chosen.
 - **One that doesn't go carries on exactly as it would have.** Its card says why: the spot is taken, it's too late for today's fog, the beetle is full, the walk is longer than its patience, it would gain nothing or too little, or it's too dry. The card also says so if the trip halts short of your spot. That stays for 8 seconds at any pace, and doesn't fade while the world is paused.
 
 ## The journal
@@ -38,8 +38,8 @@ Pausing, hurrying, watching and a slow machine change no entry. For that reason 
 
 ## Its limits
 
-- **Chance moves a day's catch by about 5%,** so a difference of under 5%, before rounding, is "about the same as left alone". One day that's just past that may still be luck.
-- **The journal keeps the last 30 days.** On a phone it covers about half of the sand while it's open, and the camera puts a watched beetle in whatever gap is left, if there is one.
+- **Chance moves a day's catch by about 5%,** so a difference of under 5%, before rounding, is "about the same as left alone". Luck can go well past that, and last for many days. After one half-second nudge of the wind, 47 of Days 111 to 160 were "more than left alone", by up to 16%. Early days are much steadier, though such a nudge has made a Day 11 "10% less".
+- **The journal keeps the last 30 days.** On a phone it covers about half of the sand while it's open, and the camera puts a watched beetle in whatever gap is left, if there is one. At 568 by 320 it covers Send, and has room for about five lines. Closing it forgets the day that you chose.
 - **The smallest window in which a watched beetle stays in sight is 320 by 454,** either way round, with the journal closed. Nothing smaller is promised. In a window that small, or on a phone that's on its side, the lines of help run over the card.
 - **Zoomed out to the whole field, the view keeps all of it,** even if a panel then has to cover the watched beetle.
 - **A pinch begins when its second finger lands.** Until then the first is using the tool, though a pan of up to 50 pixels gives the watched beetle back. A pinch with a finger on Send does nothing, and a finger on the toolbar, the dial or the journal is no part of one.
@@ -47,8 +47,12 @@ Pausing, hurrying, watching and a slow machine change no entry. For that reason 
 - **A streak is marked for up to 11 units,** and a beetle that has just arrived has a shorter one. Fog comes in parcels a unit wide, so the band's edge can be a third of a unit outside the fog that was dried.
 - **A trip that stops paying halts where it is,** before the walk costs its whole gain or more water than the beetle has. That ends about 1 trip in 200, and a few each morning stop beside another beetle.
 - **A sent beetle plans as it always does,** for the next 12 to 36 seconds and as if the fog had come. So it turns down a far crest that would pay over the whole morning, and just after midnight it may set out early and wait.
+- **A beetle that's sent just after the wind is turned judges by the old wind,** since the air takes a moment to follow the dial.
+- **The card tells only of the last spot that you picked.** If a walker refuses a second spot and its first trip then stops short, the card says only that it kept its course. And if you stop watching before you've seen an excuse, it shows when you next watch that beetle, even a day later.
+- **A slip while you pick Send's spot is a drag.** A click on the sand that moves 6 pixels, or a touch that moves 12, uses the tool and sends nobody.
+- **A drag with Wind has to cover 1.5 units of the field,** or it does nothing. At the closest zoom in a window of 1920 by 1080, that's about 170 pixels.
 - **Only thirst kills.** A beetle that finds no seeds just has no young.
-- **At most 28 of the field's 56 tufts move to scooped ground, and the newest scoops get them.** Ground that a scoop makes low enough gets a tuft within 6 units (about six beetles' lengths), which is grown in 12 seconds. So there's enough for about ten short strokes. The tufts come from wherever the natural grass is thickest, and once 28 have, from the ground that has gone longest without being scooped or widened. A stroke that makes more ground low enough for grass renews every tuft within 6 units of that ground. One that makes none, or a ridge, renews nothing. None roots within 2 units of the field's edge, where no beetle goes.
+- **At most 28 of the field's 56 tufts move to scooped ground, and the newest scoops get them.** Ground that a scoop makes low enough gets a tuft within 6 units (about six beetles' lengths), which is grown in 12 seconds. So there's enough for about ten short strokes. The tufts come from wherever the natural grass is thickest, and once 28 have, from the ground that has gone longest without being scooped or widened. A stroke that makes more ground low enough for grass renews every tuft within 6 units of that ground. A scoop that makes none renews nothing, and ground whose tuft a ridge has buried keeps its age. None roots within 2 units of the field's edge, where no beetle goes.
 - **The field holds 1,500 seeds at most,** so a new hollow fills only as the beetles eat seeds elsewhere.
 - **A reload or New discards sculpted dunes and the journal,** without asking.
 
@@ -96,9 +100,10 @@ A beetle that never stirred would keep the brief's three rules. So it's only tes
 - **Births.** That a beetle's id tells which was born first, and that no two young share a parent. It's proved that as many beetles give up water as there are young.
 - **Sending.** That a tap sends the watched beetle to the right spot and does nothing else, and that the card gives the right words for long enough. Also that a trip is said to have stopped short only if it did, and that a beetle that refuses carries on exactly as it would have. It's proved that weighing a spot and refusing it changes nothing.
 - **The page.** That it shows each figure under the right label, charts it, gives the verdict the right two catches and the right words, and starts afresh on New. Also that the 18 seconds before it opens are ordinary steps, and that the pace and the frame rate change no entry.
-- **The sand.** Sculpting, tracks and seeds, and that grass comes to scooped ground. It's only proved that the field always has 56 tufts and room for 1,500 seeds.
+- **The sand.** Sculpting, tracks and seeds, and that grass comes to scooped ground. It's only proved that the field always has 56 tufts and room for 1,500 seeds, and that when scooped ground has to give up a tuft, it's the one with the earliest stroke on record. Keeping that record is only tested.
+- **The pointer and the camera.** That the wind follows a drag, that a press on the card or a pinch does no harm, and that a watched beetle is in sight. It's only proved that a place that the camera picks for the beetle is clear of the boxes that it was given.
 
-watching.tests checks what Watch tells of a standing beetle, and card.tests its headings, its rings and their key, the streak, and how it and the journal fit a phone. errand.tests sends beetles on the first dunes, and pesters whole colonies for a morning. sending.tests does it through the page, by mouse, keys and touch. journal.tests reads the journal and its charts over 32 days, and camera.tests zooms out in three shapes of window. app.tests and hand.tests try the picture and the controls in a tab with a software GPU, including pan, pinch, the wheel, and the tools while zoomed in. painter.tests reads back the glints and the trampled sand, and keys.tests does each tool's work from the keyboard. Nothing tests the page's words for a day with no verdict, a walk that's too long or a trip that stopped short, nor the small shadows, Watch's dotted lines, the wheel away from the middle of the window, or that a beetle's death cancels Send. It hasn't been run on a real GPU.
+watching.tests checks what Watch tells of a standing beetle, and card.tests its headings, its rings and their key, the streak, and how it and the journal fit a phone. fingers.tests draws drags with Wind under a moving camera, presses on the card, and pinches. sight.tests finds a watched beetle in the picture, standing and walking, in windows from 320 by 454 to 2400 by 390. errand.tests sends beetles on the first dunes, and pesters whole colonies for a morning. sending.tests does it through the page, by mouse, keys and touch. journal.tests reads the journal and its charts over 32 days, and camera.tests zooms out in three shapes of window. app.tests and hand.tests try the picture and the controls in a tab with a software GPU, including pan, pinch, the wheel, and the tools while zoomed in. painter.tests reads back the glints and the trampled sand, and keys.tests does each tool's work from the keyboard. Nothing tests the page's words for a day with no verdict, a walk that's too long or a trip that stopped short, nor the small shadows, Watch's dotted lines, the wheel away from the middle of the window, or that a beetle's death cancels Send. It hasn't been run on a real GPU.
 
 That a beetle's patience isn't negative is checked at run time, as it's born.
 
