@@ -190,6 +190,33 @@ pub fn find_ring(tab: BrowserTab, after: Duration = 250ms) -> Circle {
   panic("no whole ring is in the window")
 }
 
+// The gold ring that's nearest to a guess, in the frame that was last drawn. It may be very small,
+// and have gaps where other rings cross it.
+pub fn ring_near(tab: BrowserTab, guess: Vec2) -> Circle {
+  canvas = tab.bounding_box(css("canvas"))
+  (width, height) = (canvas.width.to_int_clamped(), canvas.height.to_int_clamped())
+  first = List
+      .filled_by(width * (height / 4), k => (k % width, k / width * 4))
+      .sorted_by(((x, y)) => (vec2(F32(x), F32(y)) - guess).length_squared())
+      .first_where(((x, y)) => is_gold(tab, x, y))
+    else panic("no ring is in the window")
+
+  var tried = Set<(Int, Int)>(), untraced: List<(Int, Int)> = [first]
+  var low = vec2(F32(width), F32(height)), high = Vec2.zero()
+  while untraced.pop() is some((x, y)) {
+    (low, high) = (low.min(vec2(F32(x), F32(y))), high.max(vec2(F32(x), F32(y)) + 1))
+    for across in max(x - 2, 0)..min(x + 3, width) {
+      for down in max(y - 2, 0)..min(y + 3, height) {
+        if tried.has((across, down)) { continue }
+        tried.add((across, down))
+        if is_gold(tab, across, down) { untraced.push((across, down)) }
+      }
+    }
+  }
+
+  Circle { center: (low + high) / 2, radius: max(high.x - low.x, high.y - low.y) / 2 }
+}
+
 fn is_gold(tab: BrowserTab, x: Int, y: Int) -> Bool {
   is_like(tab.color_at(css("canvas"), F64(x), F64(y)), TestColor { r: 254, g: 247, b: 158 })
 }
