@@ -13,6 +13,7 @@ with test_tabs
 
 const walker = vec2(96.3, 18.1)
 const drinker = vec2(79.4, 38.4)
+const western = vec2(35.3, 31.1)
 
 fn watch(at: Vec2) -> BrowserTab {
   tab = open(is_paused: true)
@@ -163,10 +164,17 @@ fn is_on_send(tab: BrowserTab, pixel: Vec2) -> Bool {
 
 test "nothing that begins on the card changes the desert or the watching, but a tap for Send" {
   set_time_limit(12m)
-  (width, height) = each((390, 664), (1280, 720))
+  (width, height, at) = each((390, 664, drinker), (1280, 720, drinker), (664, 390, western))
   var dice = Dice(u32(width))
-  tab = watch(drinker)
+  tab = watch(at)
   tab.resize(width, height)
+
+  // Zoomed right out, the card has to make way for this one.
+  if at == western {
+    for _ in 0..12 { tab.scroll_by(css("canvas"), 0.0, 300.0) }
+    wait(3s)
+  }
+
   window = BoundingBox { x: 0.0, y: 0.0, width: F64(width), height: F64(height) }
   for is_aiming in [false, true] {
     if is_aiming { tab.tap("Send") }

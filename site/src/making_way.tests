@@ -2,10 +2,12 @@
 import shading { Camera2d, Vec2, vec2 }
 import test_tabs { BoundingBox, BrowserTab, css, wait }
 import ./camera
+import ./desert/dice { Dice }
 import ./desert/field
+import ./desert/world { World }
 import ./viewer {
   Circle, farthest_view, find_ring, finger_down, finger_move, hurry, is_in_sight, look, open, phone,
-  ring_near, twin_after,
+  pause_after, ring_near, twin_after,
 }
 
 with test_tabs
@@ -174,4 +176,119 @@ test "after a pinch right out and back in, nothing covers the beetle" {
   pinch(tab, on_its_side, 4)
   ring = find_ring(tab, after: 4s)
   expect is_in_sight(tab, ring) and ring.radius > 20
+}
+
+// ## Any beetle, in any window
+
+// Draws the next frame, in which the card has to fit and be off the ring. If it has moved since the
+// frame before, the beetle has to be where it was.
+fn expect_way_made(tab: BrowserTab, guess: Vec2, frame: Duration = 250ms) -> Circle {
+  before = card(tab)
+  tab.set_gpu_drawing(true)
+  wait(frame)
+  ring = ring_near(tab, guess)
+  tab.set_gpu_drawing(false)
+  expect card_fits(tab) and not card(tab).overlaps(ring.box())
+  expect card(tab) == before or before.overlaps(Circle { ..ring, radius: ring.radius + 3 }.box())
+  ring
+}
+
+fn nearest_beetle(twin: World, place: Vec2) -> Vec2 {
+  twin.beetles
+      .filter(beetle => beetle.pose.depth < 1)
+      .min_by(beetle => (beetle.body.at - place).length())?.body.at
+    else panic("all are buried")
+}
+
+// Draws a beetle that's about where the card first appears.
+fn beetle_by_the_card(twin: World, view: Camera2d, window: Vec2, edit dice: Dice) -> Vec2 {
+  pixel = vec2(dice.between(70, 290), dice.between(100, 280))
+  nearest_beetle(twin, view.top_left + pixel / window * view.size)
+}
+
+// The field has the least room to move in those that are nearest to its own shape.
+const windows: List<Vec2> = [
+  phone,
+  vec2(600, 664),
+  on_its_side,
+  vec2(664, 423),
+  vec2(900, 574),
+  vec2(844, 390),
+]
+
+test "in any window, the card is off the beetle when the view is right out, or nearly" {
+  set_time_limit(20m)
+  window = windows[each(0..windows.size)]
+  var dice = Dice(u32((window.x + window.y).to_int_clamped()))
+  (twin, view) = (twin_after(0), farthest_view(window))
+  for _ in 0..2 {
+    (tab, at) = (open_to_watch(window), beetle_by_the_card(twin, view, window, edit dice))
+    watch_from_afar(tab, at, window)
+    wait(3s)
+    pinch_right_out(tab, window)
+    _ = expect_way_made(tab, pixel_of(at, view, window))
+    wait(3s)
+    ring = expect_way_made(tab, pixel_of(at, view, window))
+    pinch(tab, window, dice.between(1, 1.2))
+    _ = expect_way_made(tab, ring.center)
+    tab.close()
+  }
+}
+
+test "the card is off the beetle from the moment that it's tapped, and the view doesn't jump" {
+  set_time_limit(20m)
+  window = each(phone, on_its_side)
+  var dice = Dice(u32(window.x.to_int_clamped()))
+  (twin, view) = (twin_after(0), camera.opening_view(window))
+  for _ in 0..3 {
+    (tab, at) = (open_to_watch(window), beetle_by_the_card(twin, view, window, edit dice))
+    tab.set_frame_rate(20)
+    var pixel = pixel_of(at, view, window)
+    touch(tab, pixel)
+    for _ in 0..4 {
+      ring = expect_way_made(tab, pixel, frame: 50ms)
+      expect (ring.center - pixel).length() < 70
+      pixel = ring.center
+    }
+
+    wait(3s)
+    tab.set_frame_rate(4)
+    expect is_in_sight(tab, find_ring(tab))
+    tab.close()
+  }
+}
+
+test "the card is off a beetle that skirts it as the camera closes in" {
+  set_time_limit(12m)
+  (tab, at) = (open_to_watch(phone), nearest_beetle(twin_after(0), vec2(50, 30)))
+  tab.set_frame_rate(20)
+  watch_from_afar(tab, at, phone)
+  var pixel = pixel_of(at, farthest_view(phone), phone)
+  for _ in 0..6 { pixel = expect_way_made(tab, pixel, frame: 50ms).center }
+  expect is_under_the_title(tab)
+}
+
+test "zoomed right out, the card makes way for a walker from the east or the south, just once" {
+  set_time_limit(20m)
+  (seconds, at, window, approach) =
+    each((0, vec2(51.3, 44.3), vec2(680, 433), 3s), (40, vec2(24.1, 59.8), on_its_side, 1500ms))
+  tab = pause_after(seconds)
+  resize(tab, window)
+  tab.tap("Watch")
+  watch_from_afar(tab, at, window)
+  pinch_right_out(tab, window)
+  tab.tap("Pause")
+  wait(approach)
+  expect is_under_the_title(tab)
+
+  var pixel = pixel_of(at, farthest_view(window), window)
+  for _ in 0..8 { pixel = expect_way_made(tab, pixel).center }
+  moved = card(tab)
+  expect not is_under_the_title(tab)
+
+  // It stays there, though the view has closed in and left room under the title.
+  tab.tap("Pause")
+  pinch(tab, window, 4)
+  wait(3s)
+  expect card(tab).x == moved.x and card(tab).y == moved.y
 }
