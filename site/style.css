@@ -28,7 +28,7 @@ h1 { font: italic 1.25rem/1.4 Georgia, serif; }
 .census { font-size: 0.75rem; color: var(--faint); }
 .toolbar hr { margin: 0.4rem 0.25rem; border: 0; border-left: 1px solid rgb(255 255 255 / 0.2); }
 
-.card { display: grid; grid-template-columns: 1fr auto; gap: 0.25rem 0.6rem; font-size: 0.8rem; }
+.card { position: relative; display: grid; grid-template-columns: 1fr auto; gap: 0.25rem 0.6rem; font-size: 0.8rem; }
 .card :is(p, .key) { grid-column: span 2; }
 /* Room for two lines keeps Send from moving as the beetle's thoughts change. */
 .thought { min-height: 2.8em; }

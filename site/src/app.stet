@@ -41,6 +41,9 @@ task play {
     seconds = F32(min(now - last_frame, 250.0) / 1000.0)
     last_frame = now
     session.advance(seconds)
+
+    // The card is measured, and this step's words may have changed its height.
+    await next_draw()
     watching.steer_camera(seconds)
 
     graphics.resize_to_display(canvas)

@@ -85,24 +85,8 @@ fn overshoot(place: Vec2, window: Vec2) -> Vec2 {
 // Moves the view just far enough that no panel covers a beetle, and zooms out if there's no room
 // for it between them. The panels are in the window's pixels.
 pub fn keep_in_sight(beetle: Vec2, panels: [Area], window: Vec2) {
-  Camera2d { top_left, size } = view_in(window)
-  covers = panels.map(
-    panel => Area {
-      low: top_left + panel.low / window * size,
-      high: top_left + panel.high / window * size,
-    }.grown(beetle_radius)
-  )
-  var within = Area { low: top_left, high: top_left + size }.grown(-beetle_radius)
-
-  // A view that has room for the whole field doesn't move so far as to lose any of it.
-  if size.max(field.size) == size {
-    within = within.shared_with(Area {
-      low: beetle + top_left,
-      high: beetle + top_left + size - field.size,
-    })
-  }
-
-  match clearing.nearest_clear(beetle, within, covers) {
+  covers = panels.map(panel => cover_of(panel, window))
+  match clearing.nearest_clear(beetle, room_for(beetle, window), covers) {
     some(clear) => @shift += (beetle - clear) * @firmness
     none => if @firmness == 1 and @zoom > 1 {
       @zoom *= 0.98
@@ -110,4 +94,37 @@ pub fn keep_in_sight(beetle: Vec2, panels: [Area], window: Vec2) {
       keep_in_sight(beetle, panels, window)
     }
   }
+}
+
+// While it's closing in, the view only eases away from the panels. But it keeps a beetle clear of
+// this one at once, if that takes no more than the beetle's own width.
+pub fn skirt(beetle: Vec2, panel: Area, window: Vec2) {
+  if @firmness == 1 or not panel.overlaps(pixels_of(beetle, window)) { return }
+  within = room_for(beetle, window).shared_with(Area.around(beetle, 2 * beetle_radius))
+  clear = clearing.nearest_clear(beetle, within, [cover_of(panel, window)]) else return
+  @shift += beetle - clear
+}
+
+// The part of the window that a beetle takes up.
+pub fn pixels_of(beetle: Vec2, window: Vec2) -> Area {
+  Camera2d { top_left, size } = view_in(window)
+  Area.around((beetle - top_left) / size * window, beetle_radius / size.x * window.x)
+}
+
+// The places on the field where a panel would cover some of a beetle.
+fn cover_of(panel: Area, window: Vec2) -> Area {
+  Camera2d { top_left, size } = view_in(window)
+  Area {
+    low: top_left + panel.low / window * size,
+    high: top_left + panel.high / window * size,
+  }.grown(beetle_radius)
+}
+
+// The places now in view where a move of the view may put a beetle. One that has room for the whole
+// field doesn't move so far as to lose any of it.
+fn room_for(beetle: Vec2, window: Vec2) -> Area {
+  Camera2d { top_left, size } = view_in(window)
+  room = Area { low: top_left, high: top_left + size }.grown(-beetle_radius)
+  if size.max(field.size) != size { return room }
+  room.shared_with(Area { low: beetle + top_left, high: beetle + top_left + size - field.size })
 }

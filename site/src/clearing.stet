@@ -3,13 +3,24 @@ import shading { Vec2, vec2 }
 
 pub data Area { low: Vec2, high: Vec2 }
 
+pub fn Area.around(center: Vec2, reach: F32) -> Area {
+  Area { low: center - reach, high: center + reach }
+}
+
 pub fn Area.grown(self, by: F32) -> Area { Area { low: @low - by, high: @high + by } }
 
 pub fn Area.shared_with(self, other: Area) -> Area {
   Area { low: @low.max(other.low), high: @high.min(other.high) }
 }
 
-fn Area.has(self, at: Vec2) -> Bool { @low.x <= at.x <= @high.x and @low.y <= at.y <= @high.y }
+pub fn Area.overlaps(self, other: Area) -> Bool {
+  @low.x < other.high.x
+    and other.low.x < @high.x
+    and @low.y < other.high.y
+    and other.low.y < @high.y
+}
+
+pub fn Area.has(self, at: Vec2) -> Bool { @low.x <= at.x <= @high.x and @low.y <= at.y <= @high.y }
 
 // A place on its edge is clear of it.
 fn Area.covers(self, at: Vec2) -> Bool { @low.x < at.x < @high.x and @low.y < at.y < @high.y }

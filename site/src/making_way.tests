@@ -271,7 +271,7 @@ test "the card is off a beetle that skirts it as the camera closes in" {
 test "zoomed right out, the card makes way for a walker from the east or the south, just once" {
   set_time_limit(20m)
   (seconds, at, window, approach) =
-    each((0, vec2(51.3, 44.3), vec2(680, 433), 3s), (40, vec2(24.1, 59.8), on_its_side, 1500ms))
+    each((0, vec2(51.3, 44.3), vec2(680, 433), 3s), (40, vec2(24.1, 59.8), on_its_side, 750ms))
   tab = pause_after(seconds)
   resize(tab, window)
   tab.tap("Watch")
@@ -291,4 +291,43 @@ test "zoomed right out, the card makes way for a walker from the east or the sou
   pinch(tab, window, 4)
   wait(3s)
   expect card(tab).x == moved.x and card(tab).y == moved.y
+}
+
+// In a window this narrow, an ordinary excuse takes a third line.
+test "the card is off the beetle when an excuse makes it taller" {
+  set_time_limit(12m)
+  (tall, window, at) = (vec2(330, 1000), vec2(330, 720), vec2(15.4, 9.6))
+  tab = open_to_watch(tall)
+  watch_from_afar(tab, at, tall)
+  pinch_right_out(tab, tall)
+  tab.tap("Send")
+  touch(tab, pixel_of(vec2(18.1, 21.3), farthest_view(tall), tall))
+  wait(1s)
+
+  // In the shorter window, the view holds the beetle just below the card.
+  resize(tab, window)
+  wait(1s)
+  short = card(tab)
+  tab.tap("Pause")
+  ring = ring_from_afar(tab, at, window)
+  expect is_under_the_title(tab) and card(tab).height > short.height
+  expect not card(tab).overlaps(ring.box())
+}
+
+test "a card that has made way goes back for another beetle, the journal or a smaller window" {
+  set_time_limit(12m)
+  tab = watch_the_western()
+  touch(tab, pixel_of(western, farthest_view(on_its_side), on_its_side))
+  expect not is_under_the_title(tab)
+  match each("another", "journal", "smaller") {
+    "another" => touch(tab, pixel_of(vec2(62, 35), farthest_view(on_its_side), on_its_side))
+    "journal" => {
+      pinch(tab, on_its_side, 4)
+      tab.tap("Journal")
+    }
+    else => tab.resize(568, 320)
+  }
+
+  wait(250ms)
+  expect is_under_the_title(tab)
 }

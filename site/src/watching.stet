@@ -3,6 +3,7 @@ import browser
 import icons { Icon }
 import page
 import shading { Vec2, vec2 }
+import ./berth { Berth, Layout }
 import ./camera
 import ./clearing { Area }
 import ./desert/beetle { Beetle }
@@ -17,6 +18,10 @@ const time_to_read = 8s
 
 var watched_id: Int? = none
 var is_send_pressed = false
+
+// Where the card is, and how many pixels that is from its place under the title.
+var berth = Berth.under_title
+var card_offset = Vec2.zero()
 
 // The beetles that have been sent, and whose excuses haven't yet had their time on the card.
 var sent_ids: List<Int> = []
@@ -44,25 +49,52 @@ task forget_excuse {
 // Watches the beetle that's nearest to a place. If none is near, the camera pulls back.
 pub fn pick(at: Vec2) {
   stop_aiming()
-  @watched_id = session.trial.mine.beetles
+  picked = session.trial.mine.beetles
     .filter(beetle => beetle.pose.depth < 1 and (beetle.body.at - at).length() < pick_radius)
     .min_by(beetle => (beetle.body.at - at).length())?.id
+  if picked != @watched_id { (@berth, @card_offset) = (:under_title, Vec2.zero()) }
+  @watched_id = picked
   if @watched_id is none { camera.pull_back() } else { camera.close_in() }
 }
 
+// The view keeps the beetle in sight if it can, and otherwise the card makes way.
 pub fn steer_camera(seconds: F32) {
   (width, height) = Window.size()
   window = vec2(F32(width), F32(height)).max(vec2(1, 1))
   camera.glide(@watched?.body.at, window, seconds)
-  if @watched is some(beetle) { camera.keep_in_sight(beetle.body.at, panel_areas(), window) }
+  (at, layout) = (@watched?.body.at else return, measure_layout(window) else return)
+  @berth = layout.keep(@berth)
+
+  // The view leaves a pixel to spare, so that a beetle which it has cleared never moves the card.
+  card = layout.card_at(@berth).grown(1)
+  camera.keep_in_sight(at, other_panels() + [card], window)
+  camera.skirt(at, card, window)
+  @berth = layout.make_way(@berth, camera.pixels_of(at, window))
+  @card_offset = layout.card_at(@berth).low - layout.home.low
 }
 
-// Between them, these hold every panel and line of text that's over the sand.
-fn panel_areas() -> List<Area> {
-  ["aside", "footer", ".dial", ".journal"].filter_map(selector => page.rect(selector)).map(rect => {
-    low = vec2(F32(rect.x), F32(rect.y))
-    Area { low, high: low + vec2(F32(rect.width), F32(rect.height)) }
-  })
+// With the card, these hold every panel and line of text that's over the sand.
+fn other_panels() -> List<Area> {
+  ["header", "footer", ".dial", ".journal"].filter_map(area_of)
+}
+
+// However far the card is offset, its space is kept at the end of the <aside>.
+fn measure_layout(window: Vec2) -> Layout? {
+  (card, corner) = (try area_of(".card"), try area_of("aside")?.high)
+  Layout {
+    window,
+    home: Area { low: corner - (card.high - card.low), high: corner },
+    title: try area_of("header"),
+    dial: try area_of(".dial"),
+    toolbar: try area_of(".toolbar"),
+    journal: area_of(".journal"),
+  }
+}
+
+fn area_of(selector: Str) -> Area? {
+  rect = try page.rect(selector)
+  low = vec2(F32(rect.x), F32(rect.y))
+  Area { low, high: low + vec2(F32(rect.width), F32(rect.height)) }
 }
 
 // The sand hears the card's presses, so that a pinch, the wheel and Send's tap work through it.
@@ -93,7 +125,12 @@ pub fn send(to: Vec2) {
 pub view Card(on.hold_send: Bool) {
   beetle = @watched else return
 
-  <section class="panel card" class.aiming={@is_aiming}>
+  <section
+    class="panel card"
+    class.aiming={@is_aiming}
+    style.left="{@card_offset.x}px"
+    style.top="{@card_offset.y}px"
+  >
     <p><strong>{doing(beetle)}</strong></p>
     <p class="thought">
       {@excuse else if @is_aiming { "Pick the spot to send it to." } else { thought(beetle) }}
