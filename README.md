@@ -7,7 +7,11 @@ A dune field from above, in a browser that has WebGPU. Before each dawn, fog rol
 - **Ridge** and **Scoop** sculpt the sand as you drag. Grass takes root in a scooped hollow, and sheds seeds there.
 - **Wind**, or the dial, turns the wind. It blows the way that you dragged on the screen, whatever the camera is doing. Crests that lie across it catch the most fog. Each midnight it also veers a little, from wherever it points, by an amount that nothing you do can change.
 - **Watch** follows a beetle, and shows the stances that it weighs. While it drinks, its own dry streak is tinted gold, along the fog that it has drunk from and that's still short of water. Its card has a key to the rings. A tap or drag that begins on the card does nothing to the sand, the wind or the watching, but a drag from the sand goes on under it, and the keyboard's cursor works there too.
-- **Once the camera has closed in, no panel or line of text covers the watched beetle,** anywhere on the field, standing or walking at the ordinary pace. The view goes past the field's edge to have it in the middle, moves aside if a panel is in the way there, and zooms out if there's no room between them. The panels keep still.
+- **Once the camera has closed in, no panel or line of text covers the watched beetle,** anywhere on the field, standing or walking at the ordinary pace. The view goes past the field's edge to have it in the middle, moves aside if a panel is in the way there, and zooms out if there's no room between them.
+- **The card never covers the watched beetle,** at any zoom and from the moment that you tap it, standing or walking at the ordinary pace. That holds from 390 by 664 up, either way round, with the journal closed.
+  - The view steps aside first. While it's still closing in, it does so by no more than a beetle's width at a time, and when it has the whole field it loses none of it.
+  - If that isn't enough, the card moves from under the title to under the dial, or above the toolbar in a narrow window. It never moves onto the title, the dial or the toolbar. The other panels keep still.
+  - It stays there until it's in the way again, or you watch another beetle. It also goes back under the title if the journal opens over it, or the window no longer has room for it.
 - **Send,** on Watch's card, points out a spot for that beetle to walk to.
 - **Journal** opens and closes a panel that says whether your changes helped. The world and the tools go on working.
 - Scroll or pinch to zoom, out as far as the whole field in any window. A pinch doesn't end the watching, even if its last finger slides, but a fresh drag with Watch pans and does.
@@ -40,8 +44,8 @@ Pausing, hurrying, watching and a slow machine change no entry. For that reason 
 
 - **Chance moves a day's catch by about 5%,** so a difference of under 5%, before rounding, is "about the same as left alone". Luck can go well past that, and last for many days. After one half-second nudge of the wind, 47 of Days 111 to 160 were "more than left alone", by up to 16%. Early days are much steadier, though such a nudge has made a Day 11 "10% less".
 - **The journal keeps the last 30 days.** On a phone it covers about half of the sand while it's open, and the camera puts a watched beetle in whatever gap is left, if there is one. At 568 by 320 it covers Send, and has room for about five lines. Closing it forgets the day that you chose.
-- **The smallest window in which a watched beetle stays in sight is 320 by 454,** either way round, with the journal closed. Nothing smaller is promised. In a window that small, or on a phone that's on its side, the lines of help run over the card.
-- **Zoomed out to the whole field, the view keeps all of it,** even if a panel then has to cover the watched beetle.
+- **The smallest window in which a watched beetle stays in sight is 320 by 454,** either way round, with the journal closed. Nothing smaller is promised. In a window that small, or on a phone that's on its side, the lines of help run over the card. Under the dial, they can hide the last line of its key.
+- **Zoomed out to the whole field, the view keeps all of it,** even if a line of help or a panel other than the card then has to cover the watched beetle. The card may cover it too, at that zoom or while the camera closes in, if the journal is open or the window is under 390 by 664, as it may then have nowhere to go.
 - **A pinch begins when its second finger lands.** Until then the first is using the tool, though a pan of up to 50 pixels gives the watched beetle back. A pinch with a finger on Send does nothing, and a finger on the toolbar, the dial or the journal is no part of one.
 - **From your first change on, two deserts are run,** so each step takes twice the work.
 - **A streak is marked for up to 11 units,** and a beetle that has just arrived has a shorter one. Fog comes in parcels a unit wide, so the band's edge can be a third of a unit outside the fog that was dried.
@@ -101,9 +105,9 @@ A beetle that never stirred would keep the brief's three rules. So it's only tes
 - **Sending.** That a tap sends the watched beetle to the right spot and does nothing else, and that the card gives the right words for long enough. Also that a trip is said to have stopped short only if it did, and that a beetle that refuses carries on exactly as it would have. It's proved that weighing a spot and refusing it changes nothing.
 - **The page.** That it shows each figure under the right label, charts it, gives the verdict the right two catches and the right words, and starts afresh on New. Also that the 18 seconds before it opens are ordinary steps, and that the pace and the frame rate change no entry.
 - **The sand.** Sculpting, tracks and seeds, and that grass comes to scooped ground. It's only proved that the field always has 56 tufts and room for 1,500 seeds, and that when scooped ground has to give up a tuft, it's the one with the earliest stroke on record. Keeping that record is only tested.
-- **The pointer and the camera.** That the wind follows a drag, that a press on the card or a pinch does no harm, and that a watched beetle is in sight. It's only proved that a place that the camera picks for the beetle is clear of the boxes that it was given.
+- **The pointer and the camera.** That the wind follows a drag, that a press on the card or a pinch does no harm, and that a watched beetle is in sight. It's only proved that a place that the camera picks for the beetle is clear of the boxes that it was given, and that, by the boxes that it's given, the card makes way only for a beetle that it covers, goes to a place that's off the beetle, and stays only if no other place is free. A place other than its own under the title is off the title, the dial and the toolbar. Measuring those boxes, and that there always is a free place, are only tested.
 
-watching.tests checks what Watch tells of a standing beetle, and card.tests its headings, its rings and their key, the streak, and how it and the journal fit a phone. fingers.tests draws drags with Wind under a moving camera, presses on the card, and pinches. sight.tests finds a watched beetle in the picture, standing and walking, in windows from 320 by 454 to 2400 by 390. errand.tests sends beetles on the first dunes, and pesters whole colonies for a morning. sending.tests does it through the page, by mouse, keys and touch. journal.tests reads the journal and its charts over 32 days, and camera.tests zooms out in three shapes of window. app.tests and hand.tests try the picture and the controls in a tab with a software GPU, including pan, pinch, the wheel, and the tools while zoomed in. painter.tests reads back the glints and the trampled sand, and keys.tests does each tool's work from the keyboard. Nothing tests the page's words for a day with no verdict, a walk that's too long or a trip that stopped short, nor the small shadows, Watch's dotted lines, the wheel away from the middle of the window, or that a beetle's death cancels Send. It hasn't been run on a real GPU.
+watching.tests checks what Watch tells of a standing beetle, and card.tests its headings, its rings and their key, the streak, and how it and the journal fit a phone. fingers.tests draws drags with Wind under a moving camera, presses on the card, and pinches. sight.tests finds a watched beetle in the picture, standing and walking, in windows from 320 by 454 to 2400 by 390. making_way.tests compares the card with the ring as the camera closes in and when it's right out, and berth.tests moves the card about in windows of many sizes. errand.tests sends beetles on the first dunes, and pesters whole colonies for a morning. sending.tests does it through the page, by mouse, keys and touch. journal.tests reads the journal and its charts over 32 days, and camera.tests zooms out in three shapes of window. app.tests and hand.tests try the picture and the controls in a tab with a software GPU, including pan, pinch, the wheel, and the tools while zoomed in. painter.tests reads back the glints and the trampled sand, and keys.tests does each tool's work from the keyboard. Nothing tests that the card is measured in the very frame in which its words change, nor the page's words for a day with no verdict, a walk that's too long or a trip that stopped short, nor the small shadows, Watch's dotted lines, the wheel away from the middle of the window, or that a beetle's death cancels Send. It hasn't been run on a real GPU.
 
 That a beetle's patience isn't negative is checked at run time, as it's born.
 

@@ -49,7 +49,7 @@ pub fn Layout.make_way(self, from: Berth, beetle: Area) -> Berth {
   // It moves only when it's in the way, and only to where it isn't.
   claim result == from or (left.overlaps(beetle) and not taken.overlaps(beetle))
 
-  // It never leaves the title's side for a place that's on another panel.
+  // It never moves onto the title, the dial or the toolbar, unless its home is on them.
   claim result == from
     or result == :under_title
     or not (@title.overlaps(taken) or @dial.overlaps(taken) or @toolbar.overlaps(taken))
