@@ -9,7 +9,7 @@ A dune field from above, in a browser that has WebGPU. Before each dawn, fog rol
 - **Watch** follows a beetle, and shows the stances that it weighs. While it drinks, its own dry streak is tinted gold, along the fog that it has drunk from and that's still short of water. Its card has a key to the rings. A tap or drag that begins on the card does nothing to the sand, the wind or the watching, but a drag from the sand goes on under it, and the keyboard's cursor works there too.
 - **Once the camera has closed in, no panel or line of text covers the watched beetle,** anywhere on the field, standing or walking at the ordinary pace. The view goes past the field's edge to have it in the middle, moves aside if a panel is in the way there, and zooms out if there's no room between them.
 - **The card never covers the watched beetle,** at any zoom and from the moment that you tap it, standing or walking at the ordinary pace. That holds from 390 by 664 up, either way round, with the journal closed.
-  - The view steps aside first. While it's still closing in, it does so by no more than a beetle's width at a time, and when it has the whole field it loses none of it.
+  - The view steps aside first. While it's still closing in, it won't jump by more than a beetle's width to clear the card, and when it has the whole field it loses none of it.
   - If that isn't enough, the card moves from under the title to under the dial, or above the toolbar in a narrow window. It never moves onto the title, the dial or the toolbar. The other panels keep still.
   - It stays there until it's in the way again, or you watch another beetle. It also goes back under the title if the journal opens over it, or the window no longer has room for it.
 - **Send,** on Watch's card, points out a spot for that beetle to walk to.
@@ -105,7 +105,7 @@ A beetle that never stirred would keep the brief's three rules. So it's only tes
 - **Sending.** That a tap sends the watched beetle to the right spot and does nothing else, and that the card gives the right words for long enough. Also that a trip is said to have stopped short only if it did, and that a beetle that refuses carries on exactly as it would have. It's proved that weighing a spot and refusing it changes nothing.
 - **The page.** That it shows each figure under the right label, charts it, gives the verdict the right two catches and the right words, and starts afresh on New. Also that the 18 seconds before it opens are ordinary steps, and that the pace and the frame rate change no entry.
 - **The sand.** Sculpting, tracks and seeds, and that grass comes to scooped ground. It's only proved that the field always has 56 tufts and room for 1,500 seeds, and that when scooped ground has to give up a tuft, it's the one with the earliest stroke on record. Keeping that record is only tested.
-- **The pointer and the camera.** That the wind follows a drag, that a press on the card or a pinch does no harm, and that a watched beetle is in sight. It's only proved that a place that the camera picks for the beetle is clear of the boxes that it was given, and that, by the boxes that it's given, the card makes way only for a beetle that it covers, goes to a place that's off the beetle, and stays only if no other place is free. A place other than its own under the title is off the title, the dial and the toolbar. Measuring those boxes, and that there always is a free place, are only tested.
+- **The pointer and the camera.** That the wind follows a drag, that a press on the card or a pinch does no harm, and that a watched beetle is in sight. It's only proved that a place that the camera picks for the beetle is clear of the boxes that it was given, and that, by the boxes that it's given, the card makes way only for a beetle that it covers, goes to a place that's off the beetle, and stays over it only if every other place has no room, is on the beetle or overlaps the one that it's in. A place other than its own under the title is off the title, the dial and the toolbar. Measuring those boxes, and that there always is a free place, are only tested.
 
 watching.tests checks what Watch tells of a standing beetle, and card.tests its headings, its rings and their key, the streak, and how it and the journal fit a phone. fingers.tests draws drags with Wind under a moving camera, presses on the card, and pinches. sight.tests finds a watched beetle in the picture, standing and walking, in windows from 320 by 454 to 2400 by 390. making_way.tests compares the card with the ring as the camera closes in and when it's right out, and berth.tests moves the card about in windows of many sizes. errand.tests sends beetles on the first dunes, and pesters whole colonies for a morning. sending.tests does it through the page, by mouse, keys and touch. journal.tests reads the journal and its charts over 32 days, and camera.tests zooms out in three shapes of window. app.tests and hand.tests try the picture and the controls in a tab with a software GPU, including pan, pinch, the wheel, and the tools while zoomed in. painter.tests reads back the glints and the trampled sand, and keys.tests does each tool's work from the keyboard. Nothing tests that the card is measured in the very frame in which its words change, nor the page's words for a day with no verdict, a walk that's too long or a trip that stopped short, nor the small shadows, Watch's dotted lines, the wheel away from the middle of the window, or that a beetle's death cancels Send. It hasn't been run on a real GPU.
 
