@@ -1,9 +1,13 @@
-// The page always begins with the same world, so a twin of it tells these tests where to look.
+// The picture through a day, the dial and the almanac.
 import shading { Vec2, vec2 }
 import test_tabs { css, open_tab, wait }
 import ./desert/beetle { Beetle }
 import ./desert/world { World }
-import ./viewer { brightness, color_at, drag, is_in_plain_view, look, open, twin_after }
+import ./testing/inputs { closing_in, drag_field, watch }
+import ./testing/pixels { brightness, field_color, look, pixel_color }
+import ./testing/tabs { open }
+import ./testing/twins { beetle_where, twin_after }
+import ./testing/views { is_in_plain_view }
 
 with test_tabs
 
@@ -36,7 +40,7 @@ test "the morning sun lights the dunes' eastern faces orange" {
   crests = on_the_crests(twin_after(7)).map(beetle => beetle.body.at)
   expect brightness(tab, crests.map(at => at + vec2(3, 0)))
     > brightness(tab, crests.map(at => at - vec2(3, 0))) + 40
-  sunlit = color_at(tab, crests[0] + vec2(3, 0))
+  sunlit = field_color(tab, crests[0] + vec2(3, 0))
   expect sunlit.r > 200 and sunlit.b < 130
 }
 
@@ -55,7 +59,9 @@ test "by day the hollows have green grass, pale seeds and black beetles at their
   look(tab, after: 64s)
   twin = twin_after(64)
   tufts = twin.habitat.meadow.tufts.map(tuft => tuft.at).filter(is_in_plain_view)[..6]
-  expect tufts.map(at => color_at(tab, at + vec2(0.15, 0))).count(color => color.g > color.r - 15)
+  expect tufts
+      .map(at => field_color(tab, at + vec2(0.15, 0)))
+      .count(color => color.g > color.r - 15)
     >= 5
 
   seeds = twin.habitat.meadow.seeds.filter(seed => seed.bites == 8 and seed.velocity == Vec2.zero())
@@ -83,13 +89,13 @@ test "a drag raises a ridge with a shaded side, and a scoop takes it away" {
   (from, to, lee) = (vec2(52, 25), vec2(52, 45), [vec2(55, 32), vec2(55, 35), vec2(55, 38)])
   look(tab)
   before = brightness(tab, lee)
-  drag(tab, from, to)
+  drag_field(tab, from, to)
   look(tab, after: 1s)
   shaded = brightness(tab, lee)
   expect shaded < before - 15
 
   tab.click("Scoop")
-  drag(tab, from, to)
+  drag_field(tab, from, to)
   look(tab, after: 1s)
   expect brightness(tab, lee) > shaded + 15
 }
@@ -105,7 +111,7 @@ test "the wind turns by its dial, or by a drag on the sand" {
 
   tab.click("Wind")
   expect tab.is_visible("Drag the way that you want the wind to blow.")
-  drag(tab, vec2(60, 40), vec2(50, 30))
+  drag_field(tab, vec2(60, 40), vec2(50, 30))
   expect tab.is_visible("Wind from SE")
 }
 
@@ -132,7 +138,7 @@ test "the almanac follows the world as it pauses, hurries, loses its GPU and sta
   tab.set_frame_rate(4)
   tab.lose_gpu(missing_for: 1s)
   look(tab, after: 6s)
-  expect tab.is_visible("05:30 · First light") and color_at(tab, vec2(60, 40)).b > 60
+  expect tab.is_visible("05:30 · First light") and field_color(tab, vec2(60, 40)).b > 60
 
   tab.set_gpu_drawing(false)
   tab.click("New dunes")
@@ -142,20 +148,16 @@ test "the almanac follows the world as it pauses, hurries, loses its GPU and sta
 test "a tap closes in on a beetle, rings it in gold, and tells what it's doing" {
   set_time_limit(12m)
   tab = open(is_paused: true)
-  walkers = twin_after(0).beetles
-    .filter(beetle => beetle.body.activity is :climbing(_) and beetle.pose.depth < 1)
-  walker =
-    walkers.min_by(beetle => (beetle.body.at - vec2(60, 37)).length()) else panic("none walks")
+  walker = beetle_where(twin_after(0), beetle => beetle.body.activity is :climbing(_))
   :climbing(trip) = walker.body.activity else panic("it's walking")
-  tab.click("Watch")
-  drag(tab, walker.body.at, walker.body.at)
-  look(tab, after: 4s)
+  watch(tab, walker.body.at)
+  look(tab, after: closing_in)
   expect tab.texts(css(".card p")) == [
     "Walking to a better stance",
     "It expects to gain {trip.gain.with_commas()} drops, and has spent {trip.spent.with_commas()}.",
   ]
 
   // The beetle is now in the middle of the window, and its ring is about 34 pixels out.
-  across_the_ring = List.filled_by(12, k => tab.color_at(css("canvas"), 508.0 + F64(k), 300.0))
+  across_the_ring = List.filled_by(12, k => pixel_color(tab, vec2(508 + F32(k), 300)))
   expect across_the_ring.any(color => color.r > 230 and color.r > color.b + 40)
 }

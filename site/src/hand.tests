@@ -1,68 +1,51 @@
 // Panning and zooming, and using the tools while zoomed in. The world is paused as it opens, so
 // these tests know where every beetle is, and can tell what the window shows by tapping them.
-import shading { Camera2d, Vec2, vec2 }
+import shading { Vec2, vec2 }
 import test_tabs { BrowserTab, TestColor, css, wait }
 import ./desert/beetle { Beetle }
-import ./desert/body
-import ./viewer {
-  brightness, color_at, drag, farthest_view, look, on_screen, open, whole_field, window,
+import ./testing/inputs {
+  drag_field, mouse, pinch, press_key, tap_field, watch, wheel_right_in, wheel_right_out,
 }
+import ./testing/pixels { brightness, field_color, look }
+import ./testing/tabs { card_water, open }
+import ./testing/twins { above_ground, twin_after }
+import ./testing/views { View, desk, desk_opening, farthest_view }
 
 with test_tabs
 
 // This is by a row of beetles, and off the middle, so that zooming about the middle would show.
 const focus = vec2(37, 31)
+const focus_pixel = desk_opening.pixel_of(focus)
 
 // The field is a little wider than the window, so pulling back from `focus` ends at its west edge.
-const pulled_back = Camera2d { ..whole_field, top_left: vec2(0.75, 0.75) }
+const pulled_back = View { ..desk_opening, top_left: vec2(0.75, 0.75) }
 
-// The view that's closer by a factor, and has a place where it was in the window.
-fn zoomed(factor: F32, about: Vec2 = focus, from: Camera2d = whole_field) -> Camera2d {
-  Camera2d { top_left: about - (about - from.top_left) / factor, size: from.size / factor }
-}
-
-fn spin_wheel(tab: BrowserTab, pixels_down: F64) {
-  for _ in 0..12 { tab.scroll_by(css("canvas"), 0.0, pixels_down) }
-}
-
-// Spreads two fingers about `focus`, until they're this many times as far apart.
-fn pinch(tab: BrowserTab, factor: F64, from: Camera2d = whole_field) {
-  (x, y) = (F64(on_screen(focus, from).x), F64(on_screen(focus, from).y))
-  tab.finger_down(css("canvas"), x - 50.0, y, finger: 1)
-  tab.finger_down(css("canvas"), x + 50.0, y, finger: 2)
-  tab.finger_move(css("canvas"), x - 50.0 * factor, y, finger: 1)
-  tab.finger_move(css("canvas"), x + 50.0 * factor, y, finger: 2)
-  tab.finger_up(finger: 1)
-  tab.finger_up(finger: 2)
-}
+fn closer(factor: F32) -> View { desk_opening.zoomed(factor, focus) }
 
 // The beetles above ground that a view shows clear of the page's controls, from west to east.
-fn beetles_in(view: Camera2d) -> List<Beetle> {
-  session.opening_world(1).beetles
+fn beetles_in(view: View) -> List<Beetle> {
+  above_ground(twin_after(0))
     .filter(beetle => {
-      pixel = on_screen(beetle.body.at, view)
+      pixel = view.pixel_of(beetle.body.at)
       is_under_card = pixel.x < 290 and 100 < pixel.y < 300
-      beetle.pose.depth < 1 and 10 < pixel.x < 830 and 10 < pixel.y < 500 and not is_under_card
+      10 < pixel.x < 830 and 10 < pixel.y < 500 and not is_under_card
     })
     .sorted_by(beetle => beetle.body.at.x.to_int_clamped())
 }
 
 // A beetle is known by the water on its card.
 fn is_watching(tab: BrowserTab, beetle: Beetle) -> Bool {
-  if not tab.is_visible(css(".card")) { return false }
-  share =
-    tab.attribute(css(".card label:first-of-type meter"), "value")?.to_float() else return false
-  (share * body.most_water).is_near(F64(beetle.body.water), 0.5)
+  tab.is_visible(css(".card")) and card_water(tab).is_near(F64(beetle.body.water), 0.5)
 }
 
 // Whether a tap finds each of four beetles where this view would have it. The Watch tool has to be
 // in hand. No frame passes, so the camera doesn't begin to follow them.
-fn shows(tab: BrowserTab, view: Camera2d) -> Bool {
+fn shows(tab: BrowserTab, view: View) -> Bool {
   beetles = beetles_in(view)
   expect beetles.size >= 4
   for third in 0..=3 {
     beetle = beetles[(beetles.size - 1) * third / 3]
-    drag(tab, beetle.body.at, beetle.body.at, view)
+    tap_field(tab, beetle.body.at, view)
     if not is_watching(tab, beetle) { return false }
   }
 
@@ -73,24 +56,21 @@ test "the wheel zooms in to seven times and out to the whole field" {
   set_time_limit(12m)
   tab = open(is_paused: true)
   tab.click("Watch")
-  pinch(tab, 4.0)
+  pinch(tab, 4, about: focus_pixel)
+  wheel_right_in(tab)
+  expect shows(tab, closer(4).zoomed(1.75, closer(4).place_under(desk / 2)))
 
-  // A test's wheel always turns over the middle of the canvas.
-  middle = zoomed(4).top_left + zoomed(4).size / 2
-  spin_wheel(tab, -300.0)
-  expect shows(tab, zoomed(1.75, about: middle, from: zoomed(4)))
-
-  spin_wheel(tab, 300.0)
-  expect shows(tab, farthest_view(window))
+  wheel_right_out(tab)
+  expect shows(tab, farthest_view(desk))
 }
 
 test "a pinch zooms by as much as the fingers spread, about the place between them" {
   set_time_limit(12m)
   tab = open(is_paused: true)
   tab.click("Watch")
-  pinch(tab, 3.0)
+  pinch(tab, 3, about: focus_pixel)
   wait(2s)
-  expect shows(tab, zoomed(3)) and not shows(tab, whole_field)
+  expect shows(tab, closer(3)) and not shows(tab, desk_opening)
 }
 
 test "the keys zoom in about their cursor, out to the whole field, and back to the opening view" {
@@ -99,19 +79,17 @@ test "the keys zoom in about their cursor, out to the whole field, and back to t
   tab.click("Watch")
 
   // This takes the cursor from the middle to (300, 240).
-  for _ in 0..9 { tab.press_in(css("canvas"), "left") }
-  for _ in 0..3 { tab.press("up") }
-  for _ in 0..20 { tab.press("+") }
-  expect shows(
-    tab,
-    zoomed(7, about: whole_field.top_left + vec2(300, 240) / window * whole_field.size),
-  )
+  tab.focus(css("canvas"))
+  press_key(tab, "left", 9)
+  press_key(tab, "up", 3)
+  press_key(tab, "+", 20)
+  expect shows(tab, desk_opening.zoomed(7, desk_opening.place_under(vec2(300, 240))))
 
   tab.press_in(css("canvas"), "0")
-  expect shows(tab, whole_field)
+  expect shows(tab, desk_opening)
 
-  for _ in 0..5 { tab.press("-") }
-  expect shows(tab, farthest_view(window))
+  press_key(tab, "-", 5)
+  expect shows(tab, farthest_view(desk))
   tab.press_in(css("canvas"), "0")
   expect shows(tab, pulled_back)
 }
@@ -120,30 +98,29 @@ test "a drag with Watch pans, as far as the edge of the field" {
   set_time_limit(12m)
   tab = open(is_paused: true)
   tab.click("Watch")
-  pinch(tab, 3.0)
-  drag(tab, focus, focus - vec2(8, -5), zoomed(3))
-  panned = Camera2d { ..zoomed(3), top_left: zoomed(3).top_left + vec2(8, -5) }
+  pinch(tab, 3, about: focus_pixel)
+  drag_field(tab, focus, focus - vec2(8, -5), closer(3))
+  panned = View { ..closer(3), top_left: closer(3).top_left + vec2(8, -5) }
   expect shows(tab, panned)
 
-  for _ in 0..4 { drag(tab, vec2(38, 20), vec2(118, 60)) }
-  in_the_corner = Camera2d { ..panned, top_left: vec2(0.75, 0.75) }
+  for _ in 0..4 { drag_field(tab, vec2(38, 20), vec2(118, 60)) }
+  in_the_corner = View { ..panned, top_left: vec2(0.75, 0.75) }
   expect shows(tab, in_the_corner)
 
   // What was dragged past the edge doesn't have to be dragged back.
-  drag(tab, vec2(20, 15), vec2(10, 9), in_the_corner)
-  expect shows(tab, Camera2d { ..panned, top_left: vec2(10.75, 6.75) })
+  drag_field(tab, vec2(20, 15), vec2(10, 9), in_the_corner)
+  expect shows(tab, View { ..panned, top_left: vec2(10.75, 6.75) })
 }
 
 test "zooming keeps a beetle watched, and panning lets it go" {
   set_time_limit(12m)
   tab = open(is_paused: true)
-  tab.click("Watch")
-  beetle = beetles_in(zoomed(7))[0]
-  drag(tab, beetle.body.at, beetle.body.at)
-  pinch(tab, 2.0)
+  beetle = beetles_in(closer(7))[0]
+  watch(tab, beetle.body.at)
+  pinch(tab, 2, about: focus_pixel)
   tab.scroll_by(css("canvas"), 0.0, -100.0)
   expect is_watching(tab, beetle)
-  drag(tab, vec2(60, 30), vec2(64, 30))
+  drag_field(tab, vec2(60, 30), vec2(64, 30))
   expect not is_watching(tab, beetle)
 }
 
@@ -151,9 +128,9 @@ test "a tap on bare sand lets the beetle go, and pulls back to the opening zoom"
   set_time_limit(12m)
   tab = open(is_paused: true)
   tab.click("Watch")
-  pinch(tab, 3.0)
-  expect shows(tab, zoomed(3))
-  drag(tab, vec2(29, 39.5), vec2(29, 39.5), zoomed(3))
+  pinch(tab, 3, about: focus_pixel)
+  expect shows(tab, closer(3))
+  tap_field(tab, vec2(29, 39.5), closer(3))
   expect not tab.is_visible(css(".card"))
   wait(4s)
   expect shows(tab, pulled_back)
@@ -167,16 +144,16 @@ test "a ridge that's drawn while zoomed in rises under the pointer, and a pinch 
   // The first two are by the pinch, and the last is where the drag would fall with no zoom.
   untouched = [vec2(30, 28), vec2(30, 34), vec2(79, 35)]
   tab.click("Watch")
-  drag(tab, vec2(40, 30), vec2(60, 30))
+  drag_field(tab, vec2(40, 30), vec2(60, 30))
   tab.click("Ridge")
   look(tab)
   lee_before = brightness(tab, lee, pulled_back)
-  colors_before = untouched.map(at => color_at(tab, at, pulled_back))
+  colors_before = untouched.map(at => field_color(tab, at, pulled_back))
 
   tab.set_gpu_drawing(false)
-  pinch(tab, 3.0, from: pulled_back)
-  close = zoomed(3, from: pulled_back)
-  drag(tab, vec2(50, 25), vec2(50, 40), close)
+  pinch(tab, 3, about: pulled_back.pixel_of(focus))
+  close = pulled_back.zoomed(3, focus)
+  drag_field(tab, vec2(50, 25), vec2(50, 40), close)
   look(tab, after: 1s)
   expect brightness(tab, lee, close) < lee_before - 15
 
@@ -184,15 +161,14 @@ test "a ridge that's drawn while zoomed in rises under the pointer, and a pinch 
   tab.press_in(css("canvas"), "0")
   look(tab)
   expect brightness(tab, lee, pulled_back) < lee_before - 15
-  expect untouched.map(at => color_at(tab, at, pulled_back)) == colors_before
+  expect untouched.map(at => field_color(tab, at, pulled_back)) == colors_before
 }
 
 test "new dunes let the watched beetle go" {
   set_time_limit(12m)
   tab = open(is_paused: true)
-  tab.click("Watch")
-  beetle = beetles_in(zoomed(7))[0]
-  drag(tab, beetle.body.at, beetle.body.at)
+  beetle = beetles_in(closer(7))[0]
+  watch(tab, beetle.body.at)
   expect is_watching(tab, beetle)
   tab.click("New dunes")
   expect not tab.is_visible(css(".card"))
@@ -201,7 +177,7 @@ test "new dunes let the watched beetle go" {
 // The colors along a line through `focus`, as it is with no zoom.
 fn glance(tab: BrowserTab, after: Duration) -> List<TestColor> {
   look(tab, after: after)
-  colors = List.filled_by(9, k => color_at(tab, focus + vec2(F32(k) * 2 - 8, 0)))
+  colors = List.filled_by(9, k => field_color(tab, focus + vec2(F32(k) * 2 - 8, 0)))
   tab.set_gpu_drawing(false)
   colors
 }
@@ -209,7 +185,7 @@ fn glance(tab: BrowserTab, after: Duration) -> List<TestColor> {
 test "a ridge that was still rising on the old dunes doesn't rise on the new" {
   set_time_limit(12m)
   tab = open(is_paused: true)
-  drag(tab, focus - vec2(0, 8), focus + vec2(0, 8))
+  drag_field(tab, focus - vec2(0, 8), focus + vec2(0, 8))
   tab.click("New dunes")
   at_first = glance(tab, 500ms)
   expect glance(tab, 1s) == at_first
@@ -220,11 +196,11 @@ test "new dunes are untouched and in the opening view, whatever a tool was doing
   set_time_limit(12m)
   tab = open(is_paused: true)
   tab.click(Tool.all[each(0..Tool.all.size)].label)
-  pinch(tab, 2.0)
-  drag(tab, focus - vec2(0, 8), focus + vec2(0, 8), zoomed(2))
-  drag(tab, focus + vec2(0, 8), focus - vec2(0, 8), zoomed(2))
-  beetle = beetles_in(zoomed(7))[0]
-  drag(tab, beetle.body.at, beetle.body.at, zoomed(2))
+  pinch(tab, 2, about: focus_pixel)
+  drag_field(tab, focus - vec2(0, 8), focus + vec2(0, 8), closer(2))
+  drag_field(tab, focus + vec2(0, 8), focus - vec2(0, 8), closer(2))
+  beetle = beetles_in(closer(7))[0]
+  tap_field(tab, beetle.body.at, closer(2))
   tab.pointer_down()
   tab.press_in("New dunes", "enter")
   tab.pointer_up()
@@ -239,11 +215,10 @@ test "a right click changes nothing, on the sand or the dial, with any tool" {
   set_time_limit(12m)
   tab = open(is_paused: true)
   at_first = glance(tab, 250ms)
-  pixel = on_screen(focus)
   for tool in Tool.all {
     tab.click(tool.label)
     shown = tab.screen()
-    tab.point_at(css("canvas"), F64(pixel.x), F64(pixel.y))
+    mouse.move(tab, focus_pixel)
     tab.right_click(css("canvas"))
     tab.point_at(css(".dial svg"), -35.0, 0.0)
     tab.right_click(css(".dial svg"))

@@ -2,7 +2,10 @@
 import math
 import shading { vec2 }
 import test_tabs { BrowserTab, css, wait }
-import ./viewer { drag, hurry, open, pause_after, tab_to, twin_after }
+import ./testing/inputs { drag_field, press_key, tab_to, watch }
+import ./testing/tabs { hurry, open, pause_after, resize, untouched_first_days_catch }
+import ./testing/twins { twin_after }
+import ./testing/views { is_in_plain_view, phone }
 
 with test_tabs
 
@@ -51,12 +54,10 @@ test "the journal opens and closes, and follows today's catch and walking" {
 test "an untouched first day has its entry, after pausing, hurrying and watching" {
   set_time_limit(12m)
   tab = pause_after(7)
-  drinker = twin_after(7).beetles.first_where(
-    beetle => beetle.body.activity is :drinking and viewer.is_in_plain_view(beetle.body.at)
-  ) else panic("none drinks")
-  tab.click("Watch")
-  drag(tab, drinker.body.at, drinker.body.at)
-  expect tab.is_visible(css(".card"))
+  drinker = twin_after(7).beetles
+      .first_where(beetle => beetle.body.activity is :drinking and is_in_plain_view(beetle.body.at))
+    else panic("none drinks")
+  watch(tab, drinker.body.at)
   hurry(tab, 106)
   expect tab.texts(css(".last-day")) == ["Day 1: about the same as left alone · 86 born, 34 died"]
 
@@ -101,7 +102,7 @@ test "with the journal open, the dial turns the wind north, and the verdict is a
 // Day 1's entry, when a ridge is drawn as the page opens, and `then` has its way for a while.
 fn entry_after_ridge(then: fn(BrowserTab)) -> List<Text> {
   tab = open(is_paused: true)
-  drag(tab, vec2(65, 14), vec2(64, 56))
+  drag_field(tab, vec2(65, 14), vec2(64, 56))
   then(tab)
   hurry(tab, 113)
   tab.click("Journal")
@@ -175,8 +176,8 @@ test "on a phone, a ridge's gain parts the lines, and one day's scales span a fi
   set_time_limit(12m)
   tab = open(is_paused: true)
   hurry(tab, 69)
-  drag(tab, vec2(65, 14), vec2(64, 56))
-  tab.resize(390, 664)
+  drag_field(tab, vec2(65, 14), vec2(64, 56))
+  resize(tab, phone)
   hurry(tab, 44)
   tab.click("Journal")
   expect tab.texts(css(".chart text")) == ["15M", "12M", "Day 1", "460", "360", "Day 1"]
@@ -194,7 +195,7 @@ test "the journal keeps 30 days for the keyboard to read, and New empties it" {
   tab.press("enter")
   expect tab.texts(css(".journal option")) == List.filled_by(30, k => "Day {k + 3}")
   tab_to(tab, "Day to read")
-  for _ in 0..29 { tab.press("up") }
+  press_key(tab, "up", 29)
   third = twin_after(3 * 130).ledger.days[2]
   expect tab.value("Day to read") == "3"
   expect figures(tab, ".entry")[1] == "Caught: {third.caught.with_commas()}"
@@ -210,5 +211,5 @@ test "the journal keeps 30 days for the keyboard to read, and New empties it" {
   hurry(tab, 113)
   expect tab.texts(css(".journal option")) == ["Day 1"]
   counts = tab.texts(css(".entry dd"))
-  expect counts[11..] == [counts[1], counts[9]] and counts[1] != "14,213,603"
+  expect counts[11..] == [counts[1], counts[9]] and counts[1] != untouched_first_days_catch
 }

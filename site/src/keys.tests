@@ -2,21 +2,19 @@
 import shading { vec2 }
 import test_tabs { BrowserTab, css }
 import ./hand { Tool }
-import ./viewer { brightness, look, open, tab_to }
+import ./testing/inputs { mouse, press_key, tab_to }
+import ./testing/pixels { brightness, look, pixel_color }
+import ./testing/tabs { open }
 
 with test_tabs
-
-fn press(tab: BrowserTab, key: Str, times: Int = 1) {
-  for _ in 0..times { tab.press(key) }
-}
 
 test "the keyboard turns the dial" {
   set_time_limit(12m)
   tab = open(is_paused: true)
   tab_to(tab, css(".dial svg"))
-  press(tab, "right", times: 6)
+  press_key(tab, "right", 6)
   expect tab.is_visible("Wind from N")
-  press(tab, "left", times: 9)
+  press_key(tab, "left", 9)
   expect tab.is_visible("Wind from SW")
 }
 
@@ -30,8 +28,8 @@ test "the keyboard raises a ridge" {
 
   // The cursor begins in the middle, at (60, 37.5), and each press moves it by 2.45.
   tab_to(tab, css("canvas"))
-  press(tab, "left", times: 3)
-  press(tab, "shift+up", times: 4)
+  press_key(tab, "left", 3)
+  press_key(tab, "shift+up", 4)
   look(tab, after: 1s)
   expect brightness(tab, lee) < before - 15
 }
@@ -46,7 +44,7 @@ fn outcome(tool: Tool, work: fn(BrowserTab)) -> Outcome {
   tab.scroll_by(css("canvas"), 0.0, -200.0)
   work(tab)
   look(tab, after: 1s)
-  greens = List.filled_by(8, k => tab.color_at(css("canvas"), 300.0 + F64(k) * 30.0, 320.0).g)
+  greens = List.filled_by(8, k => pixel_color(tab, vec2(300 + F32(k) * 30, 320)).g)
   words = tab.texts(css(".card p, .dial p"))
   tab.close()
   Outcome { words, greens }
@@ -61,19 +59,14 @@ test "with every tool, the keys do what a drag and a tap would" {
   tool = Tool.all[each(0..Tool.all.size)]
   by_keys = outcome(tool, tab => {
     tab_to(tab, css("canvas"))
-    press(tab, "shift+left", times: 5)
-    press(tab, "up", times: 2)
-    press(tab, "enter")
+    press_key(tab, "shift+left", 5)
+    press_key(tab, "up", 2)
+    tab.press("enter")
   })
 
   by_pointer = outcome(tool, tab => {
-    tab.point_at(css("canvas"), 480.0, 300.0)
-    tab.pointer_down()
-    for k in 1..=5 { tab.point_at(css("canvas"), 480.0 - F64(k) * 20.0, 300.0) }
-    tab.pointer_up()
-    tab.point_at(css("canvas"), 380.0, 260.0)
-    tab.pointer_down()
-    tab.pointer_up()
+    mouse.drag(tab, List.filled_by(6, k => vec2(480 - F32(k) * 20, 300)))
+    mouse.tap(tab, vec2(380, 260))
   })
 
   expect by_keys.is_like(by_pointer) and not by_keys.is_like(outcome(tool, _ => {}))
@@ -89,8 +82,8 @@ test "the cursor and its help show only while the keyboard has the sand" {
   expect tab.is_visible(css(".cursor")) and tab.is_visible(css(".keys"))
 
   // It stops at the window's edge.
-  press(tab, "left", times: 30)
-  press(tab, "right", times: 2)
+  press_key(tab, "left", 30)
+  press_key(tab, "right", 2)
   box = tab.bounding_box(css(".cursor"))
   expect (box.x + box.width / 2.0).is_near(40.0, 0.5)
 }

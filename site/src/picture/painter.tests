@@ -2,13 +2,15 @@
 import shading { Vec2, vec2 }
 import test_tabs { BrowserTab }
 import ../desert/crowd { Crowd }
-import ../viewer {
-  brightness, color_at, is_in_plain_view, look, on_screen, open, pause_after, twin_after,
-  whole_field, window,
-}
+import ../testing/pixels { brightness, field_color, look }
+import ../testing/tabs { open, pause_after }
+import ../testing/twins { twin_after }
+import ../testing/views { desk, desk_opening, is_in_plain_view }
 import ./relief { Ground }
 
 with test_tabs
+
+const opening_camera = Camera2d { top_left: desk_opening.top_left, size: desk_opening.size }
 
 test "the busiest hollow isn't burnt black at the end of the day" {
   set_time_limit(12m)
@@ -22,7 +24,7 @@ test "the busiest hollow isn't burnt black at the end of the day" {
 // How bright the page shows a place, as a percentage of how bright untrodden sand would be there.
 fn percent_of_bare(tab: BrowserTab, twin: World, at: Vec2) -> Int {
   dunes = twin.habitat.dunes
-  (moment, height) = (Scene.of(twin.habitat, whole_field, 600, 0), dunes.height_at(at))
+  (moment, height) = (Scene.of(twin.habitat, opening_camera, 600, 0), dunes.height_at(at))
   var skyline: F32 = -1
   for halves in 1..=40 {
     distance = F32(halves) / 2
@@ -31,8 +33,8 @@ fn percent_of_bare(tab: BrowserTab, twin: World, at: Vec2) -> Int {
   }
 
   ground = Ground { height, slope: dunes.slope_at(at), skyline, shelter: 0 }
-  bare = develop(sand.color_at(at, ground, moment), on_screen(at) / window).to_srgb()
-  (F32(color_at(tab, at).g) / 255 / bare.g * 100).to_int_clamped()
+  bare = develop(sand.color_at(at, ground, moment), desk_opening.pixel_of(at) / desk).to_srgb()
+  (F32(field_color(tab, at).g) / 255 / bare.g * 100).to_int_clamped()
 }
 
 // Whether only sand and tracks can be seen at a place.
@@ -86,7 +88,7 @@ fn on_ray(beetle: Beetle) -> Vec2 {
 // How much brighter the rays are than the ground on each side, for the six of these beetles whose
 // turn it most is to flash, wet or not.
 fn ray_contrast(tab: BrowserTab, twin: World, beetles: [Beetle]) -> Int {
-  moment = Scene.of(twin.habitat, whole_field, 600, 1)
+  moment = Scene.of(twin.habitat, opening_camera, 600, 1)
   rays = beetles
     .filter(beetle => is_in_plain_view(beetle.body.at))
     .sorted_by(beetle => -Figure.of(beetle, 1).glint_at(vec2(0.3, 0.5), 1, moment).g)[..6]
@@ -115,7 +117,7 @@ test "at noon, no beetle flashes" {
   // Neighbors and seeds would be taken for rays, so the picture is read only where there are none.
   alone = twin.beetles.filter(beetle => is_uncovered(twin, beetle.body.at - vec2(1.35, 0)))
   expect ray_contrast(tab, twin, alone) <= 10
-  moment = Scene.of(twin.habitat, whole_field, 600, 1)
+  moment = Scene.of(twin.habitat, opening_camera, 600, 1)
   expect twin.beetles.all(
     beetle => Figure.of(beetle, 1).glint_at(vec2(0.5, 0.5), 1, moment).a < 0.001
   )
