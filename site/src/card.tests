@@ -1,13 +1,15 @@
 // Watch's card and its rings, as the page shows them.
 import shading { Vec2, vec2 }
-import test_tabs { BoundingBox, BrowserTab, css, wait }
+import test_tabs { BrowserTab, css, wait }
 import ./desert/beetle { Beetle }
-import ./desert/field
+import ./desert/fixtures { beetle_at, lee_beetle }
 import ./desert/world { World }
-import ./viewer {
-  close_on, color_in_key, drag, find_ring, has_ring, hurry, is_in_sight, look, open, pause_after,
-  twin_after, watch_on_phone,
-}
+import ./testing/inputs { closing_in, mouse, watch, watch_from_afar }
+import ./testing/pixels { field_color, look }
+import ./testing/rings { color_in_key, has_ring, is_in_sight, scan_for_ring }
+import ./testing/tabs { card_box, card_heading, hurry, is_in_window, open, pause_after, resize }
+import ./testing/twins { beetle_where, twin_after }
+import ./testing/views { close_view, is_in_plain_view, phone, phone_on_its_side }
 
 with test_tabs
 
@@ -17,25 +19,11 @@ const key: List<Text> = [
   "Red: a stance it passed up",
 ]
 
-// Of the beetles above ground that pass a test, the one that's nearest to the middle.
-fn find(twin: World, is_wanted: fn(Beetle) -> Bool) -> Beetle {
-  twin.beetles
-      .filter(beetle => beetle.pose.depth < 1 and is_wanted(beetle))
-      .min_by(beetle => (beetle.body.at - field.center).length())
-    else panic("there's no such beetle")
-}
-
-// The whole field has to be in view.
-fn watch(tab: BrowserTab, beetle: Beetle) {
-  tab.click("Watch")
-  drag(tab, beetle.body.at, beetle.body.at)
-}
-
 test "the card says what the rings mean" {
   set_time_limit(12m)
   tab = open(is_paused: true)
   expect not tab.is_visible(css(".key"))
-  watch(tab, find(twin_after(0), _ => true))
+  watch(tab, beetle_where(twin_after(0), _ => true).body.at)
   expect tab.texts(css(".card .key li")) == key
 }
 
@@ -46,17 +34,17 @@ fn is_a_few_units_from(beetle: Beetle, place: Vec2) -> Bool {
 test "a walker is ringed in the key's gold, and its goal in the key's green" {
   set_time_limit(12m)
   tab = pause_after(7)
-  walker = find(
+  walker = beetle_where(
     twin_after(7),
     beetle => beetle.body.activity is :climbing(trip) and is_a_few_units_from(beetle, trip.goal),
   )
   :climbing(trip) = walker.body.activity else panic("it's walking")
-  watch(tab, walker)
-  look(tab, after: 4s)
+  watch(tab, walker.body.at)
+  look(tab, after: closing_in)
   expect tab.texts(css(".card .key li")) == key
 
   // The picture is a step behind the world.
-  (view, at) = (close_on(walker), walker.body.at - walker.pose.stride)
+  (view, at) = (close_view(walker.body.at), walker.body.at - walker.pose.stride)
   expect has_ring(tab, view, at, 1.2, color_in_key(tab, "Gold"))
   expect has_ring(tab, view, trip.goal, 0.5, color_in_key(tab, "Green"))
   expect not has_ring(tab, view, at + (at - trip.goal), 0.5, color_in_key(tab, "Green"))
@@ -65,16 +53,16 @@ test "a walker is ringed in the key's gold, and its goal in the key's green" {
 test "a drinker is ringed in the key's gold, and each stance that it passed up in the key's red" {
   set_time_limit(12m)
   tab = pause_after(7)
-  drinker = find(
+  drinker = beetle_where(
     twin_after(7),
     beetle => beetle.body.activity is :drinking
       and beetle.offers.count(offer => is_a_few_units_from(beetle, offer.goal)) >= 2,
   )
-  watch(tab, drinker)
-  look(tab, after: 4s)
+  watch(tab, drinker.body.at)
+  look(tab, after: closing_in)
   expect tab.texts(css(".card .key li")) == key
 
-  (view, at) = (close_on(drinker), drinker.body.at)
+  (view, at) = (close_view(drinker.body.at), drinker.body.at)
   expect has_ring(tab, view, at, 1.2, color_in_key(tab, "Gold"))
   expect not has_ring(tab, view, at, 0.5, color_in_key(tab, "Green"))
   for offer in drinker.offers.filter(offer => is_a_few_units_from(drinker, offer.goal)) {
@@ -87,18 +75,20 @@ test "on a phone, the card fits and leaves its beetle in sight, from north to so
   set_time_limit(12m)
   (tab, twin) = (pause_after(7), twin_after(7))
   for north in [2, 5, 8, 12, 36, 70] {
-    beetle = find(
+    beetle = beetle_where(
       twin,
       other => other.body.activity is :drinking
         and other.body.at.x < 35
         and 0 <= other.body.at.y - F32(north) < 3,
     )
-    watch_on_phone(tab, beetle.body.at)
+    resize(tab, phone)
+    watch_from_afar(tab, beetle.body.at)
+    wait(closing_in)
     for height in [664, 844] {
       tab.resize(390, height)
-      expect is_in_sight(tab, find_ring(tab, after: 2s))
-      card = tab.bounding_box(css(".card"))
-      expect 0.0 <= card.x and card.x + card.width <= 390.0 and card.y + card.height <= F64(height)
+      expect is_in_sight(tab, scan_for_ring(tab, after: 2s))
+      card = card_box(tab)
+      expect is_in_window(tab, card)
       expect not tab.bounding_boxes(css("header, .dial, .toolbar, .hint"))
         .any(box => box.overlaps(card))
       expect tab.texts(css(".card .key li")) == key and not tab.overflows_horizontally(css(".card"))
@@ -109,22 +99,19 @@ test "on a phone, the card fits and leaves its beetle in sight, from north to so
 test "on a phone that's on its side, the card leaves a beetle in the west in sight" {
   set_time_limit(12m)
   tab = open(is_paused: true)
-  beetle = find(twin_after(0), other => other.body.at.x < 10)
-  watch(tab, beetle)
-  tab.resize(664, 390)
-  expect is_in_sight(tab, find_ring(tab, after: 4s))
-  card = tab.bounding_box(css(".card"))
+  beetle = beetle_where(twin_after(0), other => other.body.at.x < 10)
+  watch(tab, beetle.body.at)
+  resize(tab, phone_on_its_side)
+  expect is_in_sight(tab, scan_for_ring(tab, after: closing_in))
+  card = card_box(tab)
   expect card.x + card.width <= 664.0
   expect not tab.bounding_boxes(css("header, .dial, .toolbar")).any(box => box.overlaps(card))
 }
 
-// Whether these are all inside a phone's window, and none is over another.
-fn fit_a_phone(boxes: [BoundingBox]) -> Bool {
-  boxes.all(box => {
-    0.0 <= box.x <= 390.0 - box.width
-      and 0.0 <= box.y <= 664.0 - box.height
-      and boxes.count(other => other.overlaps(box)) == 1
-  })
+// Whether the panels and the lines of text are all in the window, and none is over another.
+fn panels_fit(tab: BrowserTab) -> Bool {
+  boxes = tab.bounding_boxes(css("header, .dial, .toolbar, .hint, .card, .last-day, .journal"))
+  boxes.all(box => is_in_window(tab, box) and boxes.count(other => other.overlaps(box)) == 1)
 }
 
 test "on a phone, the journal fits, and neither it nor its line covers a watched beetle" {
@@ -132,30 +119,30 @@ test "on a phone, the journal fits, and neither it nor its line covers a watched
   (tab, twin) = (open(is_paused: true), twin_after(140))
   hurry(tab, 140)
   tab.set_frame_rate(4)
-  tab.resize(390, 664)
-  panels = css("header, .dial, .toolbar, .hint, .card, .last-day, .journal")
-  expect tab.bounding_box(css(".last-day")).height < 25.0
-    and fit_a_phone(tab.bounding_boxes(panels))
+  resize(tab, phone)
+  expect tab.bounding_box(css(".last-day")).height < 25.0 and panels_fit(tab)
 
-  // The toolbar was this large before it had the journal's button.
+  // The toolbar is one row of buttons, with a margin on each side.
   toolbar = tab.bounding_box(css(".toolbar"))
   expect toolbar.width < 368.0 and toolbar.height < 60.1
 
   tab.click("Journal")
-  expect fit_a_phone(tab.bounding_boxes(panels)) and not tab.overflows_horizontally(css(".journal"))
+  expect panels_fit(tab) and not tab.overflows_horizontally(css(".journal"))
   last_row = tab.bounding_box(css(".entry > dl:last-child"))
   expect last_row.y + last_row.height < toolbar.y
   tab.click("Journal")
 
   for north in [2, 8, 12, 36, 62, 65, 67, 69, 71] {
-    beetle = find(twin, other => other.body.at.x < 25 and 0 <= other.body.at.y - F32(north) <= 2)
-    watch_on_phone(tab, beetle.body.at)
-    expect tab.is_visible(css(".last-day")) and is_in_sight(tab, find_ring(tab))
-    expect fit_a_phone(tab.bounding_boxes(panels))
+    beetle =
+      beetle_where(twin, other => other.body.at.x < 25 and 0 <= other.body.at.y - F32(north) <= 2)
+    watch_from_afar(tab, beetle.body.at)
+    wait(closing_in)
+    expect tab.is_visible(css(".last-day")) and is_in_sight(tab, scan_for_ring(tab))
+    expect panels_fit(tab)
 
     tab.click("Journal")
-    expect tab.is_visible(css(".card")) and fit_a_phone(tab.bounding_boxes(panels))
-    expect is_in_sight(tab, find_ring(tab))
+    expect tab.is_visible(css(".card")) and panels_fit(tab)
+    expect is_in_sight(tab, scan_for_ring(tab))
     tab.click("Journal")
   }
 }
@@ -163,12 +150,11 @@ test "on a phone, the journal fits, and neither it nor its line covers a watched
 // How much redder the page is downwind of a beetle than to the redder side of that, at each unit
 // from 1.5 to 4.5.
 fn streak_contrasts(tab: BrowserTab, beetle: Beetle, twin: World) -> List<Int> {
-  (view, downwind) = (close_on(beetle, vec2(390, 664)), twin.habitat.wind.downwind)
+  (view, downwind) = (close_view(beetle.body.at, window: phone), twin.habitat.wind.downwind)
   List.filled_by(4, k => {
     reds = [0, -0.8, 0.8].map(aside => {
       at = beetle.body.at + vec2(F32(k) + 1.5, F32(aside)).rotate(downwind)
-      pixel = (at - view.top_left) / view.size * vec2(390, 664)
-      tab.color_at(css("canvas"), F64(pixel.x), F64(pixel.y)).r
+      field_color(tab, at, view).r
     })
 
     reds[0] - max(reds[1], reds[2])
@@ -178,7 +164,7 @@ fn streak_contrasts(tab: BrowserTab, beetle: Beetle, twin: World) -> List<Int> {
 // Whether no other beetle would be taken for its streak, or would hide it.
 fn has_open_lee(beetle: Beetle, twin: World) -> Bool {
   middle = beetle.body.at + twin.habitat.wind.downwind * 3.5
-  viewer.is_in_plain_view(beetle.body.at)
+  is_in_plain_view(beetle.body.at)
     and twin.beetles.all(other => other.pose.depth == 1 or (other.body.at - middle).length() > 2.9)
 }
 
@@ -187,11 +173,13 @@ test "on a phone, a watched drinker's streak is plain over the lee, and at noon 
   (seconds, clock) = each((20, "05:30 · First light"), (69, "12:05 · Dry heat"))
   (tab, twin) = (pause_after(seconds), twin_after(seconds))
   expect tab.is_visible(clock)
-  beetle =
-    find(twin, other => has_open_lee(other, twin) and (seconds == 69 or other.pose.dew > 0.8))
-  watch(tab, beetle)
-  tab.resize(390, 664)
-  look(tab, after: 4s)
+  beetle = beetle_where(
+    twin,
+    other => has_open_lee(other, twin) and (seconds == 69 or other.pose.dew > 0.8),
+  )
+  watch(tab, beetle.body.at)
+  resize(tab, phone)
+  look(tab, after: closing_in)
   expect tab.is_visible(css(".card"))
   contrasts = streak_contrasts(tab, beetle, twin)
   expect contrasts.all(contrast => if seconds == 20 { contrast > 60 } else { contrast < 15 })
@@ -207,11 +195,11 @@ fn stance_on_streak(beetle: Beetle, twin: World) -> Vec2? {
 }
 
 fn with_a_ring_on_its_streak(twin: World) -> Beetle {
-  find(
+  beetle_where(
     twin,
     beetle => beetle.body.activity is :drinking
       and beetle.pose.headstand > 0.99
-      and viewer.is_in_plain_view(beetle.body.at)
+      and is_in_plain_view(beetle.body.at)
       and stance_on_streak(beetle, twin) is not none,
   )
 }
@@ -222,21 +210,21 @@ test "a red ring stands out on the streak, at first light and in the sun" {
   (tab, twin) = (pause_after(seconds), twin_after(seconds))
   beetle = with_a_ring_on_its_streak(twin)
   stance = stance_on_streak(beetle, twin) else panic("it has one")
-  watch(tab, beetle)
-  look(tab, after: 4s)
-  (view, red) = (close_on(beetle), color_in_key(tab, "Red"))
+  watch(tab, beetle.body.at)
+  look(tab, after: closing_in)
+  (view, red) = (close_view(beetle.body.at), color_in_key(tab, "Red"))
   expect has_ring(tab, view, stance, 0.3, red)
-  band = viewer.color_at(tab, stance + twin.habitat.wind.downwind * 0.6, view)
+  band = field_color(tab, stance + twin.habitat.wind.downwind * 0.6, view)
   expect band.g - red.g > 30
-  expect viewer.color_at(tab, stance + vec2(0.365, 0), view).r < band.r - 40
+  expect field_color(tab, stance + vec2(0.365, 0), view).r < band.r - 40
 }
 
 // The greens along the streak of the beetle in the lee, where there are ripples and tracks.
 fn greens_downwind(tab: BrowserTab, beetle: Beetle) -> List<F64> {
-  look(tab, after: 4s)
+  look(tab, after: closing_in)
   List.filled_by(40, k => {
     at = beetle.body.at + vec2(2 + F32(k) / 10, 0).rotate(shading.direction(0.2))
-    F64(viewer.color_at(tab, at, close_on(beetle)).g)
+    F64(field_color(tab, at, close_view(beetle.body.at)).g)
   })
 }
 
@@ -247,15 +235,12 @@ fn roughness(greens: [F64]) -> F64 {
 test "the sand's pattern is as clear through the streak as it is without it" {
   set_time_limit(12m)
   tab = open(is_paused: true)
-  beetle = find(twin_after(0), other => (other.body.at - vec2(79.4, 38.4)).length() < 0.1)
-  watch(tab, beetle)
+  beetle = beetle_at(twin_after(0), lee_beetle)
+  watch(tab, beetle.body.at)
   marked = greens_downwind(tab, beetle)
 
   // A drag ends the watching, and this one leaves the view where it was.
-  tab.point_at(css("canvas"), 600.0, 200.0)
-  tab.pointer_down()
-  for x in [640.0, 600.0] { tab.point_at(css("canvas"), x, 200.0) }
-  tab.pointer_up()
+  mouse.drag(tab, [vec2(600, 200), vec2(640, 200), vec2(600, 200)])
   bare = greens_downwind(tab, beetle)
   expect every k in 0..40 { marked[k] > bare[k] + 15.0 }
   expect roughness(marked) > roughness(bare) * 0.9
@@ -264,35 +249,33 @@ test "the sand's pattern is as clear through the streak as it is without it" {
 test "a beetle that has only just arrived has no streak beyond the fog that it has drunk" {
   set_time_limit(12m)
   (tab, twin) = (open(is_paused: true), twin_after(0))
-  beetle = find(
+  beetle = beetle_where(
     twin,
     other => other.body.activity is :drinking
       and other.pose.headstand < 0.5
       and other.pose.flow > 0
       and has_open_lee(other, twin),
   )
-  watch(tab, beetle)
-  tab.resize(390, 664)
-  look(tab, after: 4s)
-  expect heading(tab).starts_with("Drinking ")
+  watch(tab, beetle.body.at)
+  resize(tab, phone)
+  look(tab, after: closing_in)
+  expect card_heading(tab).starts_with("Drinking ")
   expect streak_contrasts(tab, beetle, twin).all(contrast => contrast < 15)
 }
-
-fn heading(tab: BrowserTab) -> Text { tab.texts(css(".card p"))[0] }
 
 test "the card begins with what its beetle is doing" {
   set_time_limit(12m)
   tab = pause_after(40)
   var twin = twin_after(40)
 
-  // No frame passes between the taps, so the whole field stays in view.
-  watch(tab, find(twin, beetle => beetle.body.activity is :drinking))
-  expect heading(tab).starts_with("Drinking ")
-  watch(tab, find(twin, beetle => beetle.body.activity is :foraging))
-  expect heading(tab) == "Looking for a seed"
-  feeder = find(twin, beetle => beetle.body.activity is :feeding)
-  watch(tab, feeder)
-  expect heading(tab) == "Eating a seed"
+  // No frame passes between the taps, so the view stays as it opened.
+  watch(tab, beetle_where(twin, beetle => beetle.body.activity is :drinking).body.at)
+  expect card_heading(tab).starts_with("Drinking ")
+  watch(tab, beetle_where(twin, beetle => beetle.body.activity is :foraging).body.at)
+  expect card_heading(tab) == "Looking for a seed"
+  feeder = beetle_where(twin, beetle => beetle.body.activity is :feeding)
+  watch(tab, feeder.body.at)
+  expect card_heading(tab) == "Eating a seed"
 
   tab.click("Pause")
   while twin.beetles.any(beetle => beetle.id == feeder.id and beetle.pose.depth < 1) {
@@ -300,5 +283,5 @@ test "the card begins with what its beetle is doing" {
     wait(1s)
   }
 
-  expect heading(tab) == "Resting under the sand"
+  expect card_heading(tab) == "Resting under the sand"
 }

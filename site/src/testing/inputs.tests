@@ -114,6 +114,11 @@ pub fn watch_from_afar(tab: BrowserTab, place: Vec2) {
   watch(tab, place, farthest_view(window_of(tab)), by: finger)
 }
 
+pub fn send_to(tab: BrowserTab, spot: Vec2, view: View = desk_opening) {
+  tab.click("Send")
+  tap_field(tab, spot, view)
+}
+
 // ## The keys
 
 pub fn press_key(tab: BrowserTab, key: Str, times: Int) {

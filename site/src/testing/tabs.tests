@@ -27,6 +27,11 @@ pub fn window_of(tab: BrowserTab) -> Vec2 {
   vec2(F32(canvas.width), F32(canvas.height))
 }
 
+pub fn is_in_window(tab: BrowserTab, box: BoundingBox) -> Bool {
+  window = window_of(tab)
+  0.0 <= box.x <= F64(window.x) - box.width and 0.0 <= box.y <= F64(window.y) - box.height
+}
+
 // ## Time
 
 // Lets a paused page run at the ordinary pace, and pauses it again.
