@@ -9,7 +9,7 @@ import ./testing/inputs {
 import ./testing/pixels { brightness, field_color, look }
 import ./testing/tabs { card_water, open }
 import ./testing/twins { above_ground, twin_after }
-import ./testing/views { View, desk, desk_opening, farthest_view }
+import ./testing/views { View, desk, desk_opening, farthest_view, large_desk, opening_view }
 
 with test_tabs
 
@@ -162,6 +162,16 @@ test "a ridge that's drawn while zoomed in rises under the pointer, and a pinch 
   look(tab)
   expect brightness(tab, lee, pulled_back) < lee_before - 15
   expect untouched.map(at => field_color(tab, at, pulled_back)) == colors_before
+}
+
+test "a drag with Wind does nothing until it has covered 1.5 units" {
+  set_time_limit(12m)
+  (tab, view) = (open(window: large_desk, is_paused: true), opening_view(large_desk))
+  tab.click("Wind")
+  drag_field(tab, vec2(60, 40), vec2(60, 38.7), view)
+  expect tab.is_visible("Wind from W")
+  drag_field(tab, vec2(60, 40), vec2(60, 38.3), view)
+  expect tab.is_visible("Wind from S")
 }
 
 test "new dunes let the watched beetle go" {

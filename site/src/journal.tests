@@ -5,7 +5,7 @@ import test_tabs { BrowserTab, css, wait }
 import ./testing/inputs { drag_field, press_key, tab_to, watch }
 import ./testing/tabs { hurry, open, pause_after, resize, untouched_first_days_catch }
 import ./testing/twins { twin_after }
-import ./testing/views { is_in_plain_view, phone }
+import ./testing/views { is_in_plain_view, large_desk, phone }
 
 with test_tabs
 
@@ -73,6 +73,20 @@ test "an untouched first day has its entry, after pausing, hurrying and watching
   tab.type("Day to read", "Day 1")
   hurry(tab, 130)
   expect figures(tab, ".entry") == first_day
+}
+
+test "the journal stays on a chosen day until it's closed" {
+  set_time_limit(12m)
+  tab = open(window: large_desk, is_paused: true)
+  hurry(tab, 243)
+  tab.click("Journal")
+  tab.type("Day to read", "Day 1")
+  hurry(tab, 130)
+  expect tab.is_visible("Day 4 so far, in drops") and tab.value("Day to read") == "1"
+  expect figures(tab, ".entry") == first_day
+
+  for _ in 0..2 { tab.click("Journal") }
+  expect tab.value("Day to read") == "3" and figures(tab, ".entry")[1] == "Caught: 12,439,555"
 }
 
 test "with the journal open, the dial turns the wind north, and the verdict is against it" {

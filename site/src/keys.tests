@@ -1,10 +1,12 @@
 // Using the page with no pointer. The world is paused, as in hand.tests.
 import shading { vec2 }
-import test_tabs { BrowserTab, css }
+import test_tabs { BrowserTab, css, wait }
+import ./desert/fixtures { lee_beetle }
 import ./hand { Tool }
-import ./testing/inputs { mouse, press_key, tab_to }
+import ./testing/inputs { closing_in, mouse, press_key, tab_to, watch }
 import ./testing/pixels { brightness, look, pixel_color }
-import ./testing/tabs { open }
+import ./testing/tabs { card_box, first_days_catch, open, untouched_first_days_catch }
+import ./testing/views { large_desk, opening_view }
 
 with test_tabs
 
@@ -32,6 +34,22 @@ test "the keyboard raises a ridge" {
   press_key(tab, "shift+up", 4)
   look(tab, after: 1s)
   expect brightness(tab, lee) < before - 15
+}
+
+test "the cursor raises the sand under the card" {
+  set_time_limit(12m)
+  tab = open(window: large_desk, is_paused: true)
+  watch(tab, lee_beetle, opening_view(large_desk))
+  wait(closing_in)
+  tab.click("Ridge")
+  tab_to(tab, css("canvas"))
+  press_key(tab, "left", 26)
+  press_key(tab, "up", 10)
+  mark = tab.bounding_box(css(".cursor"))
+  expect (mark.x + mark.width / 2.0).is_near(120.0, 0.5)
+  expect (mark.y + mark.height / 2.0).is_near(200.0, 0.5) and card_box(tab).overlaps(mark)
+  tab.press("enter")
+  expect first_days_catch(tab) != untouched_first_days_catch
 }
 
 // The page's words, and the green of some pixels around where the tool was used.

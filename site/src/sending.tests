@@ -3,17 +3,19 @@ import shading { Vec2, vec2 }
 import test_tabs { BrowserTab, becomes_true, css, wait }
 import ./desert/beetle { Beetle }
 import ./desert/fixtures { beetle_at, beetle_in, free_crest, held_crest, lee_beetle }
+import ./hand { Tool }
 import ./testing/inputs {
-  closing_in, drag_field, finger, pinch, press_key, send_to, tab_to, tap_field, watch,
+  closing_in, drag_field, finger, pinch, pinch_right_out, press_key, send_to, tab_to, tap_field,
+  watch,
 }
 import ./testing/pixels { look }
 import ./testing/rings { color_in_key, has_ring, is_in_sight, scan_for_ring }
 import ./testing/tabs {
-  card_heading, card_water, early_catch, first_days_catch, hurry, open, play, untouched_early_catch,
-  untouched_first_days_catch,
+  card_heading, card_thought, card_water, early_catch, first_days_catch, hurry, open, play,
+  untouched_early_catch, untouched_first_days_catch,
 }
 import ./testing/twins { twin_after }
-import ./testing/views { close_view, opening_view, phone }
+import ./testing/views { close_view, farthest_view, large_desk, opening_view, phone }
 
 with test_tabs
 
@@ -190,6 +192,70 @@ test "the keyboard alone can watch a beetle and send it, and a held Enter does n
   press_key(tab, "up", 8)
   hold(tab, "enter")
   expect_a_good_trip(tab)
+}
+
+// ## Other beetles, in a larger window
+
+const large_opening = opening_view(large_desk)
+const large_farthest = farthest_view(large_desk)
+
+// This one dies at the first midnight.
+const eastern_beetle = vec2(106.9, 48.2)
+
+test "the card says that a trip stopped short, when a ridge rises in its way" {
+  set_time_limit(12m)
+  tab = open(window: large_desk, is_paused: true)
+  watch(tab, vec2(95.3, 33.5), large_opening)
+  send_to(tab, vec2(107, 33), large_opening)
+  play(tab, 500ms)
+  expect card_heading(tab) == walking
+
+  tab.click("Ridge")
+  pinch_right_out(tab)
+  tap_field(tab, vec2(102, 33), large_farthest)
+  play(tab, 3s)
+  expect card_thought(tab) == "It stopped short of your spot, as the walk was costing too much."
+}
+
+test "the card says that a walk is too long for a beetle's patience" {
+  set_time_limit(12m)
+  tab = open(window: large_desk, is_paused: true)
+  watch(tab, eastern_beetle, large_opening)
+  send_to(tab, vec2(10, 30), large_opening)
+  play(tab, 500ms)
+  expect card_heading(tab).starts_with("Drinking ")
+  expect card_thought(tab) == "It didn't go, as it hadn't the patience for so long a walk."
+}
+
+test "Send waits all day for its spot, and the beetle's death cancels it" {
+  set_time_limit(20m)
+  tab = open(window: large_desk, is_paused: true)
+  watch(tab, eastern_beetle, large_opening)
+  tab.click("Ridge")
+  tab.click("Send")
+  hurry(tab, 110)
+  expect card_thought(tab) == "Pick the spot to send it to."
+  hurry(tab, 4)
+  expect not tab.is_visible(css(".card")) and tab.is_visible(Tool.ridge.hint)
+
+  pinch_right_out(tab)
+  tap_field(tab, vec2(65, 35), large_farthest)
+  hurry(tab, 130)
+  tab.click("Journal")
+  figures = tab.texts(css(".entry dd"))
+  expect figures[11] == "12,619,781" and figures[1] != figures[11]
+}
+
+test "a walker takes a worse spot than it had chosen, and what it has spent still counts" {
+  set_time_limit(12m)
+  tab = open(window: large_desk, is_paused: true)
+  watch(tab, vec2(102.1, 41.3), large_opening)
+  expect card_thought(tab) == "It expects to gain 28,554 drops, and has spent 2,673."
+  send_to(tab, vec2(102, 40), large_opening)
+  play(tab, 250ms)
+  figures = card_thought(tab).replace(",", "").replace(".", "").words().list()
+  [gain, spent] = figures.filter_map(word => word.to_int()) else panic("it has two figures")
+  expect card_heading(tab) == walking and 3000 < gain < 4500 and spent > 2673
 }
 
 // ## On a phone

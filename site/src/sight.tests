@@ -113,3 +113,19 @@ test "while a beetle at the edge is watched, the view still zooms out to the who
   blues = [0, 40, 560, 599].map(y => pixel_color(tab, vec2(480, F32(y))).b)
   expect max(blues[0], blues[3]) + 15 < min(blues[1], blues[2])
 }
+
+// Whether a pixel shows the dark that's beyond the field's edge.
+fn is_dark(tab: BrowserTab, pixel: Vec2) -> Bool { pixel_color(tab, pixel).b < 40 }
+
+test "the view is past the field's edge only for as long as a beetle there is watched" {
+  set_time_limit(12m)
+  tab = open(window: phone, is_paused: true)
+  watch_from_afar(tab, southern_beetle)
+  look(tab, after: closing_in)
+  bottom_edge = [5, 195, 385].map(x => vec2(F32(x), 663))
+  expect bottom_edge.all(pixel => is_dark(tab, pixel))
+
+  finger.drag(tab, [vec2(300, 400), vec2(200, 400)])
+  look(tab, after: 3s)
+  expect not tab.is_visible(css(".card")) and not bottom_edge.any(pixel => is_dark(tab, pixel))
+}

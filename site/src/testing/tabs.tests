@@ -62,6 +62,8 @@ pub fn card_box(tab: BrowserTab) -> BoundingBox { tab.bounding_box(css(".card"))
 
 pub fn card_heading(tab: BrowserTab) -> Text { tab.texts(css(".card p"))[0] }
 
+pub fn card_thought(tab: BrowserTab) -> Text { tab.texts(css(".card p"))[1] }
+
 pub fn card_water(tab: BrowserTab) -> F64 {
   share = tab.attribute(css(".card label:first-of-type meter"), "value")?.to_float()
     else panic("the card has no water")

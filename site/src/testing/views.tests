@@ -4,6 +4,7 @@ import shading { Vec2, vec2 }
 import ../desert/field
 
 pub const desk = vec2(960, 600)
+pub const large_desk = vec2(1280, 800)
 pub const phone = vec2(390, 664)
 pub const phone_on_its_side = vec2(664, 390)
 
