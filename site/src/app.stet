@@ -5,11 +5,14 @@ import graphics
 import shading { vec2 }
 import ./almanac { Almanac }
 import ./camera
+import ./card { Card }
 import ./controls { Controls }
 import ./hand
 import ./keys
 import ./picture/painter { Painter }
+import ./sending
 import ./session
+import ./sight
 import ./watching
 
 var screen: HTMLCanvasElement? = none
@@ -44,7 +47,7 @@ task play {
 
     // The card is measured, and this step's words may have changed its height.
     await next_draw()
-    watching.steer_camera(seconds)
+    sight.steer(seconds)
 
     graphics.resize_to_display(canvas)
     view = camera.view_in(vec2(F32(canvas.width), F32(canvas.height)))
@@ -53,7 +56,7 @@ task play {
 }
 
 view Page() {
-  <main on.keydown.escape={watching.stop_aiming()}>
+  <main on.keydown.escape={sending.stop_aiming()}>
     <canvas
       id="sand"
       role="application"
@@ -71,7 +74,7 @@ view Page() {
       <p class="notice">"This page needs WebGPU."</p>
     } else {
       <keys.Cursor/>
-      <aside><Almanac/><watching.Card on.hold_send={hand.hold_send(value)}/></aside>
+      <aside><Almanac/><Card on.hold_send={hand.hold_send(value)}/></aside>
       <Controls/>
     }
   </main>

@@ -9,11 +9,25 @@ const gap_under_dial = 5
 // This holds the card at its tallest, over the last day's line and two lines of help.
 const room_over_toolbar = 266
 
-// `home` is the card where the style sheet puts it, under the title.
-pub data Layout { window: Vec2, home: Area, title: Area, dial: Area, toolbar: Area, journal: Area? }
+// `home` is the card where the style sheet puts it, under the title. The footer holds the toolbar
+// and the lines of text above it.
+pub data Layout {
+  window: Vec2,
+  home: Area,
+  title: Area,
+  dial: Area,
+  toolbar: Area,
+  footer: Area,
+  journal: Area?,
+}
+
+// With the card, these hold every panel and line of text that's over the sand.
+pub fn Layout.still_panels(self) -> List<Area> {
+  [some(@title), some(@footer), some(@dial), @journal].filter_map(panel => panel)
+}
 
 pub fn Layout.card_at(self, berth: Berth) -> Area {
-  size = @home.high - @home.low
+  size = @home.size()
   low = match berth {
     :under_title => return @home
     :under_dial => vec2(@dial.high.x - size.x, @dial.high.y + gap_under_dial)
@@ -22,6 +36,8 @@ pub fn Layout.card_at(self, berth: Berth) -> Area {
 
   Area { low, high: low + size }
 }
+
+pub fn Layout.offset_of(self, berth: Berth) -> Vec2 { @card_at(berth).low - @home.low }
 
 // The card may always be under the title, even in a window that's too small for it.
 fn Layout.has_room(self, berth: Berth) -> Bool {

@@ -13,6 +13,7 @@ fn layout_in(window: Vec2, is_tall: Bool) -> Layout {
     title: area(12, 12, right, 96),
     dial: area(window.x - 115, 12, window.x - 12, 116),
     toolbar: area(window.x / 2 - half, window.y - 73, window.x / 2 + half, window.y - 12),
+    footer: area(8, window.y - 101, window.x - 8, window.y - 12),
     journal: none,
   }
 }

@@ -7,6 +7,8 @@ pub fn Area.around(center: Vec2, reach: F32) -> Area {
   Area { low: center - reach, high: center + reach }
 }
 
+pub fn Area.size(self) -> Vec2 { @high - @low }
+
 pub fn Area.grown(self, by: F32) -> Area { Area { low: @low - by, high: @high + by } }
 
 pub fn Area.shared_with(self, other: Area) -> Area {

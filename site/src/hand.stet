@@ -4,7 +4,10 @@ import shading { Vec2, vec2 }
 import extra/gestures { Motion, Pointers }
 import ./camera
 import ./desert/dunes { Stroke }
+import ./panels
+import ./sending
 import ./session
+import ./sight
 import ./watching
 
 pub table Tool | label: Str | icon: icons.Drawing | hint: Str {
@@ -40,7 +43,7 @@ var pointers = Pointers.new()
 // The sand doesn't hear a finger that's on Send, which may still be half of a pinch.
 var is_send_held = false
 
-pub live hint = if watching.is_aiming {
+pub live hint = if sending.is_aiming {
   "Tap the sand to pick the spot. Scroll or pinch to zoom. Escape or Send cancels."
 } else {
   @tool.hint
@@ -85,7 +88,7 @@ pub fn press(event: PointerEvent) {
   if watching.watched is none { @is_send_held = false }
   if @pointers.count() > 1 or @is_send_held { return begin_pinch() }
   @gesture = match @tool {
-    _ if watching.is_on_card(event) => :idle
+    _ if panels.is_on_card(pixel_of(event)) => :idle
     :ridge | :scoop => :sculpting(place_of(event))
     :wind => :blowing(pixel_of(event))
     :watch => :panning(pixel_of(event), watching.watched?.id)
@@ -98,7 +101,7 @@ pub fn hold_send(is_held: Bool) {
 }
 
 fn begin_pinch() {
-  if @gesture is :panning(_, some(id)) { watching.resume(id) }
+  if @gesture is :panning(_, some(id)) { watching.watch(id) }
   @gesture = :pinching
 }
 
@@ -134,8 +137,8 @@ pub fn lift(event: PointerEvent) {
   is_tap = @pointers.lift(event)
   if @pointers.count() > 0 { return }
   ended = replace(edit @gesture, :idle)
-  if is_tap and watching.is_aiming and ended != :pinching { return watching.send(place_of(event)) }
-  if is_tap and ended is :panning(_, _) { watching.pick(place_of(event)) }
+  if is_tap and sending.is_aiming and ended != :pinching { return sending.send(place_of(event)) }
+  if is_tap and ended is :panning(_, _) { watch_near(place_of(event)) }
   if ended is :sculpting(from) { pour(from, place_of(event)) }
 }
 
@@ -148,8 +151,8 @@ pub fn cancel(event: PointerEvent) {
 
 pub fn tap_at(pixel: Vec2, window: Vec2) {
   place = place_under(pixel, window)
-  if watching.is_aiming { return watching.send(place) }
-  if @tool == :watch { watching.pick(place) } else { pour(place, place) }
+  if sending.is_aiming { return sending.send(place) }
+  if @tool == :watch { watch_near(place) } else { pour(place, place) }
 }
 
 pub fn drag_between(from_pixel: Vec2, to_pixel: Vec2, window: Vec2) {
@@ -169,6 +172,15 @@ pub fn zoom_about(pixel: Vec2, factor: F32, window: Vec2) {
 }
 
 // ## What the tools do
+
+// If no beetle is near, the camera pulls back.
+fn watch_near(place: Vec2) {
+  id = watching.id_near(place)
+  if id != watching.watched_id { sight.send_card_home() }
+  sending.stop_aiming()
+  watching.watch(id)
+  if id is none { camera.pull_back() } else { camera.close_in() }
+}
 
 fn blow_along(from: Vec2, to: Vec2) { session.turn_wind((to - from).y.atan2((to - from).x)) }
 

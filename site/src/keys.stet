@@ -3,7 +3,7 @@ import shading { Vec2, vec2 }
 import extra/gestures
 import ./camera
 import ./hand
-import ./watching
+import ./sending
 
 const pixels_per_press = 20
 
@@ -25,7 +25,7 @@ pub fn hear(event: KeyEvent) {
     @cursor = (to / window).max(Vec2.zero()).min(vec2(1, 1))
   } else if event.key == "Enter" or event.key == " " {
     // A key that pressed Send, or picked the spot, does no more for being held.
-    @is_key_for_send = watching.is_aiming or (event.repeat and @is_key_for_send)
+    @is_key_for_send = sending.is_aiming or (event.repeat and @is_key_for_send)
     if not (event.repeat and @is_key_for_send) { hand.tap_at(pixel, window) }
   } else {
     motion = gestures.key(event, F64(width), F64(height)) else return

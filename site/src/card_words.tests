@@ -1,5 +1,5 @@
 // What the card says that a beetle has in mind.
-import shading { vec2 }
+import shading { Vec2, vec2 }
 import ./desert/body { Body, Water }
 import ./desert/crowd { Crowd }
 import ./desert/dice { Dice }
