@@ -1,6 +1,6 @@
-// The places where Watch's card can be, and its moves between them. Areas here are in pixels.
+// The places where Watch's card can be, and its moves between them.
 import shading { Vec2, vec2 }
-import ./clearing { Area }
+import ./clearing { Area, Pixels }
 
 pub type Berth = under_title | under_dial | over_toolbar
 
@@ -13,20 +13,20 @@ const room_over_toolbar = 266
 // and the lines of text above it.
 pub data Layout {
   window: Vec2,
-  home: Area,
-  title: Area,
-  dial: Area,
-  toolbar: Area,
-  footer: Area,
-  journal: Area?,
+  home: Area<Pixels>,
+  title: Area<Pixels>,
+  dial: Area<Pixels>,
+  toolbar: Area<Pixels>,
+  footer: Area<Pixels>,
+  journal: Area<Pixels>?,
 }
 
 // With the card, these hold every panel and line of text that's over the sand.
-pub fn Layout.still_panels(self) -> List<Area> {
+pub fn Layout.still_panels(self) -> List<Area<Pixels>> {
   [some(@title), some(@footer), some(@dial), @journal].filter_map(panel => panel)
 }
 
-pub fn Layout.card_at(self, berth: Berth) -> Area {
+pub fn Layout.card_at(self, berth: Berth) -> Area<Pixels> {
   size = @home.size()
   low = match berth {
     :under_title => return @home
@@ -41,7 +41,7 @@ pub fn Layout.offset_of(self, berth: Berth) -> Vec2 { @card_at(berth).low - @hom
 
 // The card may always be under the title, even in a window that's too small for it.
 fn Layout.has_room(self, berth: Berth) -> Bool {
-  (card, window) = (@card_at(berth), Area { low: Vec2.zero(), high: @window })
+  (card, window) = (@card_at(berth), Area<Pixels> { low: Vec2.zero(), high: @window })
   berth == :under_title
     or (window.has(card.low)
       and window.has(card.high)
@@ -58,7 +58,7 @@ pub fn Layout.keep(self, berth: Berth) -> Berth {
 }
 
 // The card moves right out of the space that it was in, so that a walker doesn't chase it.
-pub fn Layout.make_way(self, from: Berth, beetle: Area) -> Berth {
+pub fn Layout.make_way(self, from: Berth, beetle: Area<Pixels>) -> Berth {
   spec left = @card_at(from)
   spec taken = @card_at(result)
 

@@ -1,6 +1,6 @@
 import shading { vec2 }
 
-fn area(left: F32, top: F32, right: F32, bottom: F32) -> Area {
+fn area(left: F32, top: F32, right: F32, bottom: F32) -> Area<Pixels> {
   Area { low: vec2(left, top), high: vec2(right, bottom) }
 }
 
@@ -32,7 +32,7 @@ test "from 390 by 664 up, either way round, the card finds a way off a beetle an
   reach = 1.5 * window.x / 120
   var berth = Berth.under_title
   for k in 0..40 * 40 {
-    beetle = Area.around(vec2(F32(k % 40), F32(k / 40)) / 39 * window, reach)
+    beetle = Area<Pixels>.around(vec2(F32(k % 40), F32(k / 40)) / 39 * window, reach)
     berth = layout.make_way(berth, beetle)
     card = layout.card_at(berth)
     expect not [beetle, layout.title, layout.dial, layout.toolbar].any(
@@ -43,7 +43,7 @@ test "from 390 by 664 up, either way round, the card finds a way off a beetle an
 }
 
 test "the card goes right on a phone's side, down on an upright one, and nowhere in a tiny window" {
-  beetle = Area.around(vec2(40, 150), 7)
+  beetle = Area<Pixels>.around(vec2(40, 150), 7)
   berths = [vec2(664, 390), vec2(390, 664), vec2(454, 320)].map(window => {
     layout_in(window, false).make_way(:under_title, beetle)
   })

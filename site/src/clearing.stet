@@ -1,21 +1,25 @@
 // Finding the nearest place that no panel covers.
 import shading { Vec2, vec2 }
 
-pub data Area { low: Vec2, high: Vec2 }
+// An area is measured in the window or on the field, and its type says which.
+pub data Pixels {}
+pub data FieldUnits {}
 
-pub fn Area.around(center: Vec2, reach: F32) -> Area {
+pub data Area<Unit> { low: Vec2, high: Vec2 }
+
+pub fn Area.around(center: Vec2, reach: F32) -> Area<Unit> {
   Area { low: center - reach, high: center + reach }
 }
 
 pub fn Area.size(self) -> Vec2 { @high - @low }
 
-pub fn Area.grown(self, by: F32) -> Area { Area { low: @low - by, high: @high + by } }
+pub fn Area.grown(self, by: F32) -> Area<Unit> { Area { low: @low - by, high: @high + by } }
 
-pub fn Area.shared_with(self, other: Area) -> Area {
+pub fn Area.shared_with(self, other: Area<Unit>) -> Area<Unit> {
   Area { low: @low.max(other.low), high: @high.min(other.high) }
 }
 
-pub fn Area.overlaps(self, other: Area) -> Bool {
+pub fn Area.overlaps(self, other: Area<Unit>) -> Bool {
   @low.x < other.high.x
     and other.low.x < @high.x
     and @low.y < other.high.y
@@ -28,7 +32,7 @@ pub fn Area.has(self, at: Vec2) -> Bool { @low.x <= at.x <= @high.x and @low.y <
 fn Area.covers(self, at: Vec2) -> Bool { @low.x < at.x < @high.x and @low.y < at.y < @high.y }
 
 // Each coordinate of the nearest clear place is either the wanted one or that of some edge.
-pub fn nearest_clear(wanted: Vec2, within: Area, panels: [Area]) -> Vec2? {
+pub fn nearest_clear(wanted: Vec2, within: Area<FieldUnits>, panels: [Area<FieldUnits>]) -> Vec2? {
   claim if result is some(at) {
     within.has(at) and (every panel in panels { not panel.covers(at) })
   }

@@ -5,7 +5,7 @@ data Corners { a: (Step, Step), b: (Step, Step) }
 
 fn place_at(steps: (Step, Step)) -> Vec2 { vec2(F32(steps.0), F32(steps.1)) }
 
-fn Corners.area(self) -> Area {
+fn Corners.area(self) -> Area<FieldUnits> {
   Area { low: place_at(@a).min(place_at(@b)), high: place_at(@a).max(place_at(@b)) }
 }
 
@@ -24,7 +24,7 @@ test "no clear place is nearer than the one that's found" (
 }
 
 test "there's no clear place if panels cover it all" {
-  within = Area { low: vec2(0, 0), high: vec2(4, 4) }
+  within = Area<FieldUnits> { low: vec2(0, 0), high: vec2(4, 4) }
   expect nearest_clear(vec2(1, 2), within, [within.grown(1)]) is none
   expect nearest_clear(vec2(1, 2), within, [within]) == vec2(0, 2)
 }

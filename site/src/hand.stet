@@ -62,18 +62,13 @@ fn window_of(event: PointerEvent) -> Vec2 {
   vec2(F32(event.width), F32(event.height)).max(vec2(1, 1))
 }
 
-fn place_under(pixel: Vec2, window: Vec2) -> Vec2 {
-  view = camera.view_in(window)
-  view.top_left + pixel / window * view.size
-}
-
 fn pixel_of(event: PointerEvent) -> Vec2 { vec2(F32(event.x), F32(event.y)) }
 
-fn place_of(event: PointerEvent) -> Vec2 { place_under(pixel_of(event), window_of(event)) }
+fn place_of(event: PointerEvent) -> Vec2 { camera.place_under(pixel_of(event), window_of(event)) }
 
 fn move_camera(motion: Motion, window: Vec2) {
   (pixel, shift) = (vec2(F32(motion.x), F32(motion.y)), vec2(F32(motion.dx), F32(motion.dy)))
-  camera.pin(place_under(pixel - shift, window), pixel / window, F32(motion.scale), window)
+  camera.pin(camera.place_under(pixel - shift, window), pixel, F32(motion.scale), window)
 }
 
 pub fn scroll(event: PointerEvent) {
@@ -115,7 +110,7 @@ pub fn move(event: PointerEvent) {
       @gesture = :sculpting(to)
     }
     :blowing(pixel) => {
-      from = place_under(pixel, window)
+      from = camera.place_under(pixel, window)
       if is_a_stroke(from, to) { blow_along(from, to) }
     }
     :panning(pixel, _) => {
@@ -150,25 +145,25 @@ pub fn cancel(event: PointerEvent) {
 // ## The same, for a keyboard's cursor
 
 pub fn tap_at(pixel: Vec2, window: Vec2) {
-  place = place_under(pixel, window)
+  place = camera.place_under(pixel, window)
   if sending.is_aiming { return sending.send(place) }
   if @tool == :watch { watch_near(place) } else { pour(place, place) }
 }
 
 pub fn drag_between(from_pixel: Vec2, to_pixel: Vec2, window: Vec2) {
-  (from, to) = (place_under(from_pixel, window), place_under(to_pixel, window))
+  (from, to) = (camera.place_under(from_pixel, window), camera.place_under(to_pixel, window))
   match @tool {
     :ridge | :scoop => pour(from, to)
     :wind => blow_along(from, to)
     :watch => {
-      camera.pin(from, to_pixel / window, 1, window)
+      camera.pin(from, to_pixel, 1, window)
       watching.stop()
     }
   }
 }
 
 pub fn zoom_about(pixel: Vec2, factor: F32, window: Vec2) {
-  camera.pin(place_under(pixel, window), pixel / window, factor, window)
+  camera.pin(camera.place_under(pixel, window), pixel, factor, window)
 }
 
 // ## What the tools do
@@ -179,7 +174,7 @@ fn watch_near(place: Vec2) {
   if id != watching.watched_id { sight.send_card_home() }
   sending.stop_aiming()
   watching.watch(id)
-  if id is none { camera.pull_back() } else { camera.close_in() }
+  if id is none { camera.pull_back() } else { sight.close_in() }
 }
 
 fn blow_along(from: Vec2, to: Vec2) { session.turn_wind((to - from).y.atan2((to - from).x)) }

@@ -29,7 +29,7 @@ pub fn hear(event: KeyEvent) {
     if not (event.repeat and @is_key_for_send) { hand.tap_at(pixel, window) }
   } else {
     motion = gestures.key(event, F64(width), F64(height)) else return
-    factor = if event.key == "0" { 1 / camera.zoom_in(window) } else { F32(motion.scale) }
+    factor = if event.key == "0" { 1 / camera.current_zoom(window) } else { F32(motion.scale) }
     hand.zoom_about(pixel, factor, window)
   }
 

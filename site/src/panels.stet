@@ -2,7 +2,7 @@
 import page
 import shading { Vec2, vec2 }
 import ./berth { Layout }
-import ./clearing { Area }
+import ./clearing { Area, Pixels }
 
 // The sand fills the window.
 pub fn window_size() -> Vec2 {
@@ -28,9 +28,9 @@ pub fn measure() -> Layout? {
 // The sand hears the card's presses, so that a pinch, the wheel and Send's tap work through it.
 pub fn is_on_card(pixel: Vec2) -> Bool { card_area() is some(card) and card.has(pixel) }
 
-fn card_area() -> Area? { area_of(".card") }
+fn card_area() -> Area<Pixels>? { area_of(".card") }
 
-fn area_of(selector: Str) -> Area? {
+fn area_of(selector: Str) -> Area<Pixels>? {
   rect = try page.rect(selector)
   low = vec2(F32(rect.x), F32(rect.y))
   Area { low, high: low + vec2(F32(rect.width), F32(rect.height)) }
