@@ -74,7 +74,7 @@ view Page() {
       <p class="notice">"This page needs WebGPU."</p>
     } else {
       <keys.Cursor/>
-      <aside><Almanac/><Card on.hold_send={hand.hold_send(value)}/></aside>
+      <aside><Almanac/><Card on.finger_on_send={hand.hear_finger_on_send(value)}/></aside>
       <Controls/>
     }
   </main>

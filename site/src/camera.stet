@@ -52,11 +52,12 @@ fn confine(top_left: Vec2, size: Vec2) -> Vec2 {
   top_left.min(field.size - corner - size).max(corner)
 }
 
-// Zooms by a factor, and moves so that a place on the field is under a pixel.
-pub fn pin(place: Vec2, pixel: Vec2, factor: F32, window: Vec2) {
+// Zooms by a factor, and moves so that what was under one pixel is under another.
+pub fn carry(from: Vec2, to: Vec2, factor: F32, window: Vec2) {
+  place = place_under(from, window)
   @zoom = clamp(current_zoom(window) * factor, farthest_zoom(window), closest_zoom)
   @wanted_zoom = @zoom
-  @center = place - (pixel / window - 0.5) * view_in(window).size - (@past_edge + @aside)
+  @center = place - (to / window - 0.5) * view_in(window).size - (@past_edge + @aside)
 }
 
 pub fn reset() {

@@ -7,7 +7,7 @@ import ./sending
 import ./sight
 import ./watching
 
-pub view Card(on.hold_send: Bool) {
+pub view Card(on.finger_on_send: Bool) {
   beetle = watching.watched else return
   usual_words = if sending.is_aiming { "Pick the spot to send it to." } else { thought(beetle) }
 
@@ -24,9 +24,9 @@ pub view Card(on.hold_send: Bool) {
     <button
       aria-pressed={sending.is_aiming}
       on.click={sending.toggle_aiming()}
-      on.pointerdown={on.hold_send(event.touch)}
-      on.pointerup={on.hold_send(false)}
-      on.pointercancel={on.hold_send(false)}
+      on.pointerdown={on.finger_on_send(event.touch)}
+      on.pointerup={on.finger_on_send(false)}
+      on.pointercancel={on.finger_on_send(false)}
     >
       <Icon name={icons.map_pin}/>"Send"
     </button>

@@ -1,10 +1,11 @@
 // The toolbar along the bottom, with the wind's dial.
 import icons { Icon }
 import ./desert/wind
-import ./hand { Tool }
+import ./hand
 import ./journal
 import ./keys
 import ./session
+import ./tools { Tool }
 
 const degrees_per_press = 15
 
@@ -12,10 +13,10 @@ pub view Controls() {
   <footer>
     <journal.LastDay/>
     <p class="hint keys">{keys.help}</p>
-    <p class="hint">{hand.hint}</p>
+    <p class="hint">{tools.hint}</p>
     <div class="toolbar panel">
       for tool in Tool.all {
-        <button aria-pressed={hand.tool == tool} on.click={hand.choose(tool)}>
+        <button aria-pressed={tools.tool == tool} on.click={tools.choose(tool)}>
           <Icon name={tool.icon}/>{tool.label}
         </button>
       }

@@ -4,7 +4,6 @@ import test_tabs { BoundingBox, BrowserTab, css, wait }
 import ./desert/dice { Dice }
 import ./desert/fixtures { lee_beetle }
 import ./desert/wind
-import ./hand { Tool }
 import ./testing/inputs {
   Pointer, closing_in, finger, mouse, pinch, second_finger, watch_from_afar, wheel_right_out,
 }
@@ -16,6 +15,7 @@ import ./testing/tabs {
 }
 import ./testing/twins { western_beetle }
 import ./testing/views { opening_view, phone, phone_on_its_side }
+import ./tools { Tool }
 
 with test_tabs
 

@@ -10,6 +10,7 @@ import ./testing/pixels { brightness, field_color, look }
 import ./testing/tabs { card_water, open }
 import ./testing/twins { above_ground, twin_after }
 import ./testing/views { View, desk, desk_opening, farthest_view, large_desk, opening_view }
+import ./tools { Tool }
 
 with test_tabs
 

@@ -2,8 +2,9 @@
 import shading { Vec2, vec2 }
 import extra/gestures
 import ./camera
-import ./hand
+import ./panels
 import ./sending
+import ./tools
 
 const pixels_per_press = 20
 
@@ -16,21 +17,22 @@ var is_key_for_send = false
 
 pub fn hear(event: KeyEvent) {
   if event.ctrl or event.alt or event.meta { return }
-  (width, height) = Window.size()
-  window = vec2(F32(width), F32(height)).max(vec2(1, 1))
+  window = panels.window_size()
   pixel = @cursor * window
   if heading_of(event.key) is some(heading) {
     to = pixel + heading * pixels_per_press
-    if event.shift { hand.drag_between(pixel, to, window) }
+    if event.shift { tools.drag(tools.grip_at(pixel), to) }
     @cursor = (to / window).max(Vec2.zero()).min(vec2(1, 1))
   } else if event.key == "Enter" or event.key == " " {
     // A key that pressed Send, or picked the spot, does no more for being held.
     @is_key_for_send = sending.is_aiming or (event.repeat and @is_key_for_send)
-    if not (event.repeat and @is_key_for_send) { hand.tap_at(pixel, window) }
+    if not (event.repeat and @is_key_for_send) {
+      tools.release(tools.grip_at(pixel), pixel, is_tap: true)
+    }
   } else {
-    motion = gestures.key(event, F64(width), F64(height)) else return
+    motion = gestures.key(event, F64(window.x), F64(window.y)) else return
     factor = if event.key == "0" { 1 / camera.current_zoom(window) } else { F32(motion.scale) }
-    hand.zoom_about(pixel, factor, window)
+    camera.carry(pixel, pixel, factor, window)
   }
 
   event.prevent_default()

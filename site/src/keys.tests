@@ -2,11 +2,11 @@
 import shading { vec2 }
 import test_tabs { BrowserTab, css, wait }
 import ./desert/fixtures { lee_beetle }
-import ./hand { Tool }
 import ./testing/inputs { closing_in, mouse, press_key, tab_to, watch }
 import ./testing/pixels { brightness, look, pixel_color }
 import ./testing/tabs { card_box, first_days_catch, open, untouched_first_days_catch }
 import ./testing/views { large_desk, opening_view }
+import ./tools { Tool }
 
 with test_tabs
 

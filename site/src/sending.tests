@@ -3,7 +3,6 @@ import shading { Vec2, vec2 }
 import test_tabs { BrowserTab, becomes_true, css, wait }
 import ./desert/beetle { Beetle }
 import ./desert/fixtures { beetle_at, beetle_in, free_crest, held_crest, lee_beetle }
-import ./hand { Tool }
 import ./testing/inputs {
   closing_in, drag_field, finger, pinch, pinch_right_out, press_key, send_to, tab_to, tap_field,
   watch,
@@ -16,6 +15,7 @@ import ./testing/tabs {
 }
 import ./testing/twins { twin_after }
 import ./testing/views { close_view, farthest_view, large_desk, opening_view, phone }
+import ./tools { Tool }
 
 with test_tabs
 
