@@ -1,5 +1,5 @@
 // The height of the sand.
-import shading { Vec2, exp, fract, mix, noise, random, sin, smoothstep, vec2 }
+import shading { Vec2, fract, mix, noise, random, sin, smoothstep, vec2 }
 import ../shapes
 import ./field
 
@@ -88,21 +88,21 @@ pub data Stroke { from: Vec2, to: Vec2, raises: Bool }
 
 const brush_radius = 11.0
 
-// Each stroke gets this much pouring, so a quick one leaves as full a ridge as a slow one.
-pub const pour_seconds = 0.6
+// A stroke moves the sand this share of the way to its shape, however fast it was drawn. Every
+// figure that follows a stroke depends on the last digit.
+const stroke_share: F32 = 0.98500443
 
-// Moves the sand part of the way toward the stroke's shape. Returns the middle of each cell that
-// this has made low enough for grass.
-pub fn Dunes.sculpt(edit self, stroke: Stroke, seconds: F32) -> List<Vec2> {
+// Makes a whole stroke at once. Returns the middle of each cell that it has made low enough for
+// grass.
+pub fn Dunes.sculpt(edit self, stroke: Stroke) -> List<Vec2> {
   first = (stroke.from.min(stroke.to) - brush_radius) * cells_per_unit
   last = (stroke.from.max(stroke.to) + brush_radius) * cells_per_unit
-  share = 1 - exp(seconds * -7)
   var opened = List<Vec2>()
   for row in first.y.to_int_clamped(0, rows)..last.y.to_int_clamped(0, rows) {
     for column in first.x.to_int_clamped(0, columns)..last.x.to_int_clamped(0, columns) {
       edit height = @heights[row * columns + column]
       at = center_of(column, row)
-      moved = mix(height, stroke.shaped_height(at, height), share)
+      moved = mix(height, stroke.shaped_height(at, height), stroke_share)
       if moved < highest_grass <= height { opened.push(at) }
       height = moved
     }

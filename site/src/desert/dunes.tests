@@ -29,8 +29,8 @@ test "a new dune field has both crests and hollows" {
 
 test "a stroke raises a ridge or digs a trough, and leaves the far sand alone" {
   var sand = Dunes.shaped(_ => 3)
-  _ = sand.sculpt(Stroke { from: vec2(30, -20), to: vec2(30, 40), raises: true }, 1)
-  _ = sand.sculpt(Stroke { from: vec2(90, 30), to: vec2(90, 30), raises: false }, 1)
+  _ = sand.sculpt(Stroke { from: vec2(30, -20), to: vec2(30, 40), raises: true })
+  _ = sand.sculpt(Stroke { from: vec2(90, 30), to: vec2(90, 30), raises: false })
   expect sand.height_at(vec2(30, 30)) > 7 and sand.height_at(vec2(90, 30)) < 0.1
   expect sand.height_at(vec2(60, 30)) == 3 and sand.height_at(vec2(30, 55)) == 3
   expect sand.heights.all(height => 0 <= height <= tallest)

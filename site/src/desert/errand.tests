@@ -65,7 +65,7 @@ test "a beetle crosses the old crest to a new ridge" {
   set_time_limit(2m)
   (first, id) = opening()
   var desert = copy first
-  desert.sculpt(Stroke { from: vec2(65, 14), to: vec2(64, 56), raises: true }, dunes.pour_seconds)
+  desert.sculpt(Stroke { from: vec2(65, 14), to: vec2(64, 56), raises: true })
   desert.send(id, vec2(64.5, 38))
   expect finish_trip(edit desert, id) < 7 and stands_at(beetle_in(desert, id), vec2(64.5, 38))
 }

@@ -32,7 +32,7 @@ test "grass and seeds come to a hollow that's scooped through a crest, and not t
   var desert = World(1)
   desert.run_for(18)
   if is_scooped {
-    desert.sculpt(Stroke { from: vec2(76, 33), to: vec2(76, 41), raises: false }, 0.6)
+    desert.sculpt(Stroke { from: vec2(76, 33), to: vec2(76, 41), raises: false })
   }
 
   desert.run_for(day.length)
@@ -43,7 +43,22 @@ test "grass and seeds come to a hollow that's scooped through a crest, and not t
   expect desert.time() == day.sunrise and desert.habitat.meadow.seeds_near(middle, 8) >= 10
 }
 
-// Makes a few short strokes close together, each poured over several frames as the page does.
+// As on the page, a drag is a chain of short strokes.
+fn drag_along(edit desert: World, path: Stroke) {
+  pieces = max(((path.to - path.from).length() / 2).to_int_clamped(), 1)
+  for piece in 0..pieces {
+    (start, end) = (F32(piece) / F32(pieces), F32(piece + 1) / F32(pieces))
+    desert.sculpt(Stroke {
+      ..path,
+      from: path.from.mix(path.to, start),
+      to: path.from.mix(path.to, end),
+    })
+  }
+}
+
+fn scoop_at(place: Vec2) -> Stroke { Stroke { from: place, to: place, raises: false } }
+
+// Makes a few short drags close together.
 // Returns the places that a scoop made low enough for grass, and that no ridge has covered since.
 fn sculpt_at_random(edit desert: World, edit viewer: Dice) -> List<Vec2> {
   places = List.filled_by(116 * 71, k => vec2(F32(k % 116), F32(k / 116)) + 2.25)
@@ -53,7 +68,7 @@ fn sculpt_at_random(edit desert: World, edit viewer: Dice) -> List<Vec2> {
     from = viewer.near(middle, 14)
     stroke = Stroke { from, to: viewer.near(from, 10), raises: number > 0 and viewer.chance(0.4) }
     opened += places.filter(at => desert.habitat.dunes.height_at(at) >= 1.1)
-    for _ in 0..6 { desert.sculpt(stroke, 0.1) }
+    drag_along(edit desert, stroke)
     opened.retain(at => desert.habitat.dunes.height_at(at) < 1.1)
     desert.run_for(viewer.below(3))
   }
@@ -104,29 +119,16 @@ test "scooped ground gets 28 tufts at most, and the newest hollows take them fro
   expect meadow.tufts.count(tuft => tuft.vigor == 1 and tuft.at.y > 30) == 28
 }
 
-// As on the page, a drag is a chain of short strokes.
-fn scoop(edit desert: World, from: Vec2, to: Vec2) {
-  pieces = max(((to - from).length() / 2).to_int_clamped(), 1)
-  for piece in 0..pieces {
-    (start, end) = (F32(piece) / F32(pieces), F32(piece + 1) / F32(pieces))
-    desert.sculpt(Stroke { from: from.mix(to, start), to: from.mix(to, end), raises: false }, 0.6)
-  }
-}
-
 test "a hollow that's widened between two trenches keeps its grass, and one that isn't loses it" {
   set_time_limit(12m)
   (is_widened, is_in_one_stroke) = (each(true, false), each(true, false))
   var desert = World(1)
   desert.run_for(18)
-  scoop(edit desert, vec2(76, 37), vec2(76, 37))
+  desert.sculpt(scoop_at(vec2(76, 37)))
   for y in [F32(12), 62] {
-    if y == 62 and is_widened { scoop(edit desert, vec2(76, 39), vec2(76, 39)) }
+    if y == 62 and is_widened { desert.sculpt(scoop_at(vec2(76, 39))) }
     trench = Stroke { from: vec2(5, y), to: vec2(115, y), raises: false }
-    if is_in_one_stroke {
-      desert.sculpt(trench, 0.6)
-    } else {
-      scoop(edit desert, trench.from, trench.to)
-    }
+    if is_in_one_stroke { desert.sculpt(trench) } else { drag_along(edit desert, trench) }
   }
 
   desert.run_for(15)
@@ -146,7 +148,7 @@ test "a scoop never takes a tuft while older ground keeps one" (seed: u32) {
   var meadow = Meadow(sand, edit dice), history = List<List<Vec2>>()
   for _ in 0..30 {
     (from, before) = (dice.anywhere(), meadow.beds.map(bed => bed.root))
-    opened = sand.sculpt(Stroke { from, to: dice.near(from, 20), raises: false }, 0.6)
+    opened = sand.sculpt(Stroke { from, to: dice.near(from, 20), raises: false })
     meadow.replant(opened, sand)
     history.push(opened.filter(at => field.confine(at) == at))
     kept = meadow.beds.map(bed => bed.root)
@@ -193,7 +195,7 @@ test "the natural hollows go on feeding the colony when scoops have taken all th
     .map(tuft => tuft.at)
     .filter(at => desert.habitat.dunes.suits_grass_at(at))
   for y in [3, 9, 15, 21] {
-    desert.sculpt(Stroke { from: vec2(0, F32(y)), to: vec2(120, F32(y)), raises: false }, 0.6)
+    desert.sculpt(Stroke { from: vec2(0, F32(y)), to: vec2(120, F32(y)), raises: false })
   }
 
   expect desert.habitat.meadow.beds.size == 28

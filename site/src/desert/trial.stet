@@ -46,7 +46,7 @@ fn after_step(desert: World) -> World {
 
 pub fn Trial.sculpt(edit self, stroke: Stroke) {
   @part_ways()
-  @mine.sculpt(stroke, dunes.pour_seconds)
+  @mine.sculpt(stroke)
 }
 
 pub fn Trial.turn_wind(edit self, angle: F32) {

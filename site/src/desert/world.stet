@@ -61,8 +61,8 @@ pub fn World.on(take dunes: Dunes, wind: Wind, beetle_count: u16, seed: u32) -> 
 
 pub fn World.time(self) -> F32 { @habitat.time() }
 
-pub fn World.sculpt(edit self, stroke: Stroke, seconds: F32) {
-  opened = @habitat.dunes.sculpt(stroke, seconds)
+pub fn World.sculpt(edit self, stroke: Stroke) {
+  opened = @habitat.dunes.sculpt(stroke)
   @habitat.meadow.replant(opened, @habitat.dunes)
 }
 

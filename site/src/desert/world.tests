@@ -34,7 +34,7 @@ test "after sunrise the beetles come down to feed in the hollows, and by midnigh
 test "beetles move to a ridge that's raised while they drink" {
   var world = World.on(fixtures.plain(), Wind(0), 60, 1)
   world.run_for(20)
-  world.sculpt(Stroke { from: vec2(60, 0), to: vec2(60, 75), raises: true }, 1)
+  world.sculpt(Stroke { from: vec2(60, 0), to: vec2(60, 75), raises: true })
   world.run_for(25)
   expect drinkers(world).count(beetle => abs(beetle.body.at.x - 60) < 1) >= 25
 }
@@ -70,7 +70,7 @@ test "the wind veers a little each midnight, whatever has been done to the dunes
   set_time_limit(5m)
   var untouched = World.on(lone_ridge(), Wind(0), 20, each(1, 2))
   var dabbed = copy untouched, turned = copy untouched, veers = List<F32>()
-  dabbed.sculpt(Stroke { from: vec2(30, 37), to: vec2(30, 37), raises: true }, 0.1)
+  dabbed.sculpt(Stroke { from: vec2(30, 37), to: vec2(30, 37), raises: true })
   turned.turn_wind(2)
   for _ in 0..4 {
     before = untouched.habitat.wind.wanted_angle
@@ -113,7 +113,7 @@ fn watch_a_morning(seed: u32, check: fn([Beetle], World)) {
   var world = World.on(Dunes(seed), Wind(0.2), 200, seed), viewer = Dice(seed +% 1)
   for step in 1..70 * day.steps_per_second {
     if step % (15 * day.steps_per_second) == 0 {
-      world.sculpt(Stroke { from: viewer.anywhere(), to: viewer.anywhere(), raises: true }, 1)
+      world.sculpt(Stroke { from: viewer.anywhere(), to: viewer.anywhere(), raises: true })
       world.turn_wind(viewer.between(-3, 3))
     }
 
@@ -375,10 +375,12 @@ fn observe_day(edit world: World, number: Int, edit viewer: Dice) -> Account {
 
   for _ in 1..day.length * day.steps_per_second {
     if viewer.chance(0.001) {
-      world.sculpt(
-        Stroke { from: viewer.anywhere(), to: viewer.anywhere(), raises: viewer.chance(0.5) },
-        0.6,
-      )
+      world.sculpt(Stroke {
+        from: viewer.anywhere(),
+        to: viewer.anywhere(),
+        raises: viewer.chance(0.5),
+      })
+
       world.turn_wind(viewer.between(-3, 3))
     }
 
