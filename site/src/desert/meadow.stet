@@ -1,29 +1,20 @@
 // The grass that grows in the hollows, and the seeds that it sheds.
 import shading { Vec2, saturate }
+import ./beds { Beds }
 import ./day { step_seconds }
 import ./dice { Dice }
 import ./dunes { Dunes }
 import ./field
 
 pub const bites_per_seed = 8
+pub const tuft_count = 56
 
-const tuft_count = 56
 const seed_count = 1500
 const steepest_rest = 0.3
-
-// The other half of the grass stays in the natural hollows.
-const most_beds = tuft_count / 2
-
-// This is less than the width of the smallest scoop, so that each hollow gets a bed of its own.
-const bed_radius = 6.0
 
 // `vigor` runs from 0 to 1. A tuft that's `moving_to` a place withers first, and then sprouts
 // there.
 pub data Tuft { at: Vec2, vigor: F32, moving_to: Vec2? = none }
-
-// Some scooped `ground`, and the tuft that has been given to it, to grow at `root`. `stroke` is the
-// number of the last one that opened any ground within its reach.
-data Bed { root: Vec2, tuft: Int, ground: List<Vec2>, stroke: Int }
 
 // A seed with no bites left is gone, and its slot waits for a new one.
 pub data Seed { at: Vec2, velocity: Vec2 = Vec2.zero(), bites: u8 = 0 }
@@ -31,8 +22,7 @@ pub data Seed { at: Vec2, velocity: Vec2 = Vec2.zero(), bites: u8 = 0 }
 pub type Meadow {
   pub readonly tufts: List<Tuft>,
   pub readonly seeds: List<Seed>,
-  beds: List<Bed> = [],
-  strokes: Int = 0,
+  pub readonly beds: Beds = Beds(),
 }
   // However the sand is sculpted, the field gets no more grass, and no more room for seeds.
   claim @tufts.size == 56 and @seeds.size == 1500
@@ -90,69 +80,7 @@ pub fn Meadow.notice_seed(self, from: Vec2, edit dice: Dice) -> Int? {
 
 pub fn Meadow.take_bite(edit self, slot: Int) { @seeds[slot].bites -= 1 }
 
-// ## Scooped ground
-
-// Finds grass for the low ground that a stroke has `opened`, and for what's left of any bed whose
-// root it has buried, which is no newer for that.
+// Sends grass to the low ground that a stroke has `opened`.
 pub fn Meadow.replant(edit self, opened: [Vec2], dunes: Dunes) {
-  buried = @beds.filter(bed => not dunes.suits_grass_at(bed.root))
-  @beds.retain(bed => dunes.suits_grass_at(bed.root))
-  for bed in buried { @plant(bed.ground, bed.stroke, dunes) }
-
-  @strokes += 1
-  @plant(opened, @strokes, dunes)
-}
-
-fn Bed.reaches(self, place: Vec2) -> Bool { (@root - place).length() < bed_radius }
-
-fn Meadow.plant(edit self, ground: [Vec2], stroke: Int, dunes: Dunes) {
-  bare = ground.filter(at => dunes.suits_grass_at(at) and field.confine(at) == at)
-
-  // This comes first, so that a stroke doesn't take the tuft of a bed that it widens.
-  for edit bed in @beds {
-    if bare.any(place => bed.reaches(place)) { bed.stroke = max(bed.stroke, stroke) }
-  }
-
-  for place in bare.sorted_by(at => dunes.height_at(at)) {
-    if @beds.find_last_where(bed => bed.reaches(place)) is some(near) {
-      if not @beds[near].ground.has(place) { @beds[near].ground.push(place) }
-    } else {
-      @start_bed(place, stroke)
-    }
-  }
-}
-
-fn Meadow.start_bed(edit self, root: Vec2, stroke: Int) {
-  tuft = if @beds.size < most_beds {
-    @least_missed_tuft()
-  } else {
-    @give_up_bed(stroke) else return
-  }
-
-  @tufts[tuft].moving_to = root
-  @beds.push(Bed { root, tuft, ground: [root], stroke })
-}
-
-// Frees the tuft whose ground has gone longest unscooped, unless that's newer than this stroke.
-fn Meadow.give_up_bed(edit self, stroke: Int) -> Int? {
-  claim (result is none) == (old @beds).all(bed => bed.stroke > stroke)
-  claim if result is some(tuft) {
-    any bed in old @beds {
-      bed.tuft == tuft and (old @beds).all(other => bed.stroke <= other.stroke)
-    }
-  }
-
-  first = try @beds.map(bed => bed.stroke).min()
-  if first > stroke { return none }
-  @beds.remove(try @beds.find_where(bed => bed.stroke == first)).tuft
-}
-
-// Of the tufts that have no bed, the one that's nearest to another. That thins the thickest grass,
-// and leaves a small hollow what little it has.
-fn Meadow.least_missed_tuft(self) -> Int {
-  wild = List.filled_by(tuft_count, k => k).filter(k => @beds.all(bed => bed.tuft != k))
-  wild.min_by(k => {
-    wild.filter(other => other != k).map(other => (@tufts[other].at - @tufts[k].at).length()).min()
-      else panic("half of the tufts have no bed")
-  }) else panic("half of the tufts have no bed")
+  @beds.replant(opened, dunes, edit @tufts)
 }
