@@ -3,19 +3,15 @@ import shading { Vec2, vec2 }
 import ./desert/body { Body, Water }
 import ./desert/crowd { Crowd }
 import ./desert/dice { Dice }
-import ./desert/fixtures { lone_ridge }
+import ./desert/fixtures { blow, foggy_ridge, lone_ridge }
 import ./desert/stances { Outlook }
-import ./desert/wind { Wind }
-import ./desert/world { World }
 
 // Follows a lone beetle that wakes in the fog by a ridge, and shows it to `look` after each step.
 fn follow(at: Vec2, water: Water, seed: u32, look: fn(Beetle)) {
-  var empty = World.on(lone_ridge(), Wind(0), 0, seed), dice = Dice(seed)
-  empty.run_for(20)
-  var habitat = copy empty.habitat, beetle = Beetle(0, Body(at, water), edit dice)
+  var habitat = foggy_ridge(seconds: 20, seed: seed), dice = Dice(seed)
+  var beetle = Beetle(0, Body(at, water), edit dice)
   for _ in 0..600 {
-    habitat.steps += 1
-    habitat.wind.blow(edit habitat.air, habitat.steps)
+    blow(edit habitat)
     beetle.act(edit habitat)
     look(beetle)
   }
@@ -86,10 +82,9 @@ test "all that Watch tells of a standing beetle is true of the place where it st
 }
 
 // What the card says of a lone beetle by a ridge, a step after each time that it's sent.
-fn answers(water: Water, seconds: Int, spots: [Vec2]) -> List<Text?> {
-  var empty = World.on(lone_ridge(), Wind(0), 0, 1), dice = Dice(1)
-  empty.run_for(seconds)
-  var habitat = copy empty.habitat, beetle = Beetle(0, Body(vec2(64, 30), water), edit dice)
+fn answers(water: Water, spots: [Vec2]) -> List<Text?> {
+  var habitat = foggy_ridge(seconds: 20), dice = Dice(1)
+  var beetle = Beetle(0, Body(vec2(64, 30), water), edit dice)
   var said = List<Text?>()
   for spot in spots {
     beetle.send(spot)
@@ -102,12 +97,11 @@ fn answers(water: Water, seconds: Int, spots: [Vec2]) -> List<Text?> {
 
 test "the card gives an excuse only if the beetle didn't go, with the right figures" {
   (crest, flat) = (vec2(60, 30), vec2(90, 30))
-  expect answers(9000, 20, [crest, vec2(65, 30)])
+  expect answers(9000, [crest, vec2(65, 30)])
     == [none, some("It kept its course, as it expected to gain no water there.")]
-  expect answers(100, 20, [crest])
-    == [some("It didn't go, as it hadn't the 1,622 drops for the walk.")]
-  expect answers(body.most_water, 20, [crest])
+  expect answers(100, [crest]) == [some("It didn't go, as it hadn't the 1,622 drops for the walk.")]
+  expect answers(body.most_water, [crest])
     == [some("It didn't go, as it had no room for more water.")]
-  expect answers(9000, 20, [flat])
+  expect answers(9000, [flat])
     == [some("It didn't go, as it would gain 1,265 drops and spend 2,860 walking.")]
 }

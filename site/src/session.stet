@@ -6,9 +6,6 @@ import ./desert/dunes { Stroke }
 import ./desert/trial { Trial }
 import ./desert/world { World }
 
-// The page opens as the fog arrives and the rows are forming.
-pub const opening_time = 18
-
 pub table Pace | speed: F32 {
   paused       | 0
   steady       | 1
@@ -16,16 +13,10 @@ pub table Pace | speed: F32 {
 }
 
 pub var seed: u32 = 1
-pub var trial = Trial(opening_world(1))
+pub var trial = Trial(World.at_opening(1))
 pub var pace = Pace.steady
 
 var unspent: F32 = 0
-
-pub fn opening_world(seed: u32) -> World {
-  var opening = World(seed)
-  opening.run_for(opening_time)
-  opening
-}
 
 pub fn advance(seconds: F32) {
   // A slow machine lets the world fall behind, or each frame would take longer than the last.
@@ -51,5 +42,5 @@ pub fn toggle_pace(chosen: Pace) {
 
 pub fn start_afresh() {
   @seed = @seed +% 1 +% u32(Random.below(1_000_000))
-  @trial = Trial(opening_world(@seed))
+  @trial = Trial(World.at_opening(@seed))
 }

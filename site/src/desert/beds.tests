@@ -18,8 +18,7 @@ fn seeds_near(plants: Meadow, place: Vec2, radius: F32) -> Int {
 test "grass and seeds come to a hollow that's scooped through a crest, and not to the crest" {
   set_time_limit(12m)
   (is_scooped, middle) = (each(true, false), vec2(76, 37))
-  var desert = World(1)
-  desert.run_for(18)
+  var desert = World.at_opening(1)
   if is_scooped {
     desert.sculpt(Stroke { from: vec2(76, 33), to: vec2(76, 41), raises: false })
   }
@@ -111,8 +110,7 @@ test "scooped ground gets 28 tufts at most, and the newest hollows take them fro
 test "a hollow that's widened between two trenches keeps its grass, and one that isn't loses it" {
   set_time_limit(12m)
   (is_widened, is_in_one_stroke) = (each(true, false), each(true, false))
-  var desert = World(1)
-  desert.run_for(18)
+  var desert = World.at_opening(1)
   desert.sculpt(scoop_at(vec2(76, 37)))
   for y in [F32(12), 62] {
     if y == 62 and is_widened { desert.sculpt(scoop_at(vec2(76, 39))) }

@@ -1,28 +1,15 @@
 import shading { abs, vec2 }
 import ./body { Trip }
-import ./fixtures { lone_ridge, plain }
-import ./meadow { Meadow }
-import ./wind { Wind }
+import ./fixtures { blow, foggy_ridge, lone_ridge, plain }
 
 const crest = vec2(60, 30.5)
-
-// A lone ridge in a west wind, half a minute after midnight.
-fn foggy_ridge() -> Habitat {
-  var dice = Dice(1)
-  meadow = Meadow(lone_ridge(), edit dice)
-  var habitat = Habitat { dunes: lone_ridge(), wind: Wind(0), air: Air(), meadow, dice }
-  var nobody = List<Beetle>()
-  run(edit nobody, edit habitat, 30)
-  habitat
-}
 
 fn run(edit beetles: List<Beetle>, edit habitat: Habitat, seconds: Int) {
   for _ in 0..seconds * day.steps_per_second { step(edit beetles, edit habitat) }
 }
 
 fn step(edit beetles: List<Beetle>, edit habitat: Habitat) {
-  habitat.steps += 1
-  habitat.wind.blow(edit habitat.air, habitat.steps)
+  blow(edit habitat)
   for edit beetle in beetles { beetle.act(edit habitat) }
 }
 
@@ -153,8 +140,7 @@ fn water_on_giving_up(take alone: List<Beetle>, take habitat: Habitat) -> Int {
 }
 
 test "a beetle that's about to give up on the fog doesn't waste water on a last climb" {
-  var habitat = foggy_ridge(), nobody = List<Beetle>()
-  run(edit nobody, edit habitat, 24)
+  var habitat = foggy_ridge(seconds: 54)
   beetle = Beetle { ..standing(0, vec2(50, 30), edit habitat), patience: 12 }
   (by_choosing, by_staying) = water_by_choosing_and_by_staying(beetle, habitat)
   expect by_choosing >= by_staying
@@ -170,8 +156,8 @@ test "a beetle that's nearly full doesn't climb for water that it couldn't hold"
 // only a thin billow leaves it a little short, or the rounding of each step's catch to whole drops.
 test "a lone beetle really collects what it expects to, at any time of the morning" (seed: u32) {
   set_time_limit(5m)
-  var dice = Dice(seed), habitat = foggy_ridge(), nobody = List<Beetle>()
-  run(edit nobody, edit habitat, dice.below(32))
+  var dice = Dice(seed)
+  var habitat = foggy_ridge(seconds: 30 + dice.below(32))
   body = Body(dice.near(crest, 25), 9000)
   var alone: List<Beetle> = [Beetle(0, body, edit dice)], collected = 0, steps = 0
   alone[0].think(edit habitat)

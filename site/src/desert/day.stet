@@ -12,6 +12,9 @@ pub const fog_ends = 64
 pub const sunset = 116
 pub const length = 130
 
+// The page opens as the fog arrives and the rows are forming.
+pub const opening_time = 18
+
 pub fn time_at(step: Int) -> F32 { F32(step % (length * steps_per_second)) / steps_per_second }
 
 // How much fog the sea is sending, from 0 to 1.

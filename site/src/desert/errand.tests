@@ -4,28 +4,14 @@ import ./beetle { Beetle }
 import ./day
 import ./dice { Dice }
 import ./dunes { Stroke }
+import ./fixtures { beetle_at, beetle_in, free_crest, held_crest, lee_beetle }
 import ./trial { Trial }
 import ./world { World }
 
-const free_crest = vec2(74, 33)
-const held_crest = vec2(74.9, 36.9)
-
-fn world_at(seconds: Int) -> World {
-  var first = World(1)
-  first.run_for(seconds)
-  first
-}
-
-// The world as the page opens, and the id of a beetle that's stuck in the lee.
-fn opening() -> (World, Int) {
-  first = world_at(18)
-  stuck = first.beetles.first_where(beetle => (beetle.body.at - vec2(79.4, 38.4)).length() < 0.1)
-    else panic("it isn't there")
-  (first, stuck.id)
-}
-
-fn beetle_in(desert: World, id: Int) -> Beetle {
-  desert.beetles.first_where(beetle => beetle.id == id) else panic("it has died")
+// The world as the page opens, and the id of the beetle in the lee.
+fn with_lee_beetle() -> (World, Int) {
+  first = World.at_opening(1)
+  (first, beetle_at(first, lee_beetle).id)
 }
 
 fn is_walking_to(beetle: Beetle, spot: Vec2) -> Bool {
@@ -46,7 +32,7 @@ fn stands_at(beetle: Beetle, spot: Vec2) -> Bool {
 
 test "a beetle in the lee goes to a free crest and is better off, even if first sent elsewhere" {
   set_time_limit(2m)
-  (first, id) = opening()
+  (first, id) = with_lee_beetle()
   var sent = copy first, unsent = copy first
   if each(false, true) { sent.send(id, held_crest) }
   sent.send(id, free_crest)
@@ -63,7 +49,7 @@ test "a beetle in the lee goes to a free crest and is better off, even if first 
 
 test "a beetle crosses the old crest to a new ridge" {
   set_time_limit(2m)
-  (first, id) = opening()
+  (first, id) = with_lee_beetle()
   var desert = copy first
   desert.sculpt(Stroke { from: vec2(65, 14), to: vec2(64, 56), raises: true })
   desert.send(id, vec2(64.5, 38))
@@ -72,7 +58,7 @@ test "a beetle crosses the old crest to a new ridge" {
 
 test "a beetle doesn't go to a spot that's held, and the day goes on exactly as it would have" {
   set_time_limit(2m)
-  (first, id) = opening()
+  (first, id) = with_lee_beetle()
   var desert = copy first
   desert.send(id, held_crest)
   desert.run_for(1)
@@ -84,7 +70,7 @@ test "a beetle doesn't go to a spot that's held, and the day goes on exactly as 
 
 test "of two beetles that are sent to one spot at once, only one goes" {
   set_time_limit(2m)
-  (first, id) = opening()
+  (first, id) = with_lee_beetle()
   other = first.beetles
       .filter(beetle => beetle.id != id and beetle.body.activity is :drinking)
       .filter(beetle => beetle.pose.flow < 200)
@@ -98,7 +84,7 @@ test "of two beetles that are sent to one spot at once, only one goes" {
 }
 
 test "a spot beyond where beetles go means the nearest where they do" {
-  (first, id) = opening()
+  (first, id) = with_lee_beetle()
   var desert = copy first
   desert.send(id, vec2(-30, 40))
   expect beetle_in(desert, id).errand == some(:to_weigh(vec2(2, 40)))
@@ -108,7 +94,7 @@ test "a spot beyond where beetles go means the nearest where they do" {
 
 test "sending a beetle changes my day, and not left alone's" {
   set_time_limit(5m)
-  (first, id) = opening()
+  (first, id) = with_lee_beetle()
   var both = Trial(first)
   both.send(id, free_crest)
   for _ in 0..112 * day.steps_per_second { both.step() }
@@ -118,7 +104,7 @@ test "sending a beetle changes my day, and not left alone's" {
 
 test "a walker turns aside for another free crest, and keeps its course past a held one" {
   set_time_limit(2m)
-  (first, id) = opening()
+  (first, id) = with_lee_beetle()
   var desert = copy first
   desert.send(id, free_crest)
   desert.run_for(1)

@@ -3,13 +3,6 @@ import shading { Vec2, vec2 }
 import ./day
 import ./verdict { judge }
 
-// The first dunes, as the page opens on them.
-fn opening() -> Trial {
-  var first = World(1)
-  first.run_for(18)
-  Trial(first)
-}
-
 fn Trial.run_to_midnight(edit self) {
   @step()
   while @mine.time() > 0 { @step() }
@@ -21,7 +14,7 @@ fn aim_of(desert: World) -> F32 { desert.habitat.wind.wanted_angle }
 
 test "a north wind halves the catch, and left alone goes on as an untouched page does" {
   set_time_limit(12m)
-  var turned = opening(), untouched = opening()
+  var turned = Trial(World.at_opening(1)), untouched = Trial(World.at_opening(1))
   turned.turn_wind(pi / 2)
   for _ in 0..3 {
     turned.run_to_midnight()
@@ -38,7 +31,7 @@ test "a north wind halves the catch, and left alone goes on as an untouched page
 
 test "a ridge that's raised at noon does nothing for that day, and helps on the next three" {
   set_time_limit(12m)
-  var trial = opening()
+  var trial = Trial(World.at_opening(1))
   while day.clock(trial.mine.time()) != "12:00" { trial.step() }
   trial.raise(vec2(65, 14), vec2(64, 56))
   for _ in 0..4 { trial.run_to_midnight() }
@@ -51,7 +44,7 @@ test "a ridge that's raised at noon does nothing for that day, and helps on the 
 
 test "one tap of Ridge changes no later wind, and no catch by more than a tenth" {
   set_time_limit(12m)
-  var tapped = opening(), untouched = opening()
+  var tapped = Trial(World.at_opening(1)), untouched = Trial(World.at_opening(1))
   tapped.raise(vec2(60, 37), vec2(60, 37))
   for _ in 0..10 {
     tapped.run_to_midnight()

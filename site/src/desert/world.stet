@@ -43,6 +43,12 @@ pub type World {
 
 pub fn World.new(seed: u32) -> World { World.on(Dunes(seed), Wind(0.2), 400, seed) }
 
+pub fn World.at_opening(seed: u32) -> World {
+  var opening = World(seed)
+  opening.run_for(day.opening_time)
+  opening
+}
+
 // A world at midnight, whose beetles are asleep in the sand with what's left of yesterday's water.
 pub fn World.on(take dunes: Dunes, wind: Wind, beetle_count: u16, seed: u32) -> World {
   var dice = Dice(seed), beetles = List<Beetle>()

@@ -3,7 +3,6 @@ import shading { Vec2, vec2 }
 import ../desert/beetle { Beetle }
 import ../desert/field
 import ../desert/world { World }
-import ../session
 
 // Where some beetles are drinking as the page opens. desert/fixtures.tests has `lee_beetle`.
 pub const western_beetle = vec2(35.3, 31.1)
@@ -12,7 +11,7 @@ pub const northern_beetle = vec2(56.8, 2)
 
 // The page's world, this many seconds after it opens.
 pub fn twin_after(seconds: Int) -> World {
-  var twin = session.opening_world(1)
+  var twin = World.at_opening(1)
   twin.run_for(seconds)
   twin
 }
