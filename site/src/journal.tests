@@ -2,8 +2,8 @@
 import math
 import shading { vec2 }
 import test_tabs { BrowserTab, css, wait }
-import ./testing/inputs { drag_field, press_key, tab_to, watch }
-import ./testing/tabs { hurry, open, pause_after, resize, untouched_first_days_catch }
+import ./testing/inputs { drag_field, mouse, press_key, tab_to, watch }
+import ./testing/tabs { hurry, open, pause_after, play, resize, untouched_first_days_catch }
 import ./testing/twins { twin_after }
 import ./testing/views { is_in_plain_view, large_desk, phone }
 
@@ -111,6 +111,21 @@ test "with the journal open, the dial turns the wind north, and the verdict is a
   expect tab.is_visible(
     "Day 1: {percent}% less than left alone · {mine.born} born, {mine.died} died"
   )
+}
+
+test "README.md's example gives its verdict, for a quick viewer and a slow one" {
+  set_time_limit(12m)
+  (delay, percent) = each((0s, 44), (5s, 40))
+  tab = open(is_paused: true)
+  play(tab, delay)
+  expect tab.is_visible("Wind from W")
+  tab.click("Wind")
+  mouse.drag(tab, [vec2(480, 200), vec2(480, 400)])
+  expect tab.is_visible("Wind from N")
+  hurry(tab, 113)
+  tab.click("Journal")
+  expect tab.is_visible("Caught {percent}% less than left alone")
+  expect figures(tab, ".entry")[11] == "Left alone, caught: 14,213,603"
 }
 
 // Day 1's entry, when a ridge is drawn as the page opens, and `then` has its way for a while.
