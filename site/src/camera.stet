@@ -16,10 +16,9 @@ const small_zoom_out = 0.98
 // The view is about this place, as nearly as it can be while staying on the field.
 var center = field.center
 
-// Two moves from there are for a watched beetle's sake, and fade once it's let go. One is past the
-// field's edge, to have it in the middle, and the other is aside, to get it clear of the panels.
-var past_edge = Vec2.zero()
-var aside = Vec2.zero()
+// How far the view is from there. It acts as a spring, which `push` stretches, and which each glide
+// eases back toward its `resting_offset`.
+var offset = Vec2.zero()
 
 // This is 1 in the opening view.
 var zoom: F32 = 1
@@ -38,7 +37,7 @@ pub fn current_zoom(window: Vec2) -> F32 { max(@zoom, farthest_zoom(window)) }
 
 pub fn view_in(window: Vec2) -> Camera2d {
   size = opening_size(window) / current_zoom(window)
-  Camera2d { top_left: confine(@center - size / 2, size) + (@past_edge + @aside), size }
+  Camera2d { top_left: confine(@center - size / 2, size) + @offset, size }
 }
 
 pub fn place_under(pixel: Vec2, window: Vec2) -> Vec2 {
@@ -57,12 +56,11 @@ pub fn carry(from: Vec2, to: Vec2, factor: F32, window: Vec2) {
   place = place_under(from, window)
   @zoom = clamp(current_zoom(window) * factor, farthest_zoom(window), closest_zoom)
   @wanted_zoom = @zoom
-  @center = place - (to / window - 0.5) * view_in(window).size - (@past_edge + @aside)
+  @center = place - (to / window - 0.5) * view_in(window).size - @offset
 }
 
 pub fn reset() {
-  (@center, @past_edge, @aside) = (field.center, Vec2.zero(), Vec2.zero())
-  (@zoom, @wanted_zoom) = (1, 1)
+  (@center, @offset, @zoom, @wanted_zoom) = (field.center, Vec2.zero(), 1, 1)
 }
 
 pub fn close_in() { @wanted_zoom = max(@zoom, watching_zoom) }
@@ -73,20 +71,20 @@ pub fn glide(toward: Vec2?, window: Vec2, seconds: F32) {
   share = 1 - exp(seconds * -3)
   @zoom = mix(@zoom, @wanted_zoom, share)
   @center = @center.mix(toward else @center, share)
-  @past_edge =
-    @past_edge.mix(toward.map(place => wanted_past_edge(place, window)) else Vec2.zero(), share)
-  @aside = @aside.mix(Vec2.zero(), share)
+  @offset = @offset.mix(resting_offset(toward, window), share)
 }
 
-// Closed in, the view goes as far past the edge as it takes to have a place in its middle. At the
-// opening zoom, it doesn't go past at all.
-fn wanted_past_edge(place: Vec2, window: Vec2) -> Vec2 {
+// Closed in on a place, the view rests as far past the field's edge as it takes to have that in its
+// middle. At the opening zoom, or with no place to follow, it doesn't go past at all.
+fn resting_offset(followed: Vec2?, window: Vec2) -> Vec2 {
+  place = followed else return Vec2.zero()
   size = view_in(window).size
   top_left = place - size / 2
   (top_left - confine(top_left, size)) * saturate((@zoom - 1) / (watching_zoom - 1))
 }
 
-pub fn step_aside(step: Vec2) { @aside += step }
+// Moves the view at once. The move fades as the view glides, so it lasts only if it's renewed.
+pub fn push(step: Vec2) { @offset += step }
 
 pub fn is_closer_than_opening() -> Bool { @zoom > 1 }
 

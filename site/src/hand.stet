@@ -42,7 +42,7 @@ pub fn hear_finger_on_send(is_down: Bool) {
 fn begin_using(pixel: Vec2) {
   grip: Grip = if panels.is_on_card(pixel) { :empty } else { tools.grip_at(pixel) }
   slip = watching.watched.map(beetle => Slip { start: pixel, watched_id: beetle.id })
-  @gesture = :using(grip, if grip is :panning(_) { slip } else { none })
+  @gesture = :using(grip, if grip == :panning { slip } else { none })
 }
 
 fn begin_pinch() {
@@ -52,12 +52,12 @@ fn begin_pinch() {
 
 pub fn move(event: PointerEvent) {
   motion = @on_sand.move(event) else return
-  to = position_of(event)
+  (from, to) = ends_of(motion)
   match @gesture {
     :idle => {}
     :using(grip, slip) => if not tools.is_a_wobble(grip, to) {
       is_slipping = slip is some(so_far) and (to - so_far.start).length() <= longest_slip
-      @gesture = :using(tools.drag(grip, to), if is_slipping { slip } else { none })
+      @gesture = :using(tools.drag(grip, from, to), if is_slipping { slip } else { none })
     }
 
     // The last finger often slides as it lifts, which mustn't take the view off a watched beetle.
@@ -88,7 +88,13 @@ pub fn let_go() {
 
 fn position_of(event: PointerEvent) -> Vec2 { vec2(F32(event.x), F32(event.y)) }
 
+// The pixels that a motion went from and to.
+fn ends_of(motion: Motion) -> (Vec2, Vec2) {
+  to = vec2(F32(motion.x), F32(motion.y))
+  (to - vec2(F32(motion.dx), F32(motion.dy)), to)
+}
+
 fn move_camera(motion: Motion) {
-  (to, moved) = (vec2(F32(motion.x), F32(motion.y)), vec2(F32(motion.dx), F32(motion.dy)))
-  camera.carry(to - moved, to, F32(motion.scale), panels.window_size())
+  (from, to) = ends_of(motion)
+  camera.carry(from, to, F32(motion.scale), panels.window_size())
 }

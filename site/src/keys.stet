@@ -21,7 +21,7 @@ pub fn hear(event: KeyEvent) {
   pixel = @cursor * window
   if heading_of(event.key) is some(heading) {
     to = pixel + heading * pixels_per_press
-    if event.shift { tools.drag(tools.grip_at(pixel), to) }
+    if event.shift { tools.drag(tools.grip_at(pixel), pixel, to) }
     @cursor = (to / window).max(Vec2.zero()).min(vec2(1, 1))
   } else if event.key == "Enter" or event.key == " " {
     // A key that pressed Send, or picked the spot, does no more for being held.

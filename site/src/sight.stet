@@ -72,7 +72,7 @@ fn step_aside(
   within = room_for(beetle, view).shared_with(Area.around(beetle, farthest))
   covers = covering.map(panel => area_on_field(panel, window).grown(beetle_radius))
   clear = clearing.nearest_clear(beetle, within, covers) else return false
-  camera.step_aside((beetle - clear) * share)
+  camera.push((beetle - clear) * share)
   true
 }
 

@@ -18,8 +18,8 @@ pub table Tool | label: Str | icon: icons.Drawing | hint: Str {
 }
 
 // The camera may move during a drag. So a stroke, which shapes the sand, goes on from a place on
-// the field, and the wind and a pan, which go by the screen, from a pixel.
-pub type Grip = empty | sculpting(place: Vec2) | blowing(pixel: Vec2) | panning(pixel: Vec2)
+// the field, and the wind, which goes by the screen, from a pixel.
+pub type Grip = empty | sculpting(place: Vec2) | blowing(pixel: Vec2) | panning
 
 // This is in the field's units.
 const shortest_stroke = 1.5
@@ -38,7 +38,7 @@ pub fn grip_at(pixel: Vec2) -> Grip {
   match @tool {
     :ridge | :scoop => :sculpting(place_under(pixel))
     :wind => :blowing(pixel)
-    :watch => :panning(pixel)
+    :watch => :panning
   }
 }
 
@@ -47,31 +47,31 @@ pub fn is_a_wobble(grip: Grip, to: Vec2) -> Bool {
   start = match grip {
     :sculpting(place) => place
     :blowing(pixel) => place_under(pixel)
-    :empty | :panning(_) => return false
+    :empty | :panning => return false
   }
 
   (place_under(to) - start).length() < shortest_stroke
 }
 
-// Returns the grip from which the drag goes on.
-pub fn drag(grip: Grip, to: Vec2) -> ignorable Grip {
+// Takes a drag's next step, from one pixel to another. Returns the grip with which it goes on.
+pub fn drag(grip: Grip, from: Vec2, to: Vec2) -> ignorable Grip {
   match grip {
-    :empty => grip
-    :sculpting(from) => {
-      sculpt(from, place_under(to))
-      :sculpting(place_under(to))
+    :empty => {}
+    :sculpting(start) => {
+      sculpt(start, place_under(to))
+      return :sculpting(place_under(to))
     }
-    :blowing(from) => {
-      heading = place_under(to) - place_under(from)
+    :blowing(start) => {
+      heading = place_under(to) - place_under(start)
       session.turn_wind(heading.y.atan2(heading.x))
-      grip
     }
-    :panning(from) => {
+    :panning => {
       camera.carry(from, to, 1, panels.window_size())
       watching.stop()
-      :panning(to)
     }
   }
+
+  grip
 }
 
 // A tap that picks Send's spot does nothing else, whatever it has hold of.
@@ -80,7 +80,7 @@ pub fn release(grip: Grip, pixel: Vec2, is_tap: Bool) {
   match grip {
     _ if is_tap and sending.is_aiming => sending.send(place)
     :sculpting(from) => sculpt(from, place)
-    :panning(_) if is_tap => watch_near(place)
+    :panning if is_tap => watch_near(place)
     else => {}
   }
 }
