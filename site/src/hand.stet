@@ -19,7 +19,7 @@ const longest_slip = 50
 
 var gesture = Gesture.idle
 
-// The sand hears every pointer that's over it, apart from one that's on Send.
+// The sand doesn't hear a finger that's on Send, but it counts toward a pinch all the same.
 var on_sand = Pointers.new()
 var is_finger_on_send = false
 

@@ -1,4 +1,4 @@
-// Measuring the page as it's drawn. No other code knows its selectors.
+// Measuring the page as it's drawn.
 import page
 import shading { Vec2, vec2 }
 import ./berth { Layout }
